@@ -1,0 +1,70 @@
+import ./python { InvalidScript, Python }
+
+fn compact(source: [u8]) -> Text { write(Python.read(source).statements) }
+
+test "comments go, but not a #! line, a docstring or a # in a string" {
+  source = "#!/bin/python\n# Hello\n'Doc'\nx = [  # one\n  '#1',\n]\n"
+  expect compact(source) == "#!/bin/python\n'Doc';x=['#1',]"
+  expect Python.read(source).comment_bytes == 12
+  expect compact("") == "" and compact("# only this") == ""
+}
+
+test "a block of simple statements goes beside its head" {
+  source = """
+    @cached
+    def pace(km):
+        if km < 1:
+            note()
+            return 0
+        elif km < 5: return 1
+        else:
+            if km:
+                pass
+        try: rest();
+        except Tired:
+            pass
+        return 2
+    done()
+    """
+  expect compact(source) == """
+    @cached
+    def pace(km):
+     if km<1:note();return 0
+     elif km<5:return 1
+     else:
+      if km:pass
+     try:rest()
+     except Tired:pass
+     return 2
+    done()
+    """
+  expect compact("match x:\n\tcase [1]:\n\t\tpass\n\tcase _: pass")
+    == "match x:\n case[1]:pass\n case _:pass"
+}
+
+test "a space stays where tokens would run together" {
+  expect compact("x = 1 .real if 1. else b'' or 'a' if .5 else - 1")
+    == "x=1 .real if 1. else b''or'a'if.5 else-1"
+  expect compact("x = '' 'a' \"\" 'b' r'' ''") == "x='' 'a'\"\"'b'r'' ''"
+  expect compact("पानी = not  पानी") == "पानी=not पानी"
+}
+
+test "strings keep their own spacing" {
+  expect compact("if x:\n    y = '''a\n\n    # b'''  \\\n  + 'c'")
+    == "if x:y='''a\n\n    # b'''+'c'"
+}
+
+test "other encodings and line endings become UTF-8 and LF" {
+  expect compact(concat(["# coding: latin-1\nx = '", [0xe9], "'\n"])) == "x='é'"
+  expect compact(concat(["#!py coding: latin-1\n'", [0xe9], "'"])) == "#!py coding: utf-8\n'é'"
+  expect compact("\u{feff}x = '''a\r\nb'''\r\ny = 1\r") == "x='''a\nb''';y=1"
+}
+
+test "what Python can't compile is refused" {
+  expect compact("x = 1\ny = (") fails InvalidScript { line: 2, .. }
+  expect compact("return 1") fails InvalidScript { line: 1, message: "'return' outside function" }
+  expect compact([0xff]) fails InvalidScript { .. }
+  expect compact([0]) fails InvalidScript { .. }
+  expect compact("# coding: hex\n") fails InvalidScript { .. }
+  expect compact("x = 1" + " + 1".repeat(100_000)) fails InvalidScript { .. }
+}

@@ -1,0 +1,36 @@
+"""The Python side of python.stet."""
+import sys
+import warnings
+
+from reader.source import Source, decode
+from stet import InvalidScript, Script, Statement, Token
+
+# Tokens and symbol tables both differ in 3.12, and the reader follows 3.11's.
+if sys.version_info[:2] != (3, 11):
+    raise RuntimeError("this program has to be built with Python 3.11")
+
+# A script's warnings are for its author, and would be repeated each time that it's parsed.
+warnings.simplefilter("ignore")
+
+
+def read(raw):
+    source = Source(valid_text(raw))
+    statements = [
+        Statement(each.depth, each.is_simple, [Token(token.text) for token in each.tokens])
+        for each in source.statements
+    ]
+    return Script(statements, source.comment_bytes)
+
+
+def valid_text(raw):
+    """Decodes a script, and compiles it without running it, to find the errors that parsing can't."""
+    try:
+        text = decode(raw)
+        compile(text, "script", "exec", dont_inherit=True)
+    except SyntaxError as error:
+        raise InvalidScript(error.lineno or None, error.msg) from None
+    except (ValueError, LookupError) as error:
+        raise InvalidScript(None, str(error)) from None
+    except (RecursionError, MemoryError):
+        raise InvalidScript(None, "it's nested too deeply for Python to compile") from None
+    return text

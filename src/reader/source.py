@@ -1,0 +1,118 @@
+"""Splits a script into statements and tokens. Positions are offsets in its UTF-8 bytes."""
+import ast
+import importlib.util
+import re
+import tokenize
+from itertools import accumulate
+from typing import NamedTuple
+
+ENCODING_DECLARATION = re.compile(r"(coding[:=][ \t]*)[-\w.]+", re.ASCII)
+EMPTY_STRING = re.compile(r"""[A-Za-z]*(""|'')""")
+
+
+class Token(NamedTuple):
+    type: int
+    start: int
+    end: int
+    text: str
+
+
+class Statement(NamedTuple):
+    depth: int
+    is_simple: bool
+    tokens: list[Token]
+
+
+def decode(raw):
+    """Honors a declared encoding and converts line endings, as Python does when it runs a file."""
+    return importlib.util.decode_source(raw)
+
+
+class Source:
+    def __init__(self, text):
+        self.data = text.encode()
+        self.line_starts = line_starts(self.data)
+        self.tree = ast.parse(text)
+
+        tokens = list(scan(self.data))
+        shebang = []
+        if text.startswith("#!"):
+            # It looks like a comment, but chooses the interpreter. The output is always UTF-8.
+            line = tokens.pop(0)
+            line = line._replace(text=ENCODING_DECLARATION.sub(r"\1utf-8", line.text))
+            shebang = [Statement(0, False, [line])]
+
+        comments = [token for token in tokens if token.type == tokenize.COMMENT]
+        self.comment_bytes = sum(token.end - token.start for token in comments)
+        code = [token for token in tokens if token.type != tokenize.COMMENT]
+        self.statements = shebang + self.split(keep_strings_apart(code))
+
+    def start(self, node):
+        return self.line_starts[node.lineno - 1] + node.col_offset
+
+    def split(self, tokens):
+        depths = self.simple_statement_depths()
+        groups = [[]]
+        for token in tokens:
+            if token.type == tokenize.NEWLINE or token.text == ";":
+                groups.append([])
+            elif token.start in depths:
+                groups.append([token])
+            else:
+                groups[-1].append(token)
+
+        # Heads such as `else:` have no node, so work backward from the statements in their blocks.
+        statements, depth = [], 0
+        for group in filter(None, reversed(groups)):
+            is_simple = group[0].start in depths
+            if is_simple:
+                depth = depths[group[0].start]
+            elif group[0].text != "@":
+                depth -= 1
+            statements.append(Statement(depth, is_simple, group))
+        return statements[::-1]
+
+    def simple_statement_depths(self):
+        """Maps the start of each simple statement to the number of blocks around it."""
+        depths = {}
+        pending = [(statement, 0) for statement in self.tree.body]
+        while pending:
+            node, depth = pending.pop()
+            if not hasattr(node, "body") and not isinstance(node, ast.Match):
+                depths[self.start(node)] = depth
+            for child in ast.iter_child_nodes(node):
+                # These line up with the statement that they belong to.
+                if isinstance(child, ast.ExceptHandler) or self.is_elif(child):
+                    pending.append((child, depth))
+                elif isinstance(child, (ast.stmt, ast.match_case)):
+                    pending.append((child, depth + 1))
+        return depths
+
+    def is_elif(self, node):
+        return isinstance(node, ast.If) and self.data.startswith(b"elif", self.start(node))
+
+
+def line_starts(data):
+    return [0, *accumulate(len(line) + 1 for line in data.split(b"\n"))]
+
+
+def scan(data):
+    # The tokenize module is stricter than the compiler about names and indentation, so it gets a
+    # copy with no indentation, in which each byte outside ASCII is an underscore.
+    lines = re.sub(rb"[\x80-\xff]", b"_", data).decode().split("\n")
+    stripped = [line.lstrip(" \t\f") + "\n" for line in lines]
+    starts = [end - len(line) for end, line in zip(line_starts(data)[1:], stripped)]
+
+    for token in tokenize.generate_tokens(iter(stripped).__next__):
+        if token.type not in (tokenize.NL, tokenize.ENDMARKER):
+            start, end = (starts[row - 1] + column for row, column in (token.start, token.end))
+            yield Token(token.type, start, end, data[start:end].decode())
+
+
+def keep_strings_apart(tokens):
+    """Leaves a space after an empty string, where the next one's quote would make three in a row."""
+    for token, following in zip(tokens, tokens[1:]):
+        if following.text.startswith(token.text[-1:]) and EMPTY_STRING.fullmatch(token.text):
+            token = token._replace(text=token.text + " ")
+        yield token
+    yield from tokens[-1:]
