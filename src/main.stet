@@ -1,18 +1,91 @@
-// shrink SCRIPT
+// shrink SCRIPT... --out FOLDER
 import cli
 import io
-import ./layout
-import ./python { Python }
+import system
+import ./python { InvalidScript }
+import ./report { Output }
+import ./shrink
 
-// Prints a Python script without its comments and spare spaces.
-data Options { script: cli.File }
+// Shrinks Python scripts, and prints the bytes that each step saved.
+data Options {
+  scripts: Scripts,
+  out: cli.File,  // where the shrunk scripts go
+}
 
-Options is cli.Cli { script as "SCRIPT" }
+type Scripts = List<cli.File> where it.size > 0
+
+Options is cli.Cli { scripts as "SCRIPT", out as "-o --out FOLDER" }
+
+// An output would take the place of something that the user needs.
+type Clash = same_name(Text) | is_an_input(Text)
+
+fn file_name(script: cli.File) -> Text {
+  (whole, last) = script.text().cut_last('/')
+  last else whole
+}
+
+// Reports each script that can't be shrunk, and returns none if there were any.
+fn shrink_all(scripts: [cli.File]) -> List<Output>? {
+  var outputs = List<Output>()
+  for script in scripts {
+    shrunk = shrink.shrink(io.read(script.path())) catch e {
+      complain(match e {
+        io.Error(error) => "{error.unquoted()}"
+        InvalidScript { line: some(line), message } => "{script.text()}:{line}: {message}"
+        InvalidScript { line: none, message } => "{script.text()}: {message}"
+      })
+
+      continue
+    }
+
+    outputs.push(Output { name: file_name(script), shrunk })
+  }
+
+  if outputs.size == scripts.size { outputs } else { none }
+}
+
+// Inputs are compared by identity, since a link or another spelling can lead to the same file.
+fn refuse_clashes(names: [Text], folder: Path, scripts: [cli.File]) {
+  var inputs = Set<(Int, Int)>(), seen = Set<Text>()
+  for script in scripts {
+    if io.stat(script.path()) is some(stat) { inputs.add((stat.device, stat.inode)) }
+  }
+
+  for name in names {
+    if seen.has(name) { fail Clash.same_name(name) }
+    seen.add(name)
+    if io.stat("{folder}/{name}") is some(stat) and inputs.has((stat.device, stat.inode)) {
+      fail Clash.is_an_input(name)
+    }
+  }
+}
+
+fn save(outputs: [Output], folder: Path, scripts: [cli.File]) {
+  // The folder comes first, because a path such as new/.. leads nowhere until it's made.
+  io.make_folders(folder)
+  refuse_clashes(outputs.map(output => output.name), folder, scripts)
+  for output in outputs { io.save("{folder}/{output.name}", output.shrunk.bytes) }
+}
+
+fn complain(message: Str) { Log.line("shrink: {system.unquoted_line(message)}") }
 
 fn main() -> u8 {
   options = cli.read<Options>("shrink") catch e { return cli.report(e) }
-  source = io.read(options.script.path()) catch e { return io.report(1, "shrink: {e}") }
-  script = Python.read(source) catch e { return io.report(1, "shrink: {e.message}") }
-  Console.print(layout.write(script.statements))
+  outputs = shrink_all(options.scripts) else return 1
+  save(outputs, options.out.path(), options.scripts) catch e {
+    (code, message): (u8, Text) = match e {
+      Clash(:same_name(name)) => (2, "two outputs would be named {name}")
+      Clash(:is_an_input(name)) => (2, "{name} would overwrite an input, so choose another --out")
+      io.Error(error) => (3, "{error.unquoted()}")
+    }
+
+    complain(message)
+    return code
+  }
+
+  io.write_stdout(report.savings(outputs)) catch e {
+    return io.report(3, "shrink: the report was lost: {e}")
+  }
+
   0
 }

@@ -1,8 +1,66 @@
 // These tests run the real main on a simulated machine.
-import server/scenarios { CommandResult, run_command }
+import server/scenarios { CommandResult, check_all_or_nothing, read_file, run_command, write_file }
 
-test "a script is printed without its comments" with scenarios {
-  scenarios.run(main, autostart: false, files: [("a.py", "x = 1  # one\n")], () => {
-    expect run_command("a.py") == CommandResult { stdout: "x=1\n" }
+const gate = "x = 1  # one\n"
+
+fn with_scripts(scene: fn()) {
+  files: [(Str, [u8])] = [("gate.py", gate), ("posts/lake.py", "if x:\n    y()\n")]
+  scenarios.run(main, autostart: false, files: files, scene)
+}
+
+test "scripts are saved in the folder, and the savings are printed" with scenarios {
+  with_scripts(() => {
+    stdout = """
+      script   before  comments  spacing  after
+      gate.py      13         5        5      3
+      lake.py      14         0        6      8
+      total        27         5       11     11
+
+      """
+    expect run_command("gate.py posts/lake.py --out small") == CommandResult { stdout }
+    expect read_file("small/gate.py") == "x=1" and read_file("small/lake.py") == "if x:y()"
   })
+}
+
+test "every bad script is reported, and nothing is written" with scenarios {
+  with_scripts(() => {
+    write_file("bad.py", "x = 1\nreturn\n")
+    stderr =
+      "shrink: bad.py:2: 'return' outside function\nshrink: gone.py: no such file or folder\n"
+    expect run_command("gate.py bad.py gone.py -o small") == CommandResult { exit_code: 1, stderr }
+    expect read_file("small/gate.py") is none
+  })
+}
+
+test "an original is never overwritten" with scenarios {
+  with_scripts(() => {
+    stderr = "shrink: gate.py would overwrite an input, so choose another --out\n"
+    expect run_command("posts/lake.py gate.py -o {each(".", "posts/..")}")
+      == CommandResult { exit_code: 2, stderr }
+    expect read_file("gate.py") == gate and read_file("lake.py") is none
+  })
+}
+
+test "two scripts with one name are refused" with scenarios {
+  with_scripts(() => {
+    write_file("lake.py", "")
+    expect run_command("lake.py posts/lake.py -o small")
+      == CommandResult { exit_code: 2, stderr: "shrink: two outputs would be named lake.py\n" }
+  })
+}
+
+test "a folder that can't be made is reported" with scenarios {
+  with_scripts(() => {
+    expect run_command("posts/lake.py -o gate.py").exit_code == 3
+  })
+}
+
+test "scripts and a folder are both required" with scenarios {
+  with_scripts(() => {
+    expect run_command(each("gate.py", "-o small")).exit_code == 2
+  })
+}
+
+test "a crash or a failing disk never leaves part of a script" with scenarios {
+  with_scripts(() => check_all_or_nothing("gate.py -o small"))
 }

@@ -1,0 +1,42 @@
+// The tables that go with the shrunk scripts.
+import unicode
+import ./shrink { Shrunk }
+
+pub data Output { name: Text, shrunk: Shrunk }
+
+table Column {
+  before
+  comments
+  spacing
+  after
+}
+
+fn Column.bytes(self, shrunk: Shrunk) -> Int {
+  match self {
+    :before => shrunk.original_size
+    :comments => shrunk.savings.comments
+    :spacing => shrunk.savings.spacing
+    :after => shrunk.bytes.size
+  }
+}
+
+// Has a row for each script, with its size before and after, and the bytes that each step saved.
+pub fn savings(outputs: [Output]) -> Text {
+  var rows: List<List<Text>> = [row("script", column => column.name)]
+  for output in outputs {
+    rows.push(row(output.name, column => "{column.bytes(output.shrunk)}"))
+  }
+
+  if outputs.size > 1 {
+    rows.push(row("total", column => "{outputs.sum(output => column.bytes(output.shrunk))}"))
+  }
+
+  alignments = [unicode.Align.left] + Column.all.map(_ => unicode.Align.right)
+  unicode.format_table(rows, alignments)
+}
+
+fn row(label: Str, cell: fn(Column) -> Text) -> List<Text> {
+  var cells: List<Text> = [label]
+  for column in Column.all { cells.push(cell(column)) }
+  cells
+}

@@ -1,0 +1,33 @@
+// Takes one script through the steps, and counts what each of them saves.
+import ./layout
+import ./python { Python }
+
+pub data Savings { comments: Int = 0, spacing: Int = 0 }
+
+pub type Shrunk {
+  pub readonly original_size: Size,
+  pub readonly bytes: List<u8>,
+  pub readonly savings: Savings,
+}
+  // The output is never longer than the input, and the savings add up to the difference.
+  claim @bytes.size <= @original_size
+  claim @savings.comments + @savings.spacing == @original_size - @bytes.size
+
+pub fn shrink(source: [u8]) -> Shrunk {
+  claim if succeeds { result.original_size == source.size }
+
+  script = Python.read(source)
+  text = layout.write(script.statements)
+
+  // A script can grow by being converted to UTF-8, or by gaining the space in `1if`.
+  if text.size >= source.size {
+    return Shrunk { original_size: source.size, bytes: source, savings: Savings {} }
+  }
+
+  savings = Savings {
+    comments: script.comment_bytes,
+    spacing: source.size - script.comment_bytes - text.size,
+  }
+
+  Shrunk { original_size: source.size, bytes: text.into_bytes(), savings }
+}

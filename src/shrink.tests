@@ -1,0 +1,13 @@
+test "each step's savings are counted" {
+  shrunk = shrink("x = 1  # one\n")
+  expect shrunk.bytes == "x=1".bytes
+  expect shrunk.savings == Savings { comments: 5, spacing: 5 }
+}
+
+test "a script that wouldn't get shorter is kept as it is" {
+  latin_1 = concat(["#coding:l1\nx='", List.filled(40, u8(0xe9)), "'"])
+  for source in [latin_1, concat(["x=1if y else 2"]), concat([""])] {
+    shrunk = shrink(source)
+    expect shrunk.bytes == source and shrunk.savings == Savings {}
+  }
+}
