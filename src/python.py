@@ -1,9 +1,11 @@
 """The Python side of python.stet."""
+import ast
 import sys
 import warnings
 
+from reader.scopes import FUNCTIONS, Scopes
 from reader.source import Source, decode
-from stet import InvalidScript, Script, Statement, Token
+from stet import InvalidScript, Scope, ScopeKind, Script, Statement, Token, Variable
 
 # Tokens and symbol tables both differ in 3.12, and the reader follows 3.11's.
 if sys.version_info[:2] != (3, 11):
@@ -14,12 +16,32 @@ warnings.simplefilter("ignore")
 
 
 def read(raw):
-    source = Source(valid_text(raw))
+    text = valid_text(raw)
+    source = Source(text)
+    scopes = Scopes(source.tree, text)
     statements = [
         Statement(each.depth, each.is_simple, [Token(token.text) for token in each.tokens])
         for each in source.statements
     ]
-    return Script(statements, source.comment_bytes)
+    return Script(
+        statements=statements,
+        scopes=[describe_scope(scope) for scope in scopes.all],
+        variables=[
+            Variable(variable.name, variable.home.index, sorted({each.scope.index for each in mentions}))
+            for variable, mentions in scopes.mentions.items()
+        ],
+        comment_bytes=source.comment_bytes,
+    )
+
+
+def describe_scope(scope):
+    if scope.parent is None:
+        return Scope(ScopeKind.module, "<module>", 1, None)
+    if isinstance(scope.node, (ast.ClassDef, *FUNCTIONS)):
+        kind, name = ScopeKind("class" if scope.is_class else "function"), scope.node.name
+    else:
+        kind, name = ScopeKind.expression, f"<{scope.table.get_name()}>"
+    return Scope(kind, name, scope.node.lineno, scope.parent.index)
 
 
 def valid_text(raw):

@@ -7,8 +7,18 @@ pub data Token { text: Text } where text.size > 0
 // a block, a decorator or a `#!` line.
 pub data Statement { depth: Size, is_simple: Bool, tokens: List<Token> }
 
+// An expression is a lambda or a comprehension, which has local variables but no statements.
+pub type ScopeKind = module | class | function | expression
+
+pub data Scope { kind: ScopeKind, name: Text, line: Size, parent: Size? }
+
+// `home` and `mentioned_in` are positions in the script's scopes. A builtin's home is the module.
+pub data Variable { spelling: Text, home: Size, mentioned_in: List<Size> }
+
 pub data Script {
   statements: List<Statement>,
+  scopes: List<Scope>,  // the module is first, and each scope comes after its parent
+  variables: List<Variable>,
   comment_bytes: Size,  // the size of the comments, which the statements leave out
 }
 
