@@ -3,6 +3,7 @@ import ast
 import sys
 import warnings
 
+from reader.inspection import Inspection
 from reader.scopes import FUNCTIONS, Scopes
 from reader.source import Source, decode
 from stet import InvalidScript, Scope, ScopeKind, Script, Statement, Token, Variable
@@ -19,29 +20,31 @@ def read(raw):
     text = valid_text(raw)
     source = Source(text)
     scopes = Scopes(source.tree, text)
+    inspection = Inspection(scopes)
     statements = [
         Statement(each.depth, each.is_simple, [Token(token.text) for token in each.tokens])
         for each in source.statements
     ]
     return Script(
         statements=statements,
-        scopes=[describe_scope(scope) for scope in scopes.all],
+        scopes=[describe_scope(scope, scope in inspection.inspecting) for scope in scopes.all],
         variables=[
             Variable(variable.name, variable.home.index, sorted({each.scope.index for each in mentions}))
             for variable, mentions in scopes.mentions.items()
         ],
+        globals_are_open=inspection.globals_are_open,
         comment_bytes=source.comment_bytes,
     )
 
 
-def describe_scope(scope):
+def describe_scope(scope, is_inspected):
     if scope.parent is None:
-        return Scope(ScopeKind.module, "<module>", 1, None)
+        return Scope(ScopeKind.module, "<module>", 1, None, is_inspected)
     if isinstance(scope.node, (ast.ClassDef, *FUNCTIONS)):
         kind, name = ScopeKind("class" if scope.is_class else "function"), scope.node.name
     else:
         kind, name = ScopeKind.expression, f"<{scope.table.get_name()}>"
-    return Scope(kind, name, scope.node.lineno, scope.parent.index)
+    return Scope(kind, name, scope.node.lineno, scope.parent.index, is_inspected)
 
 
 def valid_text(raw):

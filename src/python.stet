@@ -10,7 +10,13 @@ pub data Statement { depth: Size, is_simple: Bool, tokens: List<Token> }
 // An expression is a lambda or a comprehension, which has local variables but no statements.
 pub type ScopeKind = module | class | function | expression
 
-pub data Scope { kind: ScopeKind, name: Text, line: Size, parent: Size? }
+pub data Scope {
+  kind: ScopeKind,
+  name: Text,
+  line: Size,
+  parent: Size?,
+  is_inspected: Bool = false,  // something such as locals() or eval() can see its variables by name
+}
 
 // `home` and `mentioned_in` are positions in the script's scopes. A builtin's home is the module.
 pub data Variable { spelling: Text, home: Size, mentioned_in: List<Size> }
@@ -19,7 +25,8 @@ pub data Script {
   statements: List<Statement>,
   scopes: List<Scope>,  // the module is first, and each scope comes after its parent
   variables: List<Variable>,
-  comment_bytes: Size,  // the size of the comments, which the statements leave out
+  globals_are_open: Bool,  // something such as globals() or `import *` can list or set any global
+  comment_bytes: Size,     // the size of the comments, which the statements leave out
 }
 
 pub data InvalidScript { line: Size?, message: Text }

@@ -44,3 +44,36 @@ test "annotations that are only text mention nothing" {
 test "a tree may be deeper than Python's stack" {
   expect variables_in("x" + " + x".repeat(2000)) == "0.x[0]"
 }
+
+// Returns the names of the scopes that are inspected, when f evaluates the expression.
+fn inspected(expression: Str, setup: Str = "") -> Text {
+  scopes = Python.read("{setup}\ndef f(x): return {expression}\ndef g(y): pass").scopes
+  scopes.filter(scope => scope.is_inspected).map(scope => scope.name).join(" ")
+}
+
+test "a function that looks at its own variables is found" {
+  expect inspected(each("locals()", "vars()", "dir()", "vars(*x)", "eval(x)", "exec(x)")) == "f"
+  expect inspected("b.locals()", "import builtins as b") == "f"
+  expect inspected("peek()", "from builtins import locals as peek") == "f"
+  expect inspected("sys._getframe().f_locals", "import sys") == "f"
+  expect inspected("currentframe()", "from inspect import *") == "f"
+  expect inspected("[eval(name) for name in x]") == "f <listcomp>"
+}
+
+test "look-alikes don't count" {
+  expect inspected(each("vars(x)", "dir(x)", "x.eval()", "x.signature", "lambda dir: dir()")) == ""
+  expect inspected("dir", "dir = 'north'") == ""
+}
+
+test "where there's no telling whose variables are seen, every scope counts" {
+  expression = each("map(eval, x)", "x.f_back.f_locals", "getattr(x, 'f_locals')", "signature(x)")
+  expect inspected(expression, "from inspect import signature") == "<module> f g"
+  expect inspected("peek()", "peek = locals") == "<module> f g"
+  expect inspected("sys._getframe(1).f_locals", "import sys") == "<module> f g"
+}
+
+test "code that can list or set any global is found" {
+  source = each("globals()", "dir()", "from m import *", "def f(): eval('x')", "f.__globals__")
+  expect Python.read(source).globals_are_open
+  expect not Python.read("def f(x): return locals(), dir(x)").globals_are_open
+}
