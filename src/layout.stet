@@ -6,11 +6,9 @@ pub fn write(statements: [Statement]) -> Text {
   for at, statement in statements {
     if at > 0 { text.add(separator(statements[at - 1], statements[at..])) }
     for position, token in statement.tokens {
-      if position > 0 and needs_space(statement.tokens[position - 1].text, token.text) {
-        text.push(' ')
-      }
+      if position > 0 and needs_space(statement.tokens[position - 1], token) { text.push(' ') }
 
-      text.add(token.text)
+      text.add(token)
     }
   }
 

@@ -2,11 +2,14 @@
 import ast
 import sys
 import warnings
+from itertools import chain
 
+from reader.exposure import Exposures
 from reader.inspection import Inspection
+from reader.places import cut, span_of
 from reader.scopes import FUNCTIONS, Scopes
 from reader.source import Source, decode
-from stet import InvalidScript, Scope, ScopeKind, Script, Statement, Token, Variable
+from stet import Exposure, InvalidScript, Place, Scope, ScopeKind, Script, Statement, Variable
 
 # Tokens and symbol tables both differ in 3.12, and the reader follows 3.11's.
 if sys.version_info[:2] != (3, 11):
@@ -17,19 +20,32 @@ warnings.simplefilter("ignore")
 
 
 def read(raw):
-    text = valid_text(raw)
-    source = Source(text)
-    scopes = Scopes(source.tree, text)
+    source = Source(valid_text(raw))
+    scopes = Scopes(source.tree, source.parsed_text)
     inspection = Inspection(scopes)
-    statements = [
-        Statement(each.depth, each.is_simple, [Token(token.text) for token in each.tokens])
-        for each in source.statements
-    ]
+    exposures = Exposures(source, scopes)
+
+    exposure = {variable: exposures.of(variable) for variable in scopes.mentions}
+    spans = {
+        variable: [span_of(each, source) for each in mentions if exposure[variable] != Exposure.visible]
+        for variable, mentions in scopes.mentions.items()
+    }
+    tokens, places = cut(source, chain(*spans.values()))
+
     return Script(
-        statements=statements,
-        scopes=[describe_scope(scope, scope in inspection.inspecting) for scope in scopes.all],
+        statements=[
+            Statement(statement.depth, statement.is_simple, texts)
+            for statement, texts in zip(source.statements, tokens)
+        ],
+        scopes=[describe_scope(scope, source, scope in inspection.inspecting) for scope in scopes.all],
         variables=[
-            Variable(variable.name, variable.home.index, sorted({each.scope.index for each in mentions}))
+            Variable(
+                spelling=variable.name,
+                home=variable.home.index,
+                mentioned_in=sorted({each.scope.index for each in mentions}),
+                exposure=exposure[variable],
+                places=[Place(*places[span]) for span in spans[variable]],
+            )
             for variable, mentions in scopes.mentions.items()
         ],
         globals_are_open=inspection.globals_are_open,
@@ -37,14 +53,14 @@ def read(raw):
     )
 
 
-def describe_scope(scope, is_inspected):
+def describe_scope(scope, source, is_inspected):
     if scope.parent is None:
         return Scope(ScopeKind.module, "<module>", 1, None, is_inspected)
     if isinstance(scope.node, (ast.ClassDef, *FUNCTIONS)):
         kind, name = ScopeKind("class" if scope.is_class else "function"), scope.node.name
     else:
         kind, name = ScopeKind.expression, f"<{scope.table.get_name()}>"
-    return Scope(kind, name, scope.node.lineno, scope.parent.index, is_inspected)
+    return Scope(kind, name, source.line(scope.node), scope.parent.index, is_inspected)
 
 
 def valid_text(raw):

@@ -1,7 +1,8 @@
 // What Python's own parser knows about a script. python.py answers the port, with the modules in
 // reader/. They report facts, and leave it to Stet to decide what to change.
 
-pub data Token { text: Text } where text.size > 0
+// An f-string is cut into several tokens, so that each name inside it has its own.
+pub type Token = Text where it.size > 0
 
 // A simple statement, such as `x = 1`, or else something that needs a line of its own: the head of
 // a block, a decorator or a `#!` line.
@@ -18,8 +19,19 @@ pub data Scope {
   is_inspected: Bool = false,  // something such as locals() or eval() can see its variables by name
 }
 
+pub data Place { statement: Size, token: Size }
+
+// Whether a variable's spelling can matter to the running script, apart from inspection.
+pub type Exposure = hidden | visible
+
 // `home` and `mentioned_in` are positions in the script's scopes. A builtin's home is the module.
-pub data Variable { spelling: Text, home: Size, mentioned_in: List<Size> }
+pub data Variable {
+  spelling: Text,
+  home: Size,
+  mentioned_in: List<Size>,
+  exposure: Exposure,
+  places: List<Place>,  // empty if it's visible
+}
 
 pub data Script {
   statements: List<Statement>,

@@ -8,6 +8,7 @@ table Column {
   before
   comments
   spacing
+  names
   after
 }
 
@@ -16,6 +17,7 @@ fn Column.bytes(self, shrunk: Shrunk) -> Int {
     :before => shrunk.original_size
     :comments => shrunk.savings.comments
     :spacing => shrunk.savings.spacing
+    :names => shrunk.savings.names
     :after => shrunk.bytes.size
   }
 }

@@ -1,8 +1,9 @@
 // Takes one script through the steps, and counts what each of them saves.
 import ./layout
 import ./python { Python }
+import ./rename
 
-pub data Savings { comments: Int = 0, spacing: Int = 0 }
+pub data Savings { comments: Int = 0, spacing: Int = 0, names: Int = 0 }
 
 pub type Shrunk {
   pub readonly original_size: Size,
@@ -11,13 +12,14 @@ pub type Shrunk {
 }
   // The output is never longer than the input, and the savings add up to the difference.
   claim @bytes.size <= @original_size
-  claim @savings.comments + @savings.spacing == @original_size - @bytes.size
+  claim @savings.comments + @savings.spacing + @savings.names == @original_size - @bytes.size
 
 pub fn shrink(source: [u8]) -> Shrunk {
   claim if succeeds { result.original_size == source.size }
 
   script = Python.read(source)
-  text = layout.write(script.statements)
+  compact = layout.write(script.statements)
+  text = layout.write(rename.renamed(script, rename.choose_names(script)))
 
   // A script can grow by being converted to UTF-8, or by gaining the space in `1if`.
   if text.size >= source.size {
@@ -26,7 +28,8 @@ pub fn shrink(source: [u8]) -> Shrunk {
 
   savings = Savings {
     comments: script.comment_bytes,
-    spacing: source.size - script.comment_bytes - text.size,
+    spacing: source.size - script.comment_bytes - compact.size,
+    names: compact.size - text.size,
   }
 
   Shrunk { original_size: source.size, bytes: text.into_bytes(), savings }

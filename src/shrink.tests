@@ -1,7 +1,7 @@
 test "each step's savings are counted" {
-  shrunk = shrink("x = 1  # one\n")
-  expect shrunk.bytes == "x=1".bytes
-  expect shrunk.savings == Savings { comments: 5, spacing: 5 }
+  shrunk = shrink("def f():\n    miles = 1  # one\n")
+  expect shrunk.bytes == "def f():a=1".bytes
+  expect shrunk.savings == Savings { comments: 5, spacing: 10, names: 4 }
 }
 
 test "a script that wouldn't get shorter is kept as it is" {

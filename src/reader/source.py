@@ -3,11 +3,13 @@ import ast
 import importlib.util
 import re
 import tokenize
+from bisect import bisect_left, bisect_right
 from itertools import accumulate
 from typing import NamedTuple
 
 ENCODING_DECLARATION = re.compile(r"(coding[:=][ \t]*)[-\w.]+", re.ASCII)
 EMPTY_STRING = re.compile(r"""[A-Za-z]*(""|'')""")
+F_STRING_START = re.compile(r"""r?fr?["']""", re.IGNORECASE)
 
 
 class Token(NamedTuple):
@@ -32,9 +34,12 @@ class Source:
     def __init__(self, text):
         self.data = text.encode()
         self.line_starts = line_starts(self.data)
-        self.tree = ast.parse(text)
-
         tokens = list(scan(self.data))
+
+        parsed = with_flat_f_strings(self.data, tokens)
+        self.parsed_text, self.parsed_line_starts = parsed.decode(), line_starts(parsed)
+        self.tree = ast.parse(self.parsed_text)
+
         shebang = []
         if text.startswith("#!"):
             # It looks like a comment, but chooses the interpreter. The output is always UTF-8.
@@ -45,10 +50,24 @@ class Source:
         comments = [token for token in tokens if token.type == tokenize.COMMENT]
         self.comment_bytes = sum(token.end - token.start for token in comments)
         code = [token for token in tokens if token.type != tokenize.COMMENT]
-        self.statements = shebang + self.split(keep_strings_apart(code))
+        self.tokens = list(keep_strings_apart(code))
+        self.statements = shebang + self.split(self.tokens)
 
     def start(self, node):
-        return self.line_starts[node.lineno - 1] + node.col_offset
+        return self.parsed_line_starts[node.lineno - 1] + node.col_offset
+
+    def end(self, node):
+        return self.parsed_line_starts[node.end_lineno - 1] + node.end_col_offset
+
+    def line(self, node):
+        return bisect_right(self.line_starts, self.start(node))
+
+    def token_from(self, offset, steps, after=None):
+        """Counts from the first token at or past the offset, or from the one that follows `after`."""
+        index = bisect_left(self.tokens, offset, key=lambda token: token.start)
+        while after and self.tokens[index - 1].text != after:
+            index += 1
+        return self.tokens[index + steps]
 
     def split(self, tokens):
         depths = self.simple_statement_depths()
@@ -107,6 +126,15 @@ def scan(data):
         if token.type not in (tokenize.NL, tokenize.ENDMARKER):
             start, end = (starts[row - 1] + column for row, column in (token.start, token.end))
             yield Token(token.type, start, end, data[start:end].decode())
+
+
+def with_flat_f_strings(data, tokens):
+    """Turns line breaks in f-strings into spaces, since ast misplaces the names in such strings."""
+    flat = bytearray(data)
+    for token in tokens:
+        if token.type == tokenize.STRING and F_STRING_START.match(token.text):
+            flat[token.start : token.end] = data[token.start : token.end].replace(b"\n", b" ")
+    return flat
 
 
 def keep_strings_apart(tokens):

@@ -1,0 +1,23 @@
+// What a script's scopes allow: which are left alone, and which of them a variable reaches.
+import ./python { Scope }
+
+// A scope that's inspected is left alone, with all that's inside it. The module is an exception,
+// since seeing the globals doesn't show any function's variables.
+pub fn is_left_alone(scopes: [Scope], id: Size) -> Bool {
+  parent = scopes[id].parent else return false
+  scopes[id].is_inspected or is_left_alone(scopes, parent)
+}
+
+// Returns a variable's home, and each scope that Python looks through on its way there.
+pub fn reach(scopes: [Scope], home: Size, mentioned_in: [Size]) -> List<Size> {
+  var reached = Set.of([home])
+  for start in mentioned_in {
+    var scope = start
+    while scope != home {
+      reached.add(scope)
+      scope = scopes[scope].parent else panic("a variable is only mentioned inside its home")
+    }
+  }
+
+  reached.keys()
+}
