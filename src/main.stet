@@ -4,7 +4,7 @@ import io
 import system
 import ./python { InvalidScript }
 import ./report { Output }
-import ./shrink
+import ./shrink { FailedCheck }
 
 // Shrinks Python scripts, and prints the bytes that each step saved.
 data Options {
@@ -33,6 +33,7 @@ fn shrink_all(scripts: [cli.File]) -> List<Output>? {
         io.Error(error) => "{error.unquoted()}"
         InvalidScript { line: some(line), message } => "{script.text()}:{line}: {message}"
         InvalidScript { line: none, message } => "{script.text()}: {message}"
+        FailedCheck { difference } => "{script.text()}: a bug spoiled the output ({difference})"
       })
 
       continue

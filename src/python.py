@@ -4,6 +4,7 @@ import sys
 import warnings
 from itertools import chain
 
+from reader import compare
 from reader.exposure import Exposures
 from reader.inspection import Inspection
 from reader.places import cut, span_of
@@ -51,6 +52,10 @@ def read(raw):
         globals_are_open=inspection.globals_are_open,
         comment_bytes=source.comment_bytes,
     )
+
+
+def first_difference(original, shrunk):
+    return compare.first_difference(decode(original), shrunk)
 
 
 def describe_scope(scope, source, is_inspected):

@@ -77,3 +77,25 @@ test "code that can list or set any global is found" {
   expect Python.read(source).globals_are_open
   expect not Python.read("def f(x): return locals(), dir(x)").globals_are_open
 }
+
+const original = "def f():\n one = two = 1\n return lambda: one + far.x"
+
+test "the check accepts other names for locals" {
+  expect Python.first_difference(original, "def f():a=b=1;return lambda:a+far.x") is none
+}
+
+test "the check rejects any other change" {
+  shrunk = each(
+    "def f():a=a=1;return lambda:a+far.x",    // two variables are merged
+    "def f():a=b=1;return lambda:b+far.x",    // a use moves to another variable
+    "def f():a=far=1;return lambda:a+far.x",  // a global is captured
+    "def g():a=b=1;return lambda:a+far.x",    // a public name changes
+    "def f():a=b=1;return lambda:a+far.y",    // an attribute changes
+    "def f():a=b=1.;return lambda:a+far.x",   // an equal value has another type
+    "def f():a=b=1;return lambda:a+far.x;pass",
+    "def f():a=b=1\nreturn lambda:a+far.x",
+  )
+
+  expect Python.first_difference(original, shrunk) is not none
+  expect Python.first_difference("x\nimport a as b", "x;import c as b") == "it differs at line 2"
+}

@@ -14,6 +14,9 @@ pub type Shrunk {
   claim @bytes.size <= @original_size
   claim @savings.comments + @savings.spacing + @savings.names == @original_size - @bytes.size
 
+// This is a bug in the shrinker, and not in the script.
+pub data FailedCheck { difference: Text }
+
 pub fn shrink(source: [u8]) -> Shrunk {
   claim if succeeds { result.original_size == source.size }
 
@@ -25,6 +28,8 @@ pub fn shrink(source: [u8]) -> Shrunk {
   if text.size >= source.size {
     return Shrunk { original_size: source.size, bytes: source, savings: Savings {} }
   }
+
+  if Python.first_difference(source, text) is some(difference) { fail FailedCheck { difference } }
 
   savings = Savings {
     comments: script.comment_bytes,

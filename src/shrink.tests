@@ -11,3 +11,8 @@ test "a script that wouldn't get shorter is kept as it is" {
     expect shrunk.bytes == source and shrunk.savings == Savings {}
   }
 }
+
+test "an output that fails its check is refused" {
+  Python.first_difference.answer_next(some("it differs at line 1"))
+  expect shrink("x = 1") fails FailedCheck { difference: "it differs at line 1" }
+}
