@@ -5,7 +5,7 @@ import warnings
 from itertools import chain
 
 from reader import compare
-from reader.exposure import Exposures
+from reader.exposure import Exposures, outside_words
 from reader.inspection import Inspection
 from reader.places import cut, span_of
 from reader.scopes import FUNCTIONS, Scopes
@@ -24,7 +24,7 @@ def read(raw):
     source = Source(valid_text(raw))
     scopes = Scopes(source.tree, source.parsed_text)
     inspection = Inspection(scopes)
-    exposures = Exposures(source, scopes)
+    exposures = Exposures(source, scopes, inspection)
 
     exposure = {variable: exposures.of(variable) for variable in scopes.mentions}
     spans = {
@@ -50,6 +50,7 @@ def read(raw):
             for variable, mentions in scopes.mentions.items()
         ],
         globals_are_open=inspection.globals_are_open,
+        outside_words=outside_words(scopes),
         comment_bytes=source.comment_bytes,
     )
 

@@ -22,7 +22,10 @@ pub data Scope {
 pub data Place { statement: Size, token: Size }
 
 // Whether a variable's spelling can matter to the running script, apart from inspection.
-pub type Exposure = hidden | visible
+pub type Exposure =
+  | hidden
+  | visible
+  | unless_used(Text)  // a parameter that's hidden, unless this is among a script's outside words
 
 // `home` and `mentioned_in` are positions in the script's scopes. A builtin's home is the module.
 pub data Variable {
@@ -38,7 +41,8 @@ pub data Script {
   scopes: List<Scope>,  // the module is first, and each scope comes after its parent
   variables: List<Variable>,
   globals_are_open: Bool,  // something such as globals() or `import *` can list or set any global
-  comment_bytes: Size,     // the size of the comments, which the statements leave out
+  outside_words: List<Text>,  // such as _load in `lib._load` or `"_load"`, and self in `f(self=x)`
+  comment_bytes: Size,  // the size of the comments, which the statements leave out
 }
 
 pub data InvalidScript { line: Size?, message: Text }

@@ -3,7 +3,7 @@ import ./python { Python }
 
 fn short(source: Str) -> Text {
   script = Python.read(source)
-  layout.write(renamed(script, choose_names(script)))
+  layout.write(renamed(script, choose_names(script, Set.of(script.outside_words))))
 }
 
 fn is_unchanged(source: Str) -> Bool { short(source) == source }
@@ -68,4 +68,44 @@ test "a function that inspects its variables is left alone, with the outer ones 
   expect short("def f():seen=unseen=1;return lambda:(eval('seen'),lambda:seen)\ndef g():here=1")
     == "def f():seen=a=1;return lambda:(eval('seen'),lambda:seen)\ndef g():a=1"
   expect short("dir()\ndef f():here=1") == "dir()\ndef f():a=1"
+}
+
+test "a private function's parameters are renamed, except those that are passed by keyword" {
+  expect short("def _f(km,a,*,pace=1):return km*a*pace\n_f(1,a=2)")
+    == "def _f(b,a,*,c=1):return b*a*c\n_f(1,a=2)"
+  expect short("def f():\n def inner(km,pace):pass\n inner(1,pace=2)")
+    == "def f():\n def a(a,pace):pass\n a(1,pace=2)"
+}
+
+test "parameters are kept if a call that's out of sight could pass them by keyword" {
+  expect is_unchanged(
+    each(
+      "def f(km):pass\nf(1)",
+      "def __getattr__(km):pass\n__getattr__(1)",
+      "def _hook(km):pass",
+      "f=lambda km:1",
+      "@cache\ndef _f(km,/):pass\n_f(1)",
+      "class C:\n def _m(km):pass\n _m(1)",
+      "class C:\n def m():\n  global f\n  def f(km):pass\n  f(1)",
+    )
+  )
+
+  use = each("g=_f", "_f(**k)", "_f(a=1)", "me._f(km=1)", "__all__=['_f']", "eval(x)", "globals()")
+  expect is_unchanged("def _f(km):pass\n_f(1);{use}")
+  expect is_unchanged("def f():\n def inner(km):pass\n return lambda:(inner(1),eval(x))")
+}
+
+test "parameters that can't take a keyword are renamed in any function" {
+  expect short("def f(km,/,pace,*rest,**options):return options")
+    == "def f(b,/,pace,*c,**a):return a"
+  expect is_unchanged("def f(km:int,/):pass")
+}
+
+test "a method's self is renamed, unless a keyword could meet it" {
+  expect short("class C:\n @property\n def m(self,km):return self.km")
+    == "class C:\n @property\n def m(a,km):return a.km"
+  expect is_unchanged("class C:\n def m(self):pass\nC.m(self=C())")
+  expect is_unchanged("class C:\n @staticmethod\n def m(cls):pass")
+  expect is_unchanged("class C:\n def m(*,cls):pass")
+  expect short("class C:\n def m(self,**options):pass") == "class C:\n def m(self,**a):pass"
 }

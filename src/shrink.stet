@@ -22,7 +22,8 @@ pub fn shrink(source: [u8]) -> Shrunk {
 
   script = Python.read(source)
   compact = layout.write(script.statements)
-  text = layout.write(rename.renamed(script, rename.choose_names(script)))
+  text =
+    layout.write(rename.renamed(script, rename.choose_names(script, Set.of(script.outside_words))))
 
   // A script can grow by being converted to UTF-8, or by gaining the space in `1if`.
   if text.size >= source.size {

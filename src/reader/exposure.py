@@ -1,16 +1,27 @@
 """Finds the variables whose spelling can matter to the running script."""
 import ast
 import re
+from functools import cache
 
-from reader.scopes import FUNCTIONS
+from reader.scopes import FUNCTIONS, parameters
 from stet import Exposure
 
 ECHO_SIGN = re.compile(rb"[\s)]*=")
+RECEIVERS = {"self", "cls"}
 
 
 class Exposures:
-    def __init__(self, source, scopes):
+    def __init__(self, source, scopes, inspection):
         self.scopes = scopes
+        self.calls = cache(self.calls)  # Every parameter of a function asks for them.
+
+        # Code that isn't in the tree, such as an eval's, may call the functions in these scopes.
+        self.open_scopes = {
+            outer for scope in inspection.inspecting for outer in scope.outward() if outer.parent
+        }
+        if inspection.globals_are_open:
+            self.open_scopes.add(scopes.module)
+
         self.echoed = {
             inner
             for node in scopes.scope_of
@@ -25,11 +36,56 @@ class Exposures:
         # Whoever gets hold of a function can read its __name__.
         if any(isinstance(each.node, FUNCTIONS) for each in mentions) and self.calls(variable) is None:
             return Exposure.visible
+        for mention in mentions:
+            if isinstance(mention.node, ast.arg):
+                return self.of_parameter(mention.node, variable)
         return Exposure.hidden
+
+    def of_parameter(self, parameter, variable):
+        function, args = variable.home.node, variable.home.node.args
+        if not all(map(self.only_binds, getattr(function, "decorator_list", []))):
+            return Exposure.visible
+
+        takes_keyword = parameter in args.args or parameter in args.kwonlyargs
+        # With **options, a new name could take a keyword that was meant for them.
+        if takes_keyword and args.kwarg:
+            return Exposure.visible
+        # An annotation is stored under its parameter's name.
+        if not takes_keyword and parameter.annotation is None:
+            return Exposure.hidden
+        if isinstance(function, ast.Lambda):
+            return Exposure.visible
+
+        if variable.home.parent.is_class:
+            is_receiver = parameter in [*args.posonlyargs, *args.args][:1] and parameter.arg in RECEIVERS
+            is_hidden = is_receiver and parameter.annotation is None
+            return Exposure.unless_used(parameter.arg) if is_hidden else Exposure.visible
+        return self.by_callers(variable.name, function)
+
+    def by_callers(self, name, function):
+        """A parameter is hidden if every call is in sight, and none passes it by keyword."""
+        holder = self.scopes.variable_of(function)
+        calls = self.calls(holder)
+        if not calls or holder.home in self.open_scopes:
+            return Exposure.visible
+
+        # A ** argument, whose keyword is None, may pass anything. So may one that's a mistake today.
+        keywords = {keyword.arg for call in calls for keyword in call.keywords}
+        if name in keywords or not keywords <= {each.arg for each in parameters(function)}:
+            return Exposure.visible
+        if holder.home.is_function:
+            return Exposure.hidden
+        return Exposure.unless_used(holder.name) if is_private(holder.name) else Exposure.visible
+
+    def only_binds(self, decorator):
+        """Any other decorator may read a function's signature, or call it by keyword."""
+        if isinstance(decorator, ast.Attribute):
+            return decorator.attr in ("getter", "setter", "deleter")
+        return isinstance(decorator, ast.Name) and decorator.id in ("property", "classmethod")
 
     def shows_spelling(self, node):
         is_plain_import = isinstance(node, ast.alias) and node.asname is None
-        return is_plain_import or node in self.echoed or isinstance(node, (ast.ClassDef, ast.arg))
+        return is_plain_import or node in self.echoed or isinstance(node, ast.ClassDef)
 
     def calls(self, variable):
         """Returns the calls of a function that's only defined and called, or else None."""
@@ -40,6 +96,23 @@ class Exposures:
             elif not isinstance(mention.node, FUNCTIONS) or mention.node.decorator_list:
                 return None
         return calls
+
+
+def outside_words(scopes):
+    """Returns the words with which a script could get at a private function, or a method's self."""
+    words = set()
+    for node in scopes.scope_of:
+        match node:
+            case ast.Attribute(attr=word) | ast.alias(name=word) | ast.Constant(value=str(word)):
+                if is_private(word):
+                    words.add(word)
+            case ast.keyword(arg=word) if word in RECEIVERS:
+                words.add(word)
+    return sorted(words)
+
+
+def is_private(name):
+    return name.isidentifier() and name.startswith("_") and not name.endswith("__")
 
 
 def is_echoed(value, source):
