@@ -4,7 +4,7 @@ import io
 import system
 import ./python { InvalidScript }
 import ./report { Output }
-import ./shrink { FailedCheck }
+import ./shrink { Original }
 
 // Shrinks Python scripts, and prints the bytes that each step saved.
 data Options {
@@ -24,25 +24,41 @@ fn file_name(script: cli.File) -> Text {
   last else whole
 }
 
-// Reports each script that can't be shrunk, and returns none if there were any.
-fn shrink_all(scripts: [cli.File]) -> List<Output>? {
-  var outputs = List<Output>()
+// Reports each script that can't be read, and returns none if there were any.
+fn read_all(scripts: [cli.File]) -> List<Original>? {
+  var originals = List<Original>()
   for script in scripts {
-    shrunk = shrink.shrink(io.read(script.path())) catch e {
+    original = Original.read(io.read(script.path())) catch e {
       complain(match e {
         io.Error(error) => "{error.unquoted()}"
         InvalidScript { line: some(line), message } => "{script.text()}:{line}: {message}"
         InvalidScript { line: none, message } => "{script.text()}: {message}"
-        FailedCheck { difference } => "{script.text()}: a bug spoiled the output ({difference})"
       })
 
       continue
     }
 
+    originals.push(original)
+  }
+
+  if originals.size == scripts.size { originals } else { none }
+}
+
+// Returns none once it has reported a failure.
+fn shrink_all(scripts: [cli.File]) -> List<Output>? {
+  originals = try read_all(scripts)
+  outside_words = shrink.all_outside_words(originals)
+  var outputs = List<Output>()
+  for at, script in scripts {
+    shrunk = shrink.shrink(originals[at], outside_words) catch e {
+      complain("{script.text()}: a bug in the shrinker spoiled the output, as {e.difference}")
+      return none
+    }
+
     outputs.push(Output { name: file_name(script), shrunk })
   }
 
-  if outputs.size == scripts.size { outputs } else { none }
+  outputs
 }
 
 // Inputs are compared by identity, since a link or another spelling can lead to the same file.

@@ -22,6 +22,21 @@ test "scripts are saved in the folder, and the savings are printed" with scenari
   })
 }
 
+test "a private function that another script uses keeps its parameters" with scenarios {
+  with_scripts(() => {
+    write_file("lib.py", "def _walk(km): pass\n_walk(1)\n")
+    expect run_command("lib.py -o small").exit_code == 0
+    expect read_file("small/lib.py") == "def _walk(a):pass\n_walk(1)"
+
+    write_file(
+      "user.py",
+      each("from lib import _walk as go\ngo(km=1)", "import lib\nlib._walk(km=1)"),
+    )
+    expect run_command("lib.py user.py -o small").exit_code == 0
+    expect read_file("small/lib.py") == "def _walk(km):pass\n_walk(1)"
+  })
+}
+
 test "every bad script is reported, and nothing is written" with scenarios {
   with_scripts(() => {
     write_file("bad.py", "x = 1\nreturn\n")

@@ -1,6 +1,6 @@
 // Takes one script through the steps, and counts what each of them saves.
 import ./layout
-import ./python { Python }
+import ./python { Python, Script }
 import ./rename
 
 pub data Savings { comments: Int = 0, spacing: Int = 0, names: Int = 0 }
@@ -17,13 +17,25 @@ pub type Shrunk {
 // This is a bug in the shrinker, and not in the script.
 pub data FailedCheck { difference: Text }
 
-pub fn shrink(source: [u8]) -> Shrunk {
-  claim if succeeds { result.original_size == source.size }
+pub type Original { pub readonly source: List<u8>, script: Script }
 
-  script = Python.read(source)
+pub fn Original.read(source: [u8]) -> Original {
+  claim if succeeds { result.source == source }
+
+  Original { source, script: Python.read(source) }
+}
+
+// Scripts that are shrunk together may use each other's private functions.
+pub fn all_outside_words(originals: [Original]) -> Set<Text> {
+  Set.of(originals.flat_map(original => original.script.outside_words))
+}
+
+pub fn shrink(original: Original, outside_words: Set<Text>) -> Shrunk {
+  claim if succeeds { result.original_size == original.source.size }
+
+  Original { source, script } = original
   compact = layout.write(script.statements)
-  text =
-    layout.write(rename.renamed(script, rename.choose_names(script, Set.of(script.outside_words))))
+  text = layout.write(rename.renamed(script, rename.choose_names(script, outside_words)))
 
   // A script can grow by being converted to UTF-8, or by gaining the space in `1if`.
   if text.size >= source.size {
