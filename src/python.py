@@ -1,5 +1,4 @@
 """The Python side of python.stet."""
-import ast
 import sys
 import warnings
 from itertools import chain
@@ -7,10 +6,11 @@ from itertools import chain
 from reader import compare
 from reader.exposure import Exposures, outside_words
 from reader.inspection import Inspection
+from reader.literals import poolable_literals, preamble_size
 from reader.places import cut, span_of
 from reader.scopes import FUNCTIONS, Scopes
 from reader.source import Source, decode
-from stet import Exposure, InvalidScript, Place, Scope, ScopeKind, Script, Statement, Variable
+from stet import Exposure, InvalidScript, Literal, LiteralUse, Place, Scope, ScopeKind, Script, Statement, Variable
 
 # Tokens and symbol tables both differ in 3.12, and the reader follows 3.11's.
 if sys.version_info[:2] != (3, 11):
@@ -31,7 +31,11 @@ def read(raw):
         variable: [span_of(each, source) for each in mentions if exposure[variable] != Exposure.visible]
         for variable, mentions in scopes.mentions.items()
     }
-    tokens, places = cut(source, chain(*spans.values()))
+    literals = poolable_literals(scopes)
+    tokens, places = cut(source, chain(*spans.values(), map(source.span, chain(*literals))))
+
+    def describe_use(node):
+        return LiteralUse(Place(*places[source.span(node)]), scopes.scope_of[node].index)
 
     return Script(
         statements=[
@@ -49,6 +53,7 @@ def read(raw):
             )
             for variable, mentions in scopes.mentions.items()
         ],
+        literals=[Literal([describe_use(node) for node in nodes]) for nodes in literals],
         globals_are_open=inspection.globals_are_open,
         outside_words=outside_words(scopes),
         comment_bytes=source.comment_bytes,
@@ -60,13 +65,18 @@ def first_difference(original, shrunk):
 
 
 def describe_scope(scope, source, is_inspected):
+    node = scope.node
     if scope.parent is None:
-        return Scope(ScopeKind.module, "<module>", 1, None, is_inspected)
-    if isinstance(scope.node, (ast.ClassDef, *FUNCTIONS)):
-        kind, name = ScopeKind("class" if scope.is_class else "function"), scope.node.name
+        kind = ScopeKind.module(source.has_shebang + preamble_size(node))
+        return Scope(kind, "<module>", 1, None, is_inspected)
+
+    if isinstance(node, FUNCTIONS):
+        kind, name = ScopeKind.function(source.statement_index(node) + 1 + preamble_size(node)), node.name
+    elif scope.is_class:
+        kind, name = ScopeKind.class_, node.name
     else:
         kind, name = ScopeKind.expression, f"<{scope.table.get_name()}>"
-    return Scope(kind, name, source.line(scope.node), scope.parent.index, is_inspected)
+    return Scope(kind, name, source.line(node), scope.parent.index, is_inspected)
 
 
 def valid_text(raw):

@@ -9,7 +9,9 @@ pub type Token = Text where it.size > 0
 pub data Statement { depth: Size, is_simple: Bool, tokens: List<Token> }
 
 // An expression is a lambda or a comprehension, which has local variables but no statements.
-pub type ScopeKind = module | class | function | expression
+// The number is the statement before which a definition can go: the body's first, unless that's a
+// docstring or a `__future__` import.
+pub type ScopeKind = module(Size) | class | function(Size) | expression
 
 pub data Scope {
   kind: ScopeKind,
@@ -36,10 +38,15 @@ pub data Variable {
   places: List<Place>,  // empty if it's visible
 }
 
+// The places where one value is written, however it's spelled, and a name could stand in for it.
+pub data Literal { uses: List<LiteralUse> }
+pub data LiteralUse { place: Place, scope: Size }
+
 pub data Script {
   statements: List<Statement>,
   scopes: List<Scope>,  // the module is first, and each scope comes after its parent
   variables: List<Variable>,
+  literals: List<Literal>,  // only those that are repeated
   globals_are_open: Bool,  // something such as globals() or `import *` can list or set any global
   outside_words: List<Text>,  // such as _load in `lib._load` or `"_load"`, and self in `f(self=x)`
   comment_bytes: Size,  // the size of the comments, which the statements leave out

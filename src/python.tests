@@ -6,9 +6,9 @@ fn variables_in(source: Str) -> Text {
 
 test "scopes are listed after their parents" {
   expect Python.read("class Post:\n def go(self):\n  return [0 for _ in ()]").scopes == [
-    Scope { kind: :module, name: "<module>", line: 1, parent: none },
+    Scope { kind: :module(0), name: "<module>", line: 1, parent: none },
     Scope { kind: :class, name: "Post", line: 1, parent: 0 },
-    Scope { kind: :function, name: "go", line: 2, parent: 1 },
+    Scope { kind: :function(2), name: "go", line: 2, parent: 1 },
     Scope { kind: :expression, name: "<listcomp>", line: 3, parent: 2 },
   ]
 }
@@ -98,4 +98,37 @@ test "the check rejects any other change" {
 
   expect Python.first_difference(original, shrunk) is not none
   expect Python.first_difference("x\nimport a as b", "x;import c as b") == "it differs at line 2"
+}
+
+// Returns the spellings of each repeated literal.
+fn literals_in(source: Str) -> List<Text> {
+  script = Python.read(source)
+  script.literals.map(literal => {
+    literal.uses
+      .map(use => script.statements[use.place.statement].tokens[use.place.token])
+      .join(" ")
+  })
+}
+
+test "literals are grouped by type and value" {
+  expect literals_in(`x = 'ab', "a"  "b", b'ab', 16, 0x10, 16.0, 1, True, None, None`)
+    == [`'ab' "a""b"`, "16 0x10", "None None"]
+}
+
+test "a literal isn't offered where a name would mean something else" {
+  source = each(
+    "'oak'",
+    "def f(): 'oak'",
+    `y = 'oak' f"{'oak'}"`,
+    "match x:\n case 'oak' | \{'oak': 1}: pass",
+    `y = {100, 200}`,
+    "class C(Base): y = 'oak'",
+  )
+
+  expect literals_in("{source}\nx = 'oak', 100").is_empty()
+}
+
+test "a definition goes after a #! line, a docstring and future imports" {
+  source = "#!py\n'Doc'\nfrom __future__ import division\n@d\nasync def f(): 'Doc'; pass"
+  expect Python.read(source).scopes.map(scope => scope.kind) == [:module(3), :function(6)]
 }

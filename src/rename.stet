@@ -9,7 +9,7 @@ pub fn choose_names(script: Script, outside_words: Set<Text>) -> Names {
 
 fn request(script: Script, variable: Variable, outside_words: Set<Text>) -> Request {
   reach = scopes.reach(script.scopes, variable.home, variable.mentioned_in)
-  is_local = script.scopes[variable.home].kind is :function | :expression
+  is_local = script.scopes[variable.home].kind is :function(_) | :expression
 
   // locals() also shows the outer variables that a function uses, or passes on to an inner one.
   is_inspected = reach.any(scope => scopes.is_left_alone(script.scopes, scope))

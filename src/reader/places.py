@@ -47,7 +47,8 @@ def cut(source, spans):
                 if done < start:
                     texts.append(source.data[done:start].decode())
                 places[span] = (index, len(texts))
-                texts.append(source.data[start:end].decode())
+                is_whole = span == (token.start, token.end)
+                texts.append(token.text if is_whole else source.data[start:end].decode())
                 done = end
             if done == token.start:
                 texts.append(token.text)

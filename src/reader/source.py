@@ -4,7 +4,7 @@ import importlib.util
 import re
 import tokenize
 from bisect import bisect_left, bisect_right
-from itertools import accumulate
+from itertools import accumulate, groupby
 from typing import NamedTuple
 
 ENCODING_DECLARATION = re.compile(r"(coding[:=][ \t]*)[-\w.]+", re.ASCII)
@@ -40,8 +40,8 @@ class Source:
         self.parsed_text, self.parsed_line_starts = parsed.decode(), line_starts(parsed)
         self.tree = ast.parse(self.parsed_text)
 
-        shebang = []
-        if text.startswith("#!"):
+        self.has_shebang, shebang = text.startswith("#!"), []
+        if self.has_shebang:
             # It looks like a comment, but chooses the interpreter. The output is always UTF-8.
             line = tokens.pop(0)
             line = line._replace(text=ENCODING_DECLARATION.sub(r"\1utf-8", line.text))
@@ -50,7 +50,7 @@ class Source:
         comments = [token for token in tokens if token.type == tokenize.COMMENT]
         self.comment_bytes = sum(token.end - token.start for token in comments)
         code = [token for token in tokens if token.type != tokenize.COMMENT]
-        self.tokens = list(keep_strings_apart(code))
+        self.tokens = join_strings(code)
         self.statements = shebang + self.split(self.tokens)
 
     def start(self, node):
@@ -58,6 +58,12 @@ class Source:
 
     def end(self, node):
         return self.parsed_line_starts[node.end_lineno - 1] + node.end_col_offset
+
+    def span(self, node):
+        return self.start(node), self.end(node)
+
+    def statement_index(self, node):
+        return bisect_left(self.statements, self.start(node), key=lambda each: each.tokens[0].start)
 
     def line(self, node):
         return bisect_right(self.line_starts, self.start(node))
@@ -132,9 +138,28 @@ def with_flat_f_strings(data, tokens):
     """Turns line breaks in f-strings into spaces, since ast misplaces the names in such strings."""
     flat = bytearray(data)
     for token in tokens:
-        if token.type == tokenize.STRING and F_STRING_START.match(token.text):
+        if is_f_string(token):
             flat[token.start : token.end] = data[token.start : token.end].replace(b"\n", b" ")
     return flat
+
+
+def is_f_string(token):
+    return token.type == tokenize.STRING and F_STRING_START.match(token.text)
+
+
+def is_plain_string(token):
+    return token.type == tokenize.STRING and not is_f_string(token)
+
+
+def join_strings(tokens):
+    """Makes one token of "a" "b", which is one literal. An f-string stays a token of its own."""
+    joined = []
+    for is_plain, run in groupby(keep_strings_apart(tokens), is_plain_string):
+        run = list(run)
+        if is_plain:
+            run = [run[0]._replace(end=run[-1].end, text="".join(token.text for token in run))]
+        joined += run
+    return joined
 
 
 def keep_strings_apart(tokens):
