@@ -1,5 +1,5 @@
 // Writes statements with as little space as Python allows.
-import ./python { Statement }
+import ./python { Place, Statement }
 
 pub fn write(statements: [Statement]) -> Text {
   var text = ""
@@ -13,6 +13,22 @@ pub fn write(statements: [Statement]) -> Text {
   }
 
   text
+}
+
+// Returns the bytes that `token` would take at a place, with any spaces that it needs there.
+pub fn width(statements: [Statement], place: Place, token: Str) -> Int {
+  tokens = statements[place.statement].tokens
+  space_before = tokens.get(place.token - 1) is some(left) and needs_space(left, token)
+  space_after = tokens.get(place.token + 1) is some(right) and needs_space(token, right)
+  token.size + [space_before, space_after].count(is_needed => is_needed)
+}
+
+// Returns the bytes of separator that a new simple statement would add, just before this one.
+pub fn added_gap(statements: [Statement], at: Size) -> Int {
+  next = statements[at]
+  follows_simple =
+    statements.get(at - 1) is some(previous) and previous.is_simple and previous.depth == next.depth
+  if next.is_simple or follows_simple { ";".size } else { "\n".size + next.depth }
 }
 
 // Returns what goes between `previous` and the first of `rest`.

@@ -11,10 +11,10 @@ fn with_scripts(scene: fn()) {
 test "scripts are saved in the folder, and the savings are printed" with scenarios {
   with_scripts(() => {
     stdout = """
-      script   before  comments  spacing  names  after
-      gate.py      13         5        5      0      3
-      lake.py      14         0        6      0      8
-      total        27         5       11      0     11
+      script   before  comments  spacing  names  literals  after
+      gate.py      13         5        5      0         0      3
+      lake.py      14         0        6      0         0      8
+      total        27         5       11      0         0     11
 
       """
     expect run_command("gate.py posts/lake.py --out small") == CommandResult { stdout }

@@ -32,11 +32,25 @@ pub fn Names.assign(take variables: List<Request>) -> Names {
 
   for id in busiest_first(variables) {
     if variables[id].is_kept { continue }
-    given[id] = shortest_free(taken, "", variables[id].reach)
+    given[id] = first_free(taken, "", variables[id].reach)
     occupy(edit taken, given[id], variables[id].reach)
   }
 
   Names { variables, given, taken }
+}
+
+// Returns the shortest name after the prefix that a new variable could have.
+pub fn Names.shortest_free(self, prefix: Str, reach: [Size]) -> Text {
+  first_free(@taken, prefix, reach)
+}
+
+// Adds a variable that the original doesn't have.
+pub fn Names.add(edit self, name: Str, take reach: List<Size>) {
+  require reach.all(scope => not @taken.has((scope, name)))
+
+  occupy(edit @taken, name, reach)
+  @variables.push(Request { spelling: name, is_kept: false, uses: 0, reach })
+  @given.push(name)
 }
 
 fn busiest_first(variables: [Request]) -> List<Int> {
@@ -47,7 +61,7 @@ fn occupy(edit taken: Set<(Size, Text)>, name: Str, reach: [Size]) {
   for scope in reach { taken.add((scope, name)) }
 }
 
-fn shortest_free(taken: Set<(Size, Text)>, prefix: Str, reach: [Size]) -> Text {
+fn first_free(taken: Set<(Size, Text)>, prefix: Str, reach: [Size]) -> Text {
   var rank = 0
   loop {
     name = "{prefix}{name_at(rank)}"

@@ -57,7 +57,7 @@ pub data InvalidScript { line: Size?, message: Text }
 pub port Python {
   read(source: [u8]) readonly -> Script fails InvalidScript
 
-  // Parses both again, and describes the first difference other than the names of local variables.
-  // The original has to be one that `read` accepts.
+  // Parses both again, and describes the first difference other than the names of local variables
+  // and of pooled literals. The original has to be one that `read` accepts.
   first_difference(original: [u8], shrunk: Str) readonly -> Text?
 }

@@ -132,3 +132,18 @@ test "a definition goes after a #! line, a docstring and future imports" {
   source = "#!py\n'Doc'\nfrom __future__ import division\n@d\nasync def f(): 'Doc'; pass"
   expect Python.read(source).scopes.map(scope => scope.kind) == [:module(3), :function(6)]
 }
+
+test "the check accepts a pool only if it's private, has the same value and captures nothing" {
+  source = "'Doc';g(1,'Doc',_x)"
+  expect Python.first_difference(source, "'Doc';_a=1;_b='Doc';g(_a,_b,_x)") is none
+  shrunk = each(
+    "'Doc';a=1;g(a,'Doc',_x)",
+    "'Doc';_a=True;g(_a,'Doc',_x)",
+    "'Doc';_x=1;g(_x,'Doc',_x)",
+    "'Doc';_a=2;_a=1;g(_a,'Doc',_x)",
+    "'Doc';g(_a,'Doc',_x);_a=1",
+    "_a='Doc';_a;g(1,_a,_x)",
+  )
+
+  expect Python.first_difference(source, shrunk) is not none
+}

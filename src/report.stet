@@ -9,6 +9,7 @@ table Column {
   comments
   spacing
   names
+  literals
   after
 }
 
@@ -18,6 +19,7 @@ fn Column.bytes(self, shrunk: Shrunk) -> Int {
     :comments => shrunk.savings.comments
     :spacing => shrunk.savings.spacing
     :names => shrunk.savings.names
+    :literals => shrunk.savings.literals
     :after => shrunk.bytes.size
   }
 }

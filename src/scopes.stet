@@ -21,3 +21,9 @@ pub fn reach(scopes: [Scope], home: Size, mentioned_in: [Size]) -> List<Size> {
 
   reached.keys()
 }
+
+// Returns the outermost `def` that's around a scope, or is the scope itself.
+pub fn outermost_function(scopes: [Scope], id: Size) -> Size? {
+  parent = try scopes[id].parent
+  outermost_function(scopes, parent) else if scopes[id].kind is :function(_) { id } else { none }
+}

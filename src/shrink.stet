@@ -1,9 +1,10 @@
 // Takes one script through the steps, and counts what each of them saves.
 import ./layout
+import ./pools
 import ./python { Python, Script }
 import ./rename
 
-pub data Savings { comments: Int = 0, spacing: Int = 0, names: Int = 0 }
+pub data Savings { comments: Int = 0, spacing: Int = 0, names: Int = 0, literals: Int = 0 }
 
 pub type Shrunk {
   pub readonly original_size: Size,
@@ -12,7 +13,8 @@ pub type Shrunk {
 }
   // The output is never longer than the input, and the savings add up to the difference.
   claim @bytes.size <= @original_size
-  claim @savings.comments + @savings.spacing + @savings.names == @original_size - @bytes.size
+  claim @savings.comments + @savings.spacing + @savings.names + @savings.literals
+    == @original_size - @bytes.size
 
 // This is a bug in the shrinker, and not in the script.
 pub data FailedCheck { difference: Text }
@@ -35,7 +37,13 @@ pub fn shrink(original: Original, outside_words: Set<Text>) -> Shrunk {
 
   Original { source, script } = original
   compact = layout.write(script.statements)
-  text = layout.write(rename.renamed(script, rename.choose_names(script, outside_words)))
+
+  names = rename.choose_names(script, outside_words)
+  statements = rename.renamed(script, names)
+  renamed = layout.write(statements)
+
+  chosen_pools = pools.choose_pools(script, names)
+  text = layout.write(pools.pooled(script, statements, chosen_pools))
 
   // A script can grow by being converted to UTF-8, or by gaining the space in `1if`.
   if text.size >= source.size {
@@ -47,7 +55,8 @@ pub fn shrink(original: Original, outside_words: Set<Text>) -> Shrunk {
   savings = Savings {
     comments: script.comment_bytes,
     spacing: source.size - script.comment_bytes - compact.size,
-    names: compact.size - text.size,
+    names: compact.size - renamed.size,
+    literals: renamed.size - text.size,
   }
 
   Shrunk { original_size: source.size, bytes: text.into_bytes(), savings }

@@ -4,9 +4,9 @@ fn shrink_alone(source: [u8]) -> Shrunk {
 }
 
 test "each step's savings are counted" {
-  shrunk = shrink_alone("def f():\n    miles = 1  # one\n")
-  expect shrunk.bytes == "def f():a=1".bytes
-  expect shrunk.savings == Savings { comments: 5, spacing: 10, names: 4 }
+  shrunk = shrink_alone("def f():\n    miles = 'pine', 'pine'  # one\n")
+  expect shrunk.bytes == "def f():b='pine';a=b,b".bytes
+  expect shrunk.savings == Savings { comments: 5, spacing: 11, names: 4, literals: 1 }
 }
 
 test "a script that wouldn't get shorter is kept as it is" {

@@ -1,0 +1,107 @@
+// Names a repeated literal once, wherever that saves bytes.
+import ./layout
+import ./names { Names }
+import ./python { LiteralUse, Place, Script, Statement }
+import ./scopes
+
+const module_scope = 0
+
+// A definition such as `a="trail"` at the top of its home, and the uses that it replaces.
+pub data Pool {
+  name: Text,
+  literal: Text,
+  home: Size,
+  uses: List<LiteralUse>,
+  saving: Int,  // in bytes, after paying for the definition
+}
+
+// Holds the pools that have been chosen so far.
+type Planner { script: read Script, names: Names, pools: List<Pool>, homes: Set<Size> }
+
+// The busiest literals go first, and take the shortest names that the variables have left.
+pub fn choose_pools(script: Script, take names: Names) -> List<Pool> {
+  var planner = Planner { script, names, pools: [], homes: Set() }
+  for literal in script.literals.sorted_by(literal => -literal.uses.size) {
+    uses = literal.uses.filter(use => not scopes.is_left_alone(script.scopes, use.scope))
+    for pool in planner.best_pools(uses) { planner.add(pool) }
+  }
+
+  planner.pools
+}
+
+// Weighs one global name against a local name in each function, which is shorter but is defined
+// more often.
+fn Planner.best_pools(self, uses: [LiteralUse]) -> List<Pool> {
+  var locals = List<Pool>()
+  for home, group in uses.group_by(use => scopes.outermost_function(@script.scopes, use.scope)) {
+    if home is some(function) and @paying_pool(function, group) is some(pool) { locals.push(pool) }
+  }
+
+  if @script.globals_are_open { return locals }
+  global = @paying_pool(module_scope, uses) else return locals
+  if global.saving > locals.sum(pool => pool.saving) { [global] } else { locals }
+}
+
+// Returns none if the pool wouldn't make the script shorter.
+fn Planner.paying_pool(self, home: Size, uses: [LiteralUse]) -> Pool? {
+  if uses.size < 2 { return none }
+  statements = @script.statements
+  literal = try uses.map(use => token_at(statements, use.place)).min_by(token => token.size)
+
+  // The underscore keeps a global out of what `from script import *` hands to another script.
+  name = @names.shortest_free(if home == module_scope { "_" } else { "" }, @reach(home, uses))
+
+  saved_at_uses = uses.sum(use => {
+    layout.width(statements, use.place, token_at(statements, use.place))
+      - layout.width(statements, use.place, name)
+  })
+
+  // After another definition, it only takes a semicolon.
+  gap = if @homes.has(home) { 1 } else { layout.added_gap(statements, body_start(@script, home)) }
+  saving = saved_at_uses - (name.size + "=".size + literal.size + gap)
+  if saving > 0 { Pool { name, literal, home, uses, saving } } else { none }
+}
+
+fn Planner.add(edit self, take pool: Pool) {
+  @names.add(pool.name, @reach(pool.home, pool.uses))
+  @homes.add(pool.home)
+  @pools.push(pool)
+}
+
+fn Planner.reach(self, home: Size, uses: [LiteralUse]) -> List<Size> {
+  scopes.reach(@script.scopes, home, uses.map(use => use.scope))
+}
+
+fn token_at(statements: [Statement], place: Place) -> Str {
+  statements[place.statement].tokens[place.token]
+}
+
+fn body_start(script: Script, home: Size) -> Size {
+  match script.scopes[home].kind {
+    :module(start) | :function(start) => start
+    :class | :expression => panic("a pool's home is the module or a function")
+  }
+}
+
+// `statements` are the script's own, though its variables may have been renamed.
+pub fn pooled(script: Script, take statements: List<Statement>, pools: [Pool]) -> List<Statement> {
+  var definitions = Map<Size, List<Statement>>()
+  for pool in pools {
+    for use in pool.uses {
+      statements[use.place.statement].tokens[use.place.token] = pool.name
+    }
+
+    at = body_start(script, pool.home)
+    tokens: List<python.Token> = [pool.name, "=", pool.literal]
+    definition = Statement { depth: statements[at].depth, is_simple: true, tokens }
+    definitions.get_or_insert(at, []).push(definition)
+  }
+
+  var combined = List<Statement>()
+  for at, statement in take statements {
+    if definitions.get(at) is some(added) { combined.extend(added) }
+    combined.push(statement)
+  }
+
+  combined
+}
