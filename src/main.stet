@@ -9,7 +9,7 @@ import ./shrink { Original }
 // Shrinks Python scripts, and prints the bytes that each step saved.
 data Options {
   scripts: Scripts,
-  out: cli.File,  // where the shrunk scripts go
+  out: cli.File,  // where the shrunk scripts go, each with a table of its original names
 }
 
 type Scripts = List<cli.File> where it.size > 0
@@ -80,9 +80,18 @@ fn refuse_clashes(names: [Text], folder: Path, scripts: [cli.File]) {
 fn save(outputs: [Output], folder: Path, scripts: [cli.File]) {
   // The folder comes first, because a path such as new/.. leads nowhere until it's made.
   io.make_folders(folder)
-  refuse_clashes(outputs.map(output => output.name), folder, scripts)
-  for output in outputs { io.save("{folder}/{output.name}", output.shrunk.bytes) }
+  names = outputs.map(output => output.name) + outputs.map(output => table_name(output))
+  refuse_clashes(names, folder, scripts)
+  for output in outputs {
+    // A run that's cut short may leave a script without a table, but not with another version's.
+    table_path: Path = "{folder}/{table_name(output)}"
+    io.remove(table_path)
+    io.save("{folder}/{output.name}", output.shrunk.bytes)
+    io.save(table_path, report.original_names(output.shrunk))
+  }
 }
+
+fn table_name(output: Output) -> Text { "{output.name}.names.csv" }
 
 fn complain(message: Str) { Log.line("shrink: {system.unquoted_line(message)}") }
 

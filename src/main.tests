@@ -1,5 +1,5 @@
 // These tests run the real main on a simulated machine.
-import server/scenarios { CommandResult, check_all_or_nothing, read_file, run_command, write_file }
+import server/scenarios { CommandResult, read_file, run_command, write_file }
 
 const gate = "x = 1  # one\n"
 
@@ -19,6 +19,30 @@ test "scripts are saved in the folder, and the savings are printed" with scenari
       """
     expect run_command("gate.py posts/lake.py --out small") == CommandResult { stdout }
     expect read_file("small/gate.py") == "x=1" and read_file("small/lake.py") == "if x:y()"
+  })
+}
+
+test "each script gets a table of its original names" with scenarios {
+  with_scripts(() => {
+    write_file(
+      "post.py",
+      """
+        class Post:
+            def show(self, title):
+                return [word + "a, bcd" + "a, bcd" for word in title]
+        """,
+    )
+    expect run_command("post.py gate.py -o small").exit_code == 0
+    expect read_file("small/post.py")
+      == "class Post:\n def show(a,title):b=\"a, bcd\";return[a+b+b for a in title]"
+    expect read_file("small/post.py.names.csv")
+      == [
+        "scope,line,name,original",
+        "Post.show,2,a,self",
+        `Post.show,2,b,"""a, bcd"""`,
+        "Post.show.<listcomp>,3,a,word\n",
+      ].join("\n")
+    expect read_file("small/gate.py.names.csv") == "scope,line,name,original\n"
   })
 }
 
@@ -61,6 +85,9 @@ test "two scripts with one name are refused" with scenarios {
     write_file("lake.py", "")
     expect run_command("lake.py posts/lake.py -o small")
       == CommandResult { exit_code: 2, stderr: "shrink: two outputs would be named lake.py\n" }
+
+    write_file("gate.py.names.csv", "")
+    expect run_command("gate.py gate.py.names.csv -o small").exit_code == 2
   })
 }
 
@@ -76,6 +103,24 @@ test "scripts and a folder are both required" with scenarios {
   })
 }
 
-test "a crash or a failing disk never leaves part of a script" with scenarios {
-  with_scripts(() => check_all_or_nothing("gate.py -o small"))
+test "a crash or a failing disk never leaves part of a file, or another version's table"
+    with scenarios {
+  with_scripts(() => {
+    write_file("post.py", "def f(): old = 1")
+    expect run_command("post.py -o small").exit_code == 0
+    before = saved_post()
+
+    write_file("post.py", "def f(): new = 2")
+    after: (Text?, Text?) = ("def f():a=2", "scope,line,name,original\nf,1,a,new\n")
+    var exit_code = -1
+    simulate(() => { exit_code = run_command("post.py -o small").exit_code })
+    expect [before, (before.0, none), (after.0, none), after].has(saved_post())
+    if exit_code == 0 { expect saved_post() == after }
+
+    expect run_command("post.py -o small").exit_code == 0 and saved_post() == after
+  })
+}
+
+fn saved_post() -> (Text?, Text?) {
+  (read_file("small/post.py"), read_file("small/post.py.names.csv"))
 }

@@ -1,4 +1,5 @@
 // The tables that go with the shrunk scripts.
+import csv
 import unicode
 import ./shrink { Shrunk }
 
@@ -43,4 +44,15 @@ fn row(label: Str, cell: fn(Column) -> Text) -> List<Text> {
   var cells: List<Text> = [label]
   for column in Column.all { cells.push(cell(column)) }
   cells
+}
+
+// Lists the original of each short name, as CSV.
+pub fn original_names(shrunk: Shrunk) -> Text {
+  var writer = csv.Writer.for_programs(',', line_ending: :lf)
+  writer.write_row(["scope", "line", "name", "original"])
+  for each in shrunk.short_names {
+    writer.write_row([each.scope, "{each.line}", each.name, each.original])
+  }
+
+  writer.take_text()
 }

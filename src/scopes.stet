@@ -27,3 +27,13 @@ pub fn outermost_function(scopes: [Scope], id: Size) -> Size? {
   parent = try scopes[id].parent
   outermost_function(scopes, parent) else if scopes[id].kind is :function(_) { id } else { none }
 }
+
+// Returns a name such as Post.show.<listcomp>.
+pub fn full_name(scopes: [Scope], id: Size) -> Text {
+  scope = scopes[id]
+  if scope.parent is some(parent) and scopes[parent].parent is not none {
+    return "{full_name(scopes, parent)}.{scope.name}"
+  }
+
+  scope.name
+}

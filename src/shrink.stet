@@ -1,15 +1,22 @@
 // Takes one script through the steps, and counts what each of them saves.
 import ./layout
-import ./pools
+import ./names { Names }
+import ./pools { Pool }
 import ./python { Python, Script }
 import ./rename
+import ./scopes
 
 pub data Savings { comments: Int = 0, spacing: Int = 0, names: Int = 0, literals: Int = 0 }
+
+// A short name, and the variable or the literal that it stands for. `line` is where its scope
+// begins in the original.
+pub data ShortName { scope: Text, line: Size, name: Text, original: Text }
 
 pub type Shrunk {
   pub readonly original_size: Size,
   pub readonly bytes: List<u8>,
   pub readonly savings: Savings,
+  pub readonly short_names: List<ShortName>,
 }
   // The output is never longer than the input, and the savings add up to the difference.
   claim @bytes.size <= @original_size
@@ -38,16 +45,21 @@ pub fn shrink(original: Original, outside_words: Set<Text>) -> Shrunk {
   Original { source, script } = original
   compact = layout.write(script.statements)
 
-  names = rename.choose_names(script, outside_words)
-  statements = rename.renamed(script, names)
+  chosen_names = rename.choose_names(script, outside_words)
+  statements = rename.renamed(script, chosen_names)
   renamed = layout.write(statements)
 
-  chosen_pools = pools.choose_pools(script, names)
+  chosen_pools = pools.choose_pools(script, chosen_names)
   text = layout.write(pools.pooled(script, statements, chosen_pools))
 
   // A script can grow by being converted to UTF-8, or by gaining the space in `1if`.
   if text.size >= source.size {
-    return Shrunk { original_size: source.size, bytes: source, savings: Savings {} }
+    return Shrunk {
+      original_size: source.size,
+      bytes: source,
+      savings: Savings {},
+      short_names: [],
+    }
   }
 
   if Python.first_difference(source, text) is some(difference) { fail FailedCheck { difference } }
@@ -59,5 +71,23 @@ pub fn shrink(original: Original, outside_words: Set<Text>) -> Shrunk {
     literals: renamed.size - text.size,
   }
 
-  Shrunk { original_size: source.size, bytes: text.into_bytes(), savings }
+  short_names = list_short_names(script, chosen_names, chosen_pools)
+  Shrunk { original_size: source.size, bytes: text.into_bytes(), savings, short_names }
+}
+
+fn list_short_names(script: Script, chosen_names: Names, chosen_pools: [Pool]) -> List<ShortName> {
+  var list = chosen_pools.map(pool => short_name(script, pool.home, pool.name, pool.literal))
+  for id, variable in script.variables {
+    name = chosen_names.given[id]
+    if name != variable.spelling {
+      list.push(short_name(script, variable.home, name, variable.spelling))
+    }
+  }
+
+  list.sorted_by(each => (each.line, each.scope[..], each.name.size, each.name[..]))
+}
+
+fn short_name(script: Script, home: Size, name: Str, original: Str) -> ShortName {
+  scope = scopes.full_name(script.scopes, home)
+  ShortName { scope, line: script.scopes[home].line, name, original }
 }
