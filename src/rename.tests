@@ -34,7 +34,7 @@ test "every way of binding a name is renamed" {
      match 1:
       case[*three]|\{1:_,**three,}:pass
       case(1 as four)|\{**four}|four:pass
-     async def five():nonlocal two,three
+     def five():nonlocal two,three
      five()
     """
   expect short(source) == """
@@ -45,7 +45,7 @@ test "every way of binding a name is renamed" {
      match 1:
       case[*a]|\{1:_,**a,}:pass
       case(1 as b)|\{**b}|b:pass
-     async def e():nonlocal d,a
+     def e():nonlocal d,a
      e()
     """
 }
@@ -61,6 +61,9 @@ test "names in f-strings are renamed, unless their text is printed" {
 test "a name that the script can read back is kept" {
   expect is_unchanged("def f():\n import os\n class Post:pass\n def visit():pass\n return visit")
   expect is_unchanged("def f():\n @register\n def visit():pass\n visit()")
+
+  definition = each("async def visit():pass", "def visit():yield", "def visit():return lambda:1")
+  expect is_unchanged("def f():\n {definition}\n return visit().__qualname__")
 }
 
 test "a function that inspects its variables is left alone, with the outer ones that it sees" {

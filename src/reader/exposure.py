@@ -9,6 +9,9 @@ from stet import Exposure
 ECHO_SIGN = re.compile(rb"[\s)]*=")
 RECEIVERS = {"self", "cls"}
 
+# Each makes an object whose __qualname__ has the name of the function around it, as a coroutine's does.
+NAMED_AFTER_FUNCTION = (ast.Yield, ast.YieldFrom, ast.GeneratorExp, ast.Lambda, ast.ClassDef, *FUNCTIONS)
+
 
 class Exposures:
     def __init__(self, source, scopes, inspection):
@@ -84,8 +87,12 @@ class Exposures:
         return isinstance(decorator, ast.Name) and decorator.id in ("property", "classmethod")
 
     def shows_spelling(self, node):
-        is_plain_import = isinstance(node, ast.alias) and node.asname is None
-        return is_plain_import or node in self.echoed or isinstance(node, ast.ClassDef)
+        if isinstance(node, ast.FunctionDef):
+            inside = (inner for statement in node.body for inner in ast.walk(statement))
+            return any(isinstance(inner, NAMED_AFTER_FUNCTION) for inner in inside)
+        if isinstance(node, ast.alias):
+            return node.asname is None
+        return node in self.echoed or isinstance(node, (ast.ClassDef, ast.AsyncFunctionDef))
 
     def calls(self, variable):
         """Returns the calls of a function that's only defined and called, or else None."""

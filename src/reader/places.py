@@ -15,8 +15,6 @@ def span_of(mention, source):
             start = source.token_from(start, 1 + 2 * mention.position).start
         case ast.FunctionDef():
             start = source.token_from(start, 1).start
-        case ast.AsyncFunctionDef():
-            start = source.token_from(start, 2).start
         case ast.ExceptHandler():
             start = source.token_from(source.end(node.type), 0, after="as").start
         case ast.alias() | ast.MatchAs() | ast.MatchStar():
