@@ -1,0 +1,33 @@
+#!/usr/bin/env python3
+"""Gives the built program scripts that are far larger than a guide post's, in several shapes."""
+import os
+import subprocess
+import time
+from pathlib import Path
+
+
+def lines(template, count):
+    return "".join(template.format(n=n) + "\n" for n in range(count))
+
+
+SCRIPTS = {
+    "many_functions": lines("def _f{n}(km):  # {n}\n  far = km * 1609\n  return far\nprint(_f{n}({n}))", 3000),
+    "many_locals": "def f():\n" + lines("  value_{n} = {n}; print(value_{n})", 3000) + "f()\n",
+    "many_literals": lines("print('trail marker {n}', 'trail marker {n}')", 3000),
+    "long_chain": "x = 799\nif not x: pass\n" + lines("elif x == {n}: print('found', {n})", 800),
+    "deep_lambdas": "print((" + "lambda *rest: " * 200 + "rest)" + "()" * 200 + ")\n",
+}
+
+
+def output_of(path):
+    return subprocess.run(["python3", path], check=True, capture_output=True).stdout
+
+
+for name, text in SCRIPTS.items():
+    script = Path(f"{name}.py")
+    script.write_text(text)
+    start = time.monotonic()
+    subprocess.run([os.environ["PROGRAM"], script, "--out", "small"], check=True)
+    print(f"{name} took {time.monotonic() - start:.1f} s")
+    assert ("small" / script).stat().st_size < script.stat().st_size
+    assert output_of("small" / script) == output_of(script)
