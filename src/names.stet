@@ -22,46 +22,106 @@ pub type Names {
   pub readonly given: List<Text>,  // the name of each variable
   taken: Set<(Size, Text)>,        // each scope, with each name that reaches it
 }
+  claim @given.size == @variables.size
+  claim every id, variable in @variables {
+    if variable.is_kept { @given[id] == variable.spelling }
+  }
+  claim every id, variable in @variables { occupies(@taken, @given[id], variable.reach) }
+
+  // A variable that was given a name doesn't meet any other of that name.
+  claim every id, variable in @variables {
+    every other_id, other in @variables {
+      if not variable.is_kept and other_id != id and @given[other_id] == @given[id] {
+        are_apart(variable.reach, other.reach)
+      }
+    }
+  }
+
+pub spec fn are_apart(reach: [Size], other: [Size]) -> Bool {
+  every scope in reach { not other.has(scope) }
+}
+
+spec fn occupies(taken: Set<(Size, Text)>, name: Text, reach: [Size]) -> Bool {
+  every scope in reach { taken.has((scope, name)) }
+}
 
 // Gives the shortest names to the busiest variables. Of two that tie, the earlier goes first.
 pub fn Names.assign(take variables: List<Request>) -> Names {
+  claim result.variables == old variables
+
   var given = variables.map(variable => variable.spelling), taken = Set<(Size, Text)>()
-  for variable in variables {
+  for at, variable in variables {
+    invariant every id in 0..at {
+      if variables[id].is_kept { occupies(taken, given[id], variables[id].reach) }
+    }
+
     if variable.is_kept { occupy(edit taken, variable.spelling, variable.reach) }
   }
 
-  for id in busiest_first(variables) {
-    if variables[id].is_kept { continue }
-    given[id] = first_free(taken, "", variables[id].reach)
-    occupy(edit taken, given[id], variables[id].reach)
+  order = busiest_first(variables)
+  for at, next in order {
+    invariant given.size == variables.size
+    invariant every id, variable in variables {
+      if variable.is_kept { given[id] == variable.spelling }
+    }
+
+    invariant every id, variable in variables {
+      if variable.is_kept or order[..at].has(id) { occupies(taken, given[id], variable.reach) }
+    }
+
+    invariant every id, variable in variables {
+      every other_id, other in variables {
+        if not variable.is_kept
+            and order[..at].has(id)
+            and (other.is_kept or order[..at].has(other_id))
+            and other_id != id
+            and given[other_id] == given[id] {
+          are_apart(variable.reach, other.reach)
+        }
+      }
+    }
+
+    if variables[next].is_kept { continue }
+    name = first_free(taken, "", variables[next].reach)
+    occupy(edit taken, name, variables[next].reach)
+    given[next] = name
   }
 
   Names { variables, given, taken }
 }
 
-// Returns the shortest name after the prefix that a new variable could have.
+// Returns the name that `add` would give.
 pub fn Names.shortest_free(self, prefix: Str, reach: [Size]) -> Text {
   first_free(@taken, prefix, reach)
 }
 
-// Adds a variable that the original doesn't have.
-pub fn Names.add(edit self, name: Str, take reach: List<Size>) {
-  require reach.all(scope => not @taken.has((scope, name)))
-
+// Adds a variable that the original doesn't have, and returns its name, which has the prefix.
+pub fn Names.add(edit self, prefix: Str, take reach: List<Size>) -> Text {
+  name = first_free(@taken, prefix, reach)
   occupy(edit @taken, name, reach)
   @variables.push(Request { spelling: name, is_kept: false, uses: 0, reach })
   @given.push(name)
+  name
 }
 
 fn busiest_first(variables: [Request]) -> List<Int> {
+  claim every id in 0..variables.size { result.has(id) }
+
   List.filled_by(variables.size, id => id).sorted_by(id => -variables[id].uses)
 }
 
-fn occupy(edit taken: Set<(Size, Text)>, name: Str, reach: [Size]) {
+fn occupy(edit taken: Set<(Size, Text)>, name: Text, reach: [Size]) {
+  claim occupies(taken, name, reach)
+  claim every entry: (Size, Text) {
+    if (old taken).has(entry) { taken.has(entry) }
+  }
+
   for scope in reach { taken.add((scope, name)) }
 }
 
 fn first_free(taken: Set<(Size, Text)>, prefix: Str, reach: [Size]) -> Text {
+  claim every scope in reach { not taken.has((scope, result)) }
+
   var rank = 0
   loop {
     name = "{prefix}{name_at(rank)}"

@@ -47,9 +47,7 @@ fn Planner.paying_pool(self, home: Size, uses: [LiteralUse]) -> Pool? {
   if uses.size < 2 { return none }
   statements = @script.statements
   literal = try uses.map(use => token_at(statements, use.place)).min_by(token => token.size)
-
-  // The underscore keeps a global out of what `from script import *` hands to another script.
-  name = @names.shortest_free(if home == module_scope { "_" } else { "" }, @reach(home, uses))
+  name = @names.shortest_free(prefix(home), @reach(home, uses))
 
   saved_at_uses = uses.sum(use => {
     layout.width(statements, use.place, token_at(statements, use.place))
@@ -63,9 +61,14 @@ fn Planner.paying_pool(self, home: Size, uses: [LiteralUse]) -> Pool? {
 }
 
 fn Planner.add(edit self, take pool: Pool) {
-  @names.add(pool.name, @reach(pool.home, pool.uses))
+  name = @names.add(prefix(pool.home), @reach(pool.home, pool.uses))
   @homes.add(pool.home)
-  @pools.push(pool)
+  @pools.push(Pool { ..pool, name })
+}
+
+// The underscore keeps a global out of what `from script import *` hands to another script.
+fn prefix(home: Size) -> Str {
+  if home == module_scope { "_" } else { "" }
 }
 
 fn Planner.reach(self, home: Size, uses: [LiteralUse]) -> List<Size> {

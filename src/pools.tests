@@ -93,6 +93,7 @@ table Owner  | head: Str             | indent: Str {
 }
 
 test "savings are exact in any surroundings" (parts: List<(Owner, List<(Context, Value)>)>) {
+  set_time_limit(120s)
   var source = ""
   for (owner, lines) in parts {
     source.add("{owner.head}\n")

@@ -21,6 +21,12 @@ pub data Scope {
   is_inspected: Bool = false,  // something such as locals() or eval() can see its variables by name
 }
 
+// The module is first, and each scope comes after its parent.
+pub type Scopes = List<Scope>
+  where every id, scope in it {
+    if scope.parent is some(parent) { parent < id } else { id == 0 }
+  }
+
 pub data Place { statement: Size, token: Size }
 
 // Whether a variable's spelling can matter to the running script, apart from inspection.
@@ -44,7 +50,7 @@ pub data LiteralUse { place: Place, scope: Size }
 
 pub data Script {
   statements: List<Statement>,
-  scopes: List<Scope>,  // the module is first, and each scope comes after its parent
+  scopes: Scopes,
   variables: List<Variable>,
   literals: List<Literal>,  // only those that are repeated
   globals_are_open: Bool,  // something such as globals() or `import *` can list or set any global

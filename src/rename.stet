@@ -4,7 +4,37 @@ import ./python { Script, Statement, Variable }
 import ./scopes
 
 pub fn choose_names(script: Script, outside_words: Set<Text>) -> Names {
+  claim result.given.size == script.variables.size
+
+  // No variable is renamed if it's a global or a class's, if its spelling can be seen, or if its
+  // function is inspected.
+  claim every id, variable in script.variables {
+    if must_keep(script, variable, outside_words) { result.given[id] == variable.spelling }
+  }
+
+  // No capture: on the way from a mention to its variable's home, Python meets no other variable of
+  // the same name, unless the two are both spelled as they were in the original.
+  claim every id, variable in script.variables {
+    every other_id, other in script.variables {
+      every start in variable.mentioned_in {
+        if other_id != id
+            and result.given[other_id] == result.given[id]
+            and scopes.looks_through(script.scopes, start, variable.home, other.home) {
+          result.given[id] == variable.spelling and result.given[other_id] == other.spelling
+        }
+      }
+    }
+  }
+
   Names.assign(script.variables.map(variable => request(script, variable, outside_words)))
+}
+
+spec fn must_keep(script: Script, variable: Variable, outside_words: Set<Text>) -> Bool {
+  home = script.scopes.get(variable.home) else return false
+  home.kind is :module(_) | :class
+    or (home.is_inspected and home.parent is not none)
+    or variable.exposure == :visible
+    or (variable.exposure is :unless_used(word) and outside_words.has(word))
 }
 
 fn request(script: Script, variable: Variable, outside_words: Set<Text>) -> Request {
