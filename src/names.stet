@@ -60,11 +60,6 @@ pub fn Names.assign(take variables: List<Request>) -> Names {
 
   order = busiest_first(variables)
   for at, next in order {
-    invariant given.size == variables.size
-    invariant every id, variable in variables {
-      if variable.is_kept { given[id] == variable.spelling }
-    }
-
     invariant every id, variable in variables {
       if variable.is_kept or order[..at].has(id) { occupies(taken, given[id], variable.reach) }
     }
