@@ -13,3 +13,28 @@
 5. The output is never longer in bytes than the input, and the savings in the report add up to the difference.
 6. A literal is named only where that saves bytes.
 7. My original scripts are never overwritten.
+
+## Other rules
+**Names**
+- Only a function's, a lambda's or a comprehension's variables are renamed. Globals and class variables keep their spelling, even with an underscore.
+- A parameter that can take a keyword is renamed only if its function is local or has a private global name such as `_walk`, is only ever called directly, has no `**` parameter, and is never given that keyword or a `**` argument. A private global function counts as public if any script in the run imports it, or has its name as an attribute or a string.
+- A method's `self` or `cls` is renamed, unless the method has a `**` parameter or a script in the run passes that keyword. Positional-only, `*` and `**` parameters are renamed too. An annotation keeps any of these, unless every call is in sight as above.
+- A decorator keeps all of a function's parameters, unless it's `classmethod`, `property` or a property's setter, getter or deleter.
+- A local name is kept where the script could read it back: a class, an import with no `as`, anything in `f"{x=}"`, and a function that's decorated, passed around, `async`, a generator, or has a function, class or generator expression inside.
+- Tracebacks and Python's own error messages show the short names and the new line numbers.
+
+**Inspection**
+- A function inspects its variables if it calls `locals`, `eval`, `exec`, `vars()`, `dir()` or a debugger, or gets a frame. It keeps its names and literals, as do the scopes inside it and the outer variables that it uses. It still loses its comments and spaces.
+- If there's no telling whose variables are seen, as with another frame's `f_locals`, `inspect.signature` or `peek = locals`, the whole script keeps its names and literals.
+- Only a script's own code is searched for inspection. A library that reads its caller's variables sees the short names.
+
+**Literals**
+- Strings, bytes, numbers, `True`, `False`, `None` and `...` can be named. The name is defined at the top of an outermost function, or of the script if that saves more. A global one begins with an underscore.
+- No global is added to a script that could list or set any global, as with `globals()`, `eval`, `sys.modules` or `import *`.
+- A literal stays where it is in a docstring, an f-string, a `case` pattern, an annotation that's kept as text, or the body of a class with bases or a metaclass. In a set display, only strings are named.
+
+**Output**
+- A `#!` line stays. The output is UTF-8 with LF line endings and no final newline, and doesn't take the original's permissions.
+- The report counts a change of encoding or line endings under spacing. A step's saving can be negative, as when Latin-1 becomes UTF-8.
+- A script that wouldn't get shorter is copied as it is, comments and all.
+- An output has its script's file name without the folders, and replaces any earlier one. A run that's cut short may leave a script without its table, but never with another version's.
