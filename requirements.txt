@@ -1,2 +1,2 @@
 # The reader needs nothing outside Python's standard library.
-# files: src/reader
+# files: src/reader src/checker

@@ -3,7 +3,7 @@ import sys
 import warnings
 from itertools import chain
 
-from reader import compare
+import checker
 from reader.exposure import Exposures, outside_words
 from reader.inspection import Inspection
 from reader.literals import poolable_literals, preamble_size
@@ -61,7 +61,7 @@ def read(raw):
 
 
 def first_difference(original, shrunk):
-    return compare.first_difference(decode(original), shrunk)
+    return checker.first_difference(original, shrunk.encode())
 
 
 def describe_scope(scope, source, is_inspected):

@@ -1,5 +1,6 @@
 // What Python's own parser knows about a script. python.py answers the port, with the modules in
-// reader/. They report facts, and leave it to Stet to decide what to change.
+// reader/. They report facts, and leave it to Stet to decide what to change. The modules in
+// checker/ judge the result, and share no code with them.
 
 // An f-string is cut into several tokens, so that each name inside it has its own.
 pub type Token = Text where it.size > 0
@@ -63,7 +64,7 @@ pub data InvalidScript { line: Size?, message: Text }
 pub port Python {
   read(source: [u8]) readonly -> Script fails InvalidScript
 
-  // Parses both again, and describes the first difference other than the names of local variables
+  // Compiles both, and describes the first difference other than the names of local variables
   // and of pooled literals. The original has to be one that `read` accepts.
   first_difference(original: [u8], shrunk: Str) readonly -> Text?
 }

@@ -147,3 +147,46 @@ test "the check accepts a pool only if it's private, has the same value and capt
 
   expect Python.first_difference(source, shrunk) is not none
 }
+
+test "the check finds variables where the compiler does" {
+  (source, shrunk) = each(
+    // A method's __class__ is its class, whatever is around that.
+    ("def f(__class__,/):\n class C:m=lambda:__class__", "def f(a,/):\n class C:m=lambda:a"),
+    // A class reads the global of a name that it hasn't set yet.
+    ("g('fir');g('fir')\nclass C:_a=_a", "_a='fir';g(_a);g(_a)\nclass C:_a=_a"),
+    ("def f():\n class C:x='fir';a=1", "def f():\n a='fir'\n class C:x=a;a=1"),
+    ("def f():x=1;return lambda y=x,/:y", "def f():a=1;return lambda b=b,/:b"),
+    ("def f():[(x:=y)for y in z];return x", "def f():[(a:=b)for b in z];return b"),
+    ("def f():\n x=1\n def g():nonlocal x;x=2", "def f():\n a=1\n def g():global a;a=2"),
+    ("def f():x=1;return g", "def f():a:g;return g"),
+    ("def f():\n match v:\n  case[x,y]|[y,x]:g(x)", "def f():\n match v:\n  case[a,b]|[a,b]:g(a)"),
+    ("if not __debug__:g()", "if not __debug__:h()"),
+  )
+
+  expect Python.first_difference(source, source) is none
+  expect Python.first_difference(source, shrunk) is not none
+}
+
+test "the check rejects a change to a name that's kept as text" {
+  (source, shrunk) = each(
+    ("def f():\n class Post:pass", "def f():\n class a:pass"),
+    ("def f():import os", "def f():import os as a"),
+    ("def f():km=1;f'\{km=}'", "def f():a=1;f'\{a=}'"),
+    ("def f():\n km=1\n def g(x:km):pass", "def f():\n a=1\n def g(x:a):pass"),
+    ("x:'fir'='fir'", "_a='fir';x:_a=_a"),
+  )
+
+  future = "from __future__ import annotations\n"
+  expect Python.first_difference(future + source, future + source) is none
+  expect Python.first_difference(future + source, future + shrunk) is not none
+}
+
+test "the check copes with a deep tree, many variables, and a local that's named after an import" {
+  sum = "x" + "+x".repeat(2000)
+  expect Python.first_difference(sum, sum) is none
+
+  many = List.filled_by(300, n => "v{n}=0").join(";")
+  expect Python.first_difference("def f():{many};v299", "def f():{many};v43") is not none
+  expect Python.first_difference("import os\ndef f(os,/):os.g()", "import os\ndef f(a,/):a.g()")
+    is none
+}
