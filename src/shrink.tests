@@ -21,3 +21,27 @@ test "an output that fails its check is refused" {
   Python.first_difference.answer_next(some("it differs at line 1"))
   expect shrink_alone("x = 1") fails FailedCheck { difference: "it differs at line 1" }
 }
+
+// Gives the script a comment, so that it gets shorter and is checked.
+fn text_of(source: Str) -> Text { shrink_alone("{source}#").bytes.utf8_lossy() }
+
+test "a class that reads a name before setting it doesn't get a pool" {
+  reader = each("_a=_a", "_a+=1")
+  expect text_of("g('juniper','juniper')\nclass C:{reader}")
+    == "_b='juniper';g(_b,_b)\nclass C:{reader}"
+}
+
+test "a class that reads a private function before setting its name may pass it on" {
+  source = "def _f(km):pass\n_f(1)\nclass C:go=_f;_f=1\nC.go(km=1)"
+  expect text_of(source) == source
+}
+
+test "a local keeps a name that means something to a class inside its function" {
+  source = each(
+    "def f():\n __class__=1\n class C:m=lambda:__class__",
+    "def f():\n __qualname__=1\n class C:x=__qualname__",
+    "class C:\n def m(a):super=g;super()",
+  )
+
+  expect text_of(source) == source
+}

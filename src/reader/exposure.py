@@ -9,6 +9,9 @@ from stet import Exposure
 ECHO_SIGN = re.compile(rb"[\s)]*=")
 RECEIVERS = {"self", "cls"}
 
+# A class sets these without saying so, or for `super`, the compiler looks for that very name.
+CLASS_MACHINERY = {"super", "__class__", "__module__", "__qualname__", "__doc__", "__annotations__"}
+
 # Each makes an object whose __qualname__ has the name of the function around it, as a coroutine's does.
 NAMED_AFTER_FUNCTION = (ast.Yield, ast.YieldFrom, ast.GeneratorExp, ast.Lambda, ast.ClassDef, *FUNCTIONS)
 
@@ -34,7 +37,9 @@ class Exposures:
 
     def of(self, variable):
         mentions = self.scopes.mentions[variable]
-        if not variable.home.is_function or any(self.shows_spelling(each.node) for each in mentions):
+        if not variable.home.is_function or variable.name in CLASS_MACHINERY:
+            return Exposure.visible
+        if any(self.shows_spelling(each.node) for each in mentions):
             return Exposure.visible
         # Whoever gets hold of a function can read its __name__.
         if any(isinstance(each.node, FUNCTIONS) for each in mentions) and self.calls(variable) is None:

@@ -1,7 +1,7 @@
 """Finds the code that can see variables by their names, as locals() and eval() do."""
 import ast
 
-from reader.scopes import COMPREHENSIONS
+from reader.scopes import COMPREHENSIONS, is_read
 
 # These see the variables of the function that calls them.
 SEES_CALLER_UNLESS_GIVEN_OBJECT = {"builtins.vars", "builtins.dir"}
@@ -119,10 +119,6 @@ class Inspection:
         if len(self.inspecting) < len(self.scopes.all):
             self.inspecting.update(self.scopes.all)
         self.globals_are_open = True
-
-
-def is_read(node):
-    return isinstance(node, ast.Name) and isinstance(node.ctx, ast.Load)
 
 
 def has_argument(call):

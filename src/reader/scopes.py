@@ -73,7 +73,11 @@ class Scopes:
             self.scope_of[node], self.parent_of[node] = scope, parent
             for position, spelling in enumerate(names_in(node)):
                 mention = Mention(node, position, spelling, scope)
-                self.mentions.setdefault(self.resolve(spelling, scope), []).append(mention)
+                variable = self.resolve(spelling, scope)
+                self.mentions.setdefault(variable, []).append(mention)
+                # A class that hasn't set one of its names yet reads the global.
+                if variable.home.is_class and (is_read(node) or isinstance(parent, ast.AugAssign)):
+                    self.mentions.setdefault(Variable(self.module, variable.name), []).append(mention)
             stack.append((node, self.children(node, scope)))
 
     def resolve(self, spelling, start):
@@ -142,6 +146,10 @@ class Scopes:
         if isinstance(node, (ast.arg, ast.Name)):
             return [], None, []
         return ast.iter_child_nodes(node), None, []
+
+
+def is_read(node):
+    return isinstance(node, ast.Name) and isinstance(node.ctx, ast.Load)
 
 
 def is_future_import(node):
