@@ -14,7 +14,7 @@ fn with_pools(source: Str) -> Text {
     expect layout.write(pooled(script, statements, others)).size > text.size
   }
 
-  expect Python.first_difference(source, text) is none
+  expect Python.first_difference(source, text, Set()) is none
   text
 }
 

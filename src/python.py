@@ -60,8 +60,8 @@ def read(raw):
     )
 
 
-def first_difference(original, shrunk):
-    return checker.first_difference(original, shrunk.encode())
+def first_difference(original, shrunk, words):
+    return checker.first_difference(original, shrunk.encode(), words)
 
 
 def describe_scope(scope, source, is_inspected):

@@ -78,10 +78,12 @@ test "code that can list or set any global is found" {
   expect not Python.read("def f(x): return locals(), dir(x)").globals_are_open
 }
 
+fn difference(source: Str, shrunk: Str) -> Text? { Python.first_difference(source, shrunk, Set()) }
+
 const original = "def f():\n one = two = 1\n return lambda: one + far.x"
 
 test "the check accepts other names for locals" {
-  expect Python.first_difference(original, "def f():a=b=1;return lambda:a+far.x") is none
+  expect difference(original, "def f():a=b=1;return lambda:a+far.x") is none
 }
 
 test "the check rejects any other change" {
@@ -96,8 +98,8 @@ test "the check rejects any other change" {
     "def f():a=b=1\nreturn lambda:a+far.x",
   )
 
-  expect Python.first_difference(original, shrunk) is not none
-  expect Python.first_difference("x\nimport a as b", "x;import c as b") == "it differs at line 2"
+  expect difference(original, shrunk) is not none
+  expect difference("x\nimport a as b", "x;import c as b") == "it differs at line 2"
 }
 
 // Returns the spellings of each repeated literal.
@@ -135,7 +137,7 @@ test "a definition goes after a #! line, a docstring and future imports" {
 
 test "the check accepts a pool only if it's private, has the same value and captures nothing" {
   source = "'Doc';g(1,'Doc',_x)"
-  expect Python.first_difference(source, "'Doc';_a=1;_b='Doc';g(_a,_b,_x)") is none
+  expect difference(source, "'Doc';_a=1;_b='Doc';g(_a,_b,_x)") is none
   shrunk = each(
     "'Doc';a=1;g(a,'Doc',_x)",
     "'Doc';_a=True;g(_a,'Doc',_x)",
@@ -145,7 +147,7 @@ test "the check accepts a pool only if it's private, has the same value and capt
     "_a='Doc';_a;g(1,_a,_x)",
   )
 
-  expect Python.first_difference(source, shrunk) is not none
+  expect difference(source, shrunk) is not none
 }
 
 test "the check finds variables where the compiler does" {
@@ -163,8 +165,8 @@ test "the check finds variables where the compiler does" {
     ("if not __debug__:g()", "if not __debug__:h()"),
   )
 
-  expect Python.first_difference(source, source) is none
-  expect Python.first_difference(source, shrunk) is not none
+  expect difference(source, source) is none
+  expect difference(source, shrunk) is not none
 }
 
 test "the check rejects a change to a name that's kept as text" {
@@ -177,16 +179,59 @@ test "the check rejects a change to a name that's kept as text" {
   )
 
   future = "from __future__ import annotations\n"
-  expect Python.first_difference(future + source, future + source) is none
-  expect Python.first_difference(future + source, future + shrunk) is not none
+  expect difference(future + source, future + source) is none
+  expect difference(future + source, future + shrunk) is not none
 }
 
 test "the check copes with a deep tree, many variables, and a local that's named after an import" {
   sum = "x" + "+x".repeat(2000)
-  expect Python.first_difference(sum, sum) is none
+  expect difference(sum, sum) is none
 
   many = List.filled_by(300, n => "v{n}=0").join(";")
-  expect Python.first_difference("def f():{many};v299", "def f():{many};v43") is not none
-  expect Python.first_difference("import os\ndef f(os,/):os.g()", "import os\ndef f(a,/):a.g()")
-    is none
+  expect difference("def f():{many};v299", "def f():{many};v43") is not none
+  expect difference("import os\ndef f(os,/):os.g()", "import os\ndef f(a,/):a.g()") is none
+}
+
+// Each $ in the template is `name` in the original, and `a` in the output.
+fn after_renaming(name: Str, template: Str, outside_words: Set<Text> = Set()) -> Text? {
+  Python.first_difference(template.replace("$", name), template.replace("$", "a"), outside_words)
+}
+
+test "the check accepts a new name for a parameter that no keyword can pass" {
+  template = each(
+    "def f($,/,**options):pass",
+    "def f(*$):pass",
+    "def _f($,pace):pass\n_f(1,pace=2);g(km=1)",
+    "def _f($):pass\n_f(1)\ndef g(_f):_f(km=1)",
+    "def f():\n def g(*,$=1):pass\n return lambda:g()",
+  )
+
+  expect after_renaming("km", template) is none
+  expect after_renaming("self", "class C:\n @property\n def m($):pass") is none
+}
+
+test "the check rejects a new name for a parameter that a keyword could pass" {
+  template = each(
+    "def _f($):pass\n_f({each("km=1", "a=1", "**k")})",
+    "def _f(*,$):pass\ndef g():return lambda:_f(km=1)",
+    "def _f($):pass\n_f(1);{each("g=_f", "_f.__call__(**k)")}",
+    "def _f($):pass\nclass C:g=_f;_f=1",
+    "def _f($,**options):pass\n_f(1)",
+    "def {each("f", "__getattr__")}($):pass",
+    "def f():\n def g($):pass\n return g",
+    "def f():\n global g\n def g($):pass",
+    "@cache\ndef _f($):pass\n_f(1)",
+    "_f=lambda $:1",
+    "class C:\n def _m($):pass",
+  )
+
+  expect after_renaming("km", template) is some(reason) and reason.contains("a keyword could pass")
+  expect after_renaming("km", "\ndef _f($):pass\n_f(1)", Set.of(["_f"]))
+    == "it renames km at line 2, which a keyword could pass"
+}
+
+test "the check rejects a new name for a self that a keyword could pass" {
+  member = each("def m($):pass\nC.m(self=1)", "def m(*,$):pass", "@staticmethod\n def m($):pass")
+  expect after_renaming("self", "class C:\n {member}") is not none
+  expect after_renaming("self", "class C:\n def m($):pass", Set.of(["self"])) is not none
 }

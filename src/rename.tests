@@ -1,9 +1,13 @@
 import ./layout
 import ./python { Python }
 
+// Also expects the check to accept the result.
 fn short(source: Str) -> Text {
   script = Python.read(source)
-  layout.write(renamed(script, choose_names(script, Set.of(script.outside_words))))
+  outside_words = Set.of(script.outside_words)
+  text = layout.write(renamed(script, choose_names(script, outside_words)))
+  expect Python.first_difference(source, text, outside_words) is none
+  text
 }
 
 fn is_unchanged(source: Str) -> Bool { short(source) == source }
@@ -96,6 +100,11 @@ test "parameters are kept if a call that's out of sight could pass them by keywo
   use = each("g=_f", "_f(**k)", "_f(a=1)", "me._f(km=1)", "__all__=['_f']", "eval(x)", "globals()")
   expect is_unchanged("def _f(km):pass\n_f(1);{use}")
   expect is_unchanged("def f():\n def inner(km):pass\n return lambda:(inner(1),eval(x))")
+}
+
+test "a call with a keyword that no parameter takes still fails" {
+  expect short("def _f(a,/,km=1):km\n_f(1,a=2)") == "def _f(a,/,km=1):km\n_f(1,a=2)"
+  expect short("def _f(km=1,*a):km\n_f(a=2)") == "def _f(km=1,*a):km\n_f(a=2)"
 }
 
 test "parameters that can't take a keyword are renamed in any function" {

@@ -62,7 +62,9 @@ pub fn shrink(original: Original, outside_words: Set<Text>) -> Shrunk {
     }
   }
 
-  if Python.first_difference(source, text) is some(difference) { fail FailedCheck { difference } }
+  if Python.first_difference(source, text, outside_words) is some(difference) {
+    fail FailedCheck { difference }
+  }
 
   savings = Savings {
     comments: script.comment_bytes,

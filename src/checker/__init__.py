@@ -5,15 +5,19 @@ Nothing here may import from reader/, or one slip could spoil an output and also
 import ast
 
 from checker.compiled import compile_scopes, match_variables
+from checker.keywords import Keywords
 from checker.trees import Different, align
 
 
-def first_difference(original, shrunk):
+def first_difference(original, shrunk, outside_words):
     """Takes the bytes of both. Returns None if there's no difference."""
     try:
         before, after = ast.parse(original), ast.parse(shrunk)
         nodes = align(before, after)
-        match_variables(compile_scopes(before, nodes), compile_scopes(after, nodes))
+        scopes = compile_scopes(before, nodes)
+        new_names = match_variables(scopes, compile_scopes(after, nodes))
+        calls = {node.func: node for node in nodes if isinstance(node, ast.Call)}
+        Keywords(scopes, calls, outside_words).check(new_names)
     except SyntaxError as error:
         return f"it doesn't compile: {error.msg}"
     except Different as difference:

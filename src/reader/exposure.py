@@ -3,7 +3,7 @@ import ast
 import re
 from functools import cache
 
-from reader.scopes import FUNCTIONS, parameters
+from reader.scopes import FUNCTIONS
 from stet import Exposure
 
 ECHO_SIGN = re.compile(rb"[\s)]*=")
@@ -79,7 +79,8 @@ class Exposures:
 
         # A ** argument, whose keyword is None, may pass anything. So may one that's a mistake today.
         keywords = {keyword.arg for call in calls for keyword in call.keywords}
-        if name in keywords or not keywords <= {each.arg for each in parameters(function)}:
+        takers = function.args.args + function.args.kwonlyargs
+        if name in keywords or not keywords <= {each.arg for each in takers}:
             return Exposure.visible
         if holder.home.is_function:
             return Exposure.hidden
