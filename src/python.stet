@@ -64,8 +64,9 @@ pub data InvalidScript { line: Size?, message: Text }
 pub port Python {
   read(source: [u8]) readonly -> Script fails InvalidScript
 
-  // Compiles both, and describes the first difference other than the names of local variables
-  // and of pooled literals. A new name for a parameter that a keyword could pass is a difference
-  // too. The original has to be one that `read` accepts, and the words are those of the whole run.
+  // Compiles both, and describes the first difference other than the names of local variables and
+  // of pooled literals. Those count too if a keyword could pass them, or their function is
+  // inspected. The original has to be one that `read` accepts, and the words are those of the whole
+  // run.
   first_difference(original: [u8], shrunk: Str, outside_words: Set<Text>) readonly -> Text?
 }

@@ -235,3 +235,59 @@ test "the check rejects a new name for a self that a keyword could pass" {
   expect after_renaming("self", "class C:\n {member}") is not none
   expect after_renaming("self", "class C:\n def m($):pass", Set.of(["self"])) is not none
 }
+
+test "the check rejects a new name in a function that inspects its variables" {
+  (setup, look) = each(
+    ("", "locals()"),
+    ("", "vars()"),
+    ("", "dir(*x)"),
+    ("", "eval(x)"),
+    ("", "exec(x)"),
+    ("", "breakpoint()"),
+    ("", "__builtins__.locals()"),
+    ("import sys", "sys._getframe().f_locals"),
+    ("import pdb as debugger", "debugger.set_trace()"),
+    ("from builtins import locals as peek", "peek()"),
+    ("from inspect import *", "currentframe()"),
+  )
+
+  expect after_renaming("km", "{setup}\ndef f():$=1;{look}")
+    == "it changes the scope at line 2, which is inspected"
+}
+
+test "the check protects the scopes inside an inspector, and the outer variables that it uses" {
+  template = each(
+    "def f():locals();[1 for $ in x]",
+    "def f():$=1;return lambda:(locals(),$)",
+    "def f():$=1;return lambda:(locals(),lambda:$)",
+    "def f():\n $=1\n def g():nonlocal $;locals()",
+    "def f():import sys as $;$._getframe()",
+    "class C:\n locals()\n def m():$=1",
+  )
+
+  expect after_renaming("km", template) is some(reason) and reason.contains("inspected")
+}
+
+test "the check rejects a pool that an inspector uses or could see" {
+  (source, shrunk) = each(
+    ("def f():locals();g(1)", "def f():a=1;locals();g(a)"),
+    ("def f():locals();g(1)", "_a=1\ndef f():locals();g(_a)"),
+    ("def f():return lambda:(locals(),1)", "def f():a=1;return lambda:(locals(),a)"),
+    ("dir();g(1)", "_a=1;dir();g(_a)"),
+    ("g(1)\ndef f():globals()", "_a=1;g(_a)\ndef f():globals()"),
+    ("g(1)\ndef f():eval(x)", "_a=1;g(_a)\ndef f():eval(x)"),
+  )
+
+  expect difference(source, shrunk) is some(reason) and reason.contains("inspected")
+}
+
+test "the check accepts a new name that no inspector sees" {
+  template = each(
+    "def f():$=1;vars($);dir($);$.eval()",
+    "def f(locals):$=1;locals()",
+    "def f():$=1;return lambda:locals()",
+    "dir();globals()\ndef f():$=1",
+  )
+
+  expect after_renaming("km", template) is none
+}

@@ -5,6 +5,7 @@ Nothing here may import from reader/, or one slip could spoil an output and also
 import ast
 
 from checker.compiled import compile_scopes, match_variables
+from checker.inspectors import check_left_alone
 from checker.keywords import Keywords
 from checker.trees import Different, align
 
@@ -14,10 +15,11 @@ def first_difference(original, shrunk, outside_words):
     try:
         before, after = ast.parse(original), ast.parse(shrunk)
         nodes = align(before, after)
-        scopes = compile_scopes(before, nodes)
-        new_names = match_variables(scopes, compile_scopes(after, nodes))
+        old_scopes, new_scopes = compile_scopes(before, nodes), compile_scopes(after, nodes)
+        new_names = match_variables(old_scopes, new_scopes)
         calls = {node.func: node for node in nodes if isinstance(node, ast.Call)}
-        Keywords(scopes, calls, outside_words).check(new_names)
+        Keywords(old_scopes, calls, outside_words).check(new_names)
+        check_left_alone(old_scopes, new_scopes, calls)
     except SyntaxError as error:
         return f"it doesn't compile: {error.msg}"
     except Different as difference:
