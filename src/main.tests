@@ -61,6 +61,15 @@ test "a private function that another script uses keeps its parameters" with sce
   })
 }
 
+test "a pool isn't given a name that another script could set" with scenarios {
+  with_scripts(() => {
+    write_file("lib.py", "def f(): return 'juniper trail'\ndef g(): return 'juniper trail'\n")
+    write_file("user.py", "import lib\nlib._a = 1")
+    expect run_command("lib.py user.py -o small").exit_code == 0
+    expect read_file("small/lib.py") == "_b='juniper trail'\ndef f():return _b\ndef g():return _b"
+  })
+}
+
 test "every bad script is reported, and nothing is written" with scenarios {
   with_scripts(() => {
     write_file("bad.py", "x = 1\nreturn\n")

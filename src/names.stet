@@ -85,6 +85,9 @@ pub fn Names.assign(take variables: List<Request>) -> Names {
   Names { variables, given, taken }
 }
 
+// Keeps a name from being given to any later variable that reaches the scope.
+pub fn Names.reserve(edit self, scope: Size, name: Str) { @taken.add((scope, name)) }
+
 // Returns the name that `add` would give.
 pub fn Names.shortest_free(self, prefix: Str, reach: [Size]) -> Text {
   first_free(@taken, prefix, reach)

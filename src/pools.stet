@@ -19,7 +19,10 @@ pub data Pool {
 type Planner { script: read Script, names: Names, pools: List<Pool>, homes: Set<Size> }
 
 // The busiest literals go first, and take the shortest names that the variables have left.
-pub fn choose_pools(script: Script, take names: Names) -> List<Pool> {
+pub fn choose_pools(script: Script, take names: Names, outside_words: Set<Text>) -> List<Pool> {
+  // Another script could read or set a global of any of these names, as in `gate._a = 1`.
+  for word in outside_words { names.reserve(module_scope, word) }
+
   var planner = Planner { script, names, pools: [], homes: Set() }
   for literal in script.literals.sorted_by(literal => -literal.uses.size) {
     uses = literal.uses.filter(use => not scopes.is_left_alone(script.scopes, use.scope))

@@ -6,7 +6,7 @@ fn with_pools(source: Str) -> Text {
   script = Python.read(source)
   given = rename.choose_names(script, Set())
   statements = rename.renamed(script, given)
-  pools = choose_pools(script, given)
+  pools = choose_pools(script, given, Set())
   text = layout.write(pooled(script, statements, pools))
   expect layout.write(statements).size - text.size == pools.sum(pool => pool.saving)
   for left_out in pools {

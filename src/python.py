@@ -55,7 +55,7 @@ def read(raw):
         ],
         literals=[Literal([describe_use(node) for node in nodes]) for nodes in literals],
         globals_are_open=inspection.globals_are_open,
-        outside_words=outside_words(scopes),
+        outside_words=outside_words(scopes, inspection),
         comment_bytes=source.comment_bytes,
     )
 

@@ -117,6 +117,8 @@ test "a method's self is renamed, unless a keyword could meet it" {
   expect short("class C:\n @property\n def m(self,km):return self.km")
     == "class C:\n @property\n def m(a,km):return a.km"
   expect is_unchanged("class C:\n def m(self):pass\nC.m(self=C())")
+  expect is_unchanged("class C:\n def m(self):pass\nC.m(**\{'self':C()})")
+  expect is_unchanged("class C:\n def m(self):pass\n def n(self):C.m(**locals())")
   expect is_unchanged("class C:\n @staticmethod\n def m(cls):pass")
   expect is_unchanged("class C:\n def m(*,cls):pass")
   expect short("class C:\n def m(self,**options):pass") == "class C:\n def m(self,**a):pass"

@@ -49,7 +49,7 @@ pub fn shrink(original: Original, outside_words: Set<Text>) -> Shrunk {
   statements = rename.renamed(script, chosen_names)
   renamed = layout.write(statements)
 
-  chosen_pools = pools.choose_pools(script, chosen_names)
+  chosen_pools = pools.choose_pools(script, chosen_names, outside_words)
   text = layout.write(pools.pooled(script, statements, chosen_pools))
 
   // A script can grow by being converted to UTF-8, or by gaining the space in `1if`.

@@ -111,16 +111,22 @@ class Exposures:
         return calls
 
 
-def outside_words(scopes):
-    """Returns the words with which a script could get at a private function, or a method's self."""
-    words = set()
+def outside_words(scopes, inspection):
+    """Returns the words with which a script could get at a private global, or a method's self."""
+    words, has_double_star = set(), False
     for node in scopes.scope_of:
         match node:
+            case ast.keyword(arg=word) | ast.Constant(value=str(word)) if word in RECEIVERS:
+                words.add(word)
+            case ast.keyword(arg=None):
+                has_double_star = True
             case ast.Attribute(attr=word) | ast.alias(name=word) | ast.Constant(value=str(word)):
                 if is_private(word):
                     words.add(word)
-            case ast.keyword(arg=word) if word in RECEIVERS:
-                words.add(word)
+
+    # Base.show(**locals()) passes self by keyword.
+    if has_double_star:
+        words.update(word for scope in inspection.inspecting for word in RECEIVERS if word in scope.symbols)
     return sorted(words)
 
 

@@ -1,0 +1,110 @@
+"""Draws random scripts, and has the built program shrink them.
+
+The scripts nest every kind of scope, and use few names, among them the shrinker's favorites. They
+pass what they compute to `log`, and closures to `later`, which whoever runs them has to provide.
+"""
+import os
+import random
+import subprocess
+import sys
+import warnings
+
+NAMES = ["a", "b", "c", "_a", "trail", "miles", "summit", "__pace"]
+LITERALS = ["'juniper'", "'juni' 'per'", "b'juniper'", "100000", "100000.0", "True", "None", "1"]
+
+warnings.simplefilter("ignore")
+
+
+class Writer:
+    def __init__(self, seed):
+        self.random = random.Random(seed)
+        self.functions = 0
+
+    def fill(self, template, depth):
+        """Replaces each $ with a name, and each ? with an expression."""
+        parts = {"$": lambda: self.random.choice(NAMES), "?": lambda: self.expression(depth)}
+        return "".join(parts[char]() if char in parts else char for char in template)
+
+    def expression(self, depth):
+        if depth == 0 or self.random.random() < 0.5:
+            return self.random.choice(self.random.choice([NAMES, NAMES, LITERALS]))
+        if self.random.random() < 0.02:
+            return self.fill(self.random.choice(["sorted(dir())", "eval('$')"]), 0)
+        templates = [
+            "(?, ?)",
+            "($ := ?)",
+            "[? for $ in [?]]",
+            "list(? for $ in [?] for $ in [?] if ?)",
+            "{1: ? for $ in [?]}",
+            "(lambda $, /, $=?: ?)(?)",
+            "(lambda *$: ?)()",
+            "later(lambda: ?)",
+            'f"{type($).__name__} $ {$ is None!r:>9}"',
+            'f"{$ is None = }"',
+            "(? if ? else ?)",
+        ]
+        return self.fill(self.random.choice(templates), depth - 1)
+
+    def block(self, depth):
+        return [line for _ in range(self.random.randint(1, 4)) for line in self.statement(depth)]
+
+    def statement(self, depth):
+        if depth > 0 and self.random.random() < 0.45:
+            lines = self.random.choice([self.function, self.function, self.class_])(depth - 1)
+        else:
+            templates = [
+                *["$ = ?", "log(?)  # a comment"] * 4,
+                "del $",
+                "import math as $",
+                "for $ in [?]: log(?)",
+                "try: 1 / 0\nexcept ZeroDivisionError as $: log(?)",
+                "match [?, ?]:\n  case ['juniper', $]: log(?)\n  case [*$]: log(?)",
+            ]
+            lines = self.fill(self.random.choice(templates), 2).split("\n")
+        return ["try:", *indented(lines), "except (NameError, TypeError) as error: log(type(error))"]
+
+    def function(self, depth):
+        self.functions += 1
+        name = self.random.choice(["_helper", "public"]) + str(self.functions)
+        first, second = self.random.sample(NAMES, 2)
+        rest = self.random.choice(["", "", ", **options"])
+        arguments = self.random.choice(["?", "?, ?", f"?, {second}=?", "?, $=?", "?, **{'$': ?}"])
+        declaration = self.random.choice(["'Doc'", "pass", "pass", "global $", "nonlocal $"])
+        body = [self.fill(declaration, 0), *self.block(depth), self.fill("return ?", 2)]
+        return [
+            self.fill(f"def {name}({first}, {second}=?{rest}):", 1),
+            *indented(body),
+            self.fill(f"log({name}({arguments}))", 1),
+        ]
+
+    def class_(self, depth):
+        method = ["def show(self, miles):", *indented([*self.block(depth), "return type(self)"])]
+        return ["class Post:", *indented([*self.block(depth), *method]), "log(Post().show(miles=1))"]
+
+    def script(self):
+        """Tries until it has one that compiles, since `nonlocal` and := can't go everywhere."""
+        while True:
+            lines = [f"{name} = {name!r}" for name in self.random.sample(NAMES, 6)] + self.block(3)
+            text = "\n".join(lines) + "\n"
+            try:
+                compile(text, "script", "exec")
+            except SyntaxError:
+                continue
+            if "def " in text:
+                return text
+
+
+def indented(lines):
+    return ["    " + line for line in lines]
+
+
+def seeds(usual_count):
+    """An argument sets how many there are."""
+    return range(int(sys.argv[1]) if len(sys.argv) > 1 else usual_count)
+
+
+def shrink(scripts, folder):
+    """Returns the numbers in the report's last row."""
+    command = [os.environ["PROGRAM"], *scripts, "--out", folder]
+    report = subprocess.run(command, check=True, stdout=subprocess.PIPE, text=True).stdout
+    return [int(number) for number in report.splitlines()[-1].split()[1:]]

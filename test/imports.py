@@ -1,0 +1,94 @@
+#!/usr/bin/env python3
+"""Runs random scripts that import each other, before and after the built program shrinks them together."""
+import builtins
+import importlib
+import sys
+from pathlib import Path
+
+from drawn import Writer, indented, seeds, shrink
+
+MODULES = ["gate", "lake", "ridge"]
+
+# What each script offers the others. Left to itself, it would have all its parameters renamed, and
+# a global pool for the notice.
+OFFER = """
+def _walk_{me}(km, pace=1):
+    return km, pace, 'notice from {me}'
+def rest_{me}(km, pace=1):
+    return _walk_{me}(km, pace), 'notice from {me}'
+class Sign_{me}:
+    def read(self, km):
+        return km, 'notice from {me}'
+    @classmethod
+    def make(cls):
+        return cls()
+"""
+
+USES = [
+    "log({other}._walk_{other}(?))",
+    "log({other}._walk_{other}(?, pace=?))",
+    "log(getattr({other}, '_walk_{other}')(**dict(km=?)))",
+    "from {other} import _walk_{other} as go; log(go(km=?))",
+    "from {other} import rest_{other}; log(rest_{other}(pace=?, km=?))",
+    "log({other}.Sign_{other}.make().read(km=?))",
+    "log({other}.Sign_{other}.read(self=?, km=?))",
+    "log({other}.Sign_{other}.read(**{{'self': ?, 'km': ?}}))",
+    "log((lambda self, km: {other}.Sign_{other}.read(**locals()))(?, ?))",
+    "log({other}.Sign_{other}.make.__func__(cls=list))",
+    "{other}.{short} = ?",
+    "setattr({other}, '{short}', ?)",
+    "del {other}.{short}",
+    "log(hasattr({other}, '{short}'))",
+    "from {other} import {short} as found; log(found)",
+]
+
+
+def write_script(writer, me):
+    """The scripts import each other in a circle, and each has a `visit` that uses the others."""
+    choose = writer.random.choice
+    others = [each for each in MODULES if each != me]
+    body = []
+    for _ in range(writer.random.randint(1, 3)):
+        use = choose(USES).format(other=choose(others), short=choose(["_a", "_b", "_c"]))
+        body += ["try: " + writer.fill(use, 0), "except Exception as error: log(type(error))"]
+    imports = [f"import {', '.join(others)}", choose(["", "", "", f"from {choose(others)} import *"])]
+    lines = [OFFER.format(me=me), *imports, writer.script(), "def visit():", *indented(body)]
+    return "\n".join(lines) + "\n"
+
+
+def behavior(folder):
+    """Returns what the scripts log, and what each then offers."""
+    events = []
+    builtins.log, builtins.later = lambda value: events.append(repr(value)), lambda closure: None
+    sys.path.insert(0, str(folder))
+    modules = [importlib.import_module(name) for name in MODULES]
+    for module in modules:
+        module.visit()
+    for name, module in zip(MODULES, modules):
+        events.append(getattr(module, f"rest_{name}")(km=1))
+        events.append([each for each in vars(module) if not each.startswith("_")])
+        del sys.modules[name]
+    sys.path.pop(0)
+    return events
+
+
+def main():
+    renamed = pooled = 0
+    for seed in seeds(40):
+        # Each set gets a run of its own, or one's use of `self` would protect all the others.
+        before, after, writer = Path(f"{seed}"), Path(f"{seed}/small"), Writer(seed)
+        before.mkdir()
+        scripts = [before / f"{name}.py" for name in MODULES]
+        for name, script in zip(MODULES, scripts):
+            script.write_text(write_script(writer, name))
+        shrink(scripts, after)
+
+        outputs = "\n\n".join((after / script.name).read_text() for script in scripts)
+        assert behavior(after) == behavior(before), f"seed {seed}:\n{outputs}"
+        renamed += "def _walk_gate(km," not in outputs
+        pooled += "='notice from gate'" in outputs
+
+    assert renamed and pooled, "nothing that the scripts share was shrunk"
+
+
+main()
