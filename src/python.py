@@ -1,6 +1,8 @@
 """The Python side of python.stet."""
+import ast
 import sys
 import warnings
+from collections import Counter
 from itertools import chain
 
 import checker
@@ -34,6 +36,8 @@ def read(raw):
     literals = poolable_literals(scopes)
     tokens, places = cut(source, chain(*spans.values(), map(source.span, chain(*literals))))
 
+    namesakes_before = count_namesakes(scopes)
+
     def describe_use(node):
         return LiteralUse(Place(*places[source.span(node)]), scopes.scope_of[node].index)
 
@@ -42,7 +46,10 @@ def read(raw):
             Statement(statement.depth, statement.is_simple, texts)
             for statement, texts in zip(source.statements, tokens)
         ],
-        scopes=[describe_scope(scope, source, scope in inspection.inspecting) for scope in scopes.all],
+        scopes=[
+            describe_scope(scope, source, namesakes_before[scope], scope in inspection.inspecting)
+            for scope in scopes.all
+        ],
         variables=[
             Variable(
                 spelling=variable.name,
@@ -64,11 +71,21 @@ def first_difference(original, shrunk, words):
     return checker.first_difference(original, shrunk.encode(), words)
 
 
-def describe_scope(scope, source, is_inspected):
+def count_namesakes(scopes):
+    """Goes by the order in which they're written, which isn't always the compiler's."""
+    counts, before = Counter(), {scopes.module: 0}
+    for scope in sorted(scopes.all[1:], key=lambda scope: (scope.node.lineno, scope.node.col_offset)):
+        key = scope.parent, scope.table.get_name(), isinstance(scope.node, ast.stmt)
+        before[scope] = counts[key]
+        counts[key] += 1
+    return before
+
+
+def describe_scope(scope, source, namesakes_before, is_inspected):
     node = scope.node
     if scope.parent is None:
         kind = ScopeKind.module(source.has_shebang + preamble_size(node))
-        return Scope(kind, "<module>", 1, None, is_inspected)
+        return Scope(kind, "<module>", 1, None, namesakes_before, is_inspected)
 
     if isinstance(node, FUNCTIONS):
         kind, name = ScopeKind.function(source.statement_index(node) + 1 + preamble_size(node)), node.name
@@ -76,7 +93,7 @@ def describe_scope(scope, source, is_inspected):
         kind, name = ScopeKind.class_, node.name
     else:
         kind, name = ScopeKind.expression, f"<{scope.table.get_name()}>"
-    return Scope(kind, name, source.line(node), scope.parent.index, is_inspected)
+    return Scope(kind, name, source.line(node), scope.parent.index, namesakes_before, is_inspected)
 
 
 def valid_text(raw):

@@ -19,6 +19,7 @@ pub data Scope {
   name: Text,
   line: Size,
   parent: Size?,
+  namesakes_before: Size = 0,  // the scopes that begin earlier, and have the same name and parent
   is_inspected: Bool = false,  // something such as locals() or eval() can see its variables by name
 }
 

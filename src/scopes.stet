@@ -66,12 +66,13 @@ pub fn outermost_function(scopes: [Scope], id: Size) -> Size? {
   outermost_function(scopes, parent) else if scopes[id].kind is :function(_) { id } else { none }
 }
 
-// Returns a name such as Post.show.<listcomp>.
+// Returns a name such as Post.show.<listcomp>, or Post.show.<listcomp>#2 for the second of those.
 pub fn full_name(scopes: [Scope], id: Size) -> Text {
   scope = scopes[id]
+  number = if scope.namesakes_before > 0 { "#{scope.namesakes_before + 1}" } else { "" }
   if scope.parent is some(parent) and scopes[parent].parent is not none {
-    return "{full_name(scopes, parent)}.{scope.name}"
+    return "{full_name(scopes, parent)}.{scope.name}{number}"
   }
 
-  scope.name
+  "{scope.name}{number}"
 }

@@ -45,3 +45,14 @@ test "a local keeps a name that means something to a class inside its function" 
 
   expect text_of(source) == source
 }
+
+test "scopes that share a name are numbered in the order that they're written" {
+  shrunk =
+    shrink_alone("def f(): \{[0 for one in x]: [0 for two in x] for three in x}\ndef f(): four = 1")
+  expect shrunk.short_names.map(each => "{each.scope} {each.original}") == [
+    "f.<dictcomp> three",
+    "f.<dictcomp>.<listcomp> one",
+    "f.<dictcomp>.<listcomp>#2 two",
+    "f#2 four",
+  ]
+}
