@@ -17,9 +17,20 @@ pub data Pool {
 
 // Holds the pools that have been chosen so far.
 type Planner { script: read Script, names: Names, pools: List<Pool>, homes: Set<Size> }
+  claim every pool in @pools { is_out_of_sight(@script, pool.home, pool.uses) }
+
+// No pool is used or defined in a function that's inspected, or in any scope inside one. And
+// there's no global pool if the script can list or set any global.
+pub spec fn is_out_of_sight(script: Script, home: Size, uses: [LiteralUse]) -> Bool {
+  (every use in uses { not scopes.is_in_inspector(script.scopes, use.scope) })
+    and not scopes.is_in_inspector(script.scopes, home)
+    and not (home == module_scope and script.globals_are_open)
+}
 
 // The busiest literals go first, and take the shortest names that the variables have left.
 pub fn choose_pools(script: Script, take names: Names, outside_words: Set<Text>) -> List<Pool> {
+  claim every pool in result { is_out_of_sight(script, pool.home, pool.uses) }
+
   // Another script could read or set a global of any of these names, as in `gate._a = 1`.
   for word in outside_words { names.reserve(module_scope, word) }
 
@@ -35,8 +46,14 @@ pub fn choose_pools(script: Script, take names: Names, outside_words: Set<Text>)
 // Weighs one global name against a local name in each function, which is shorter but is defined
 // more often.
 fn Planner.best_pools(self, uses: [LiteralUse]) -> List<Pool> {
+  proved require every use in uses { not scopes.is_in_inspector(@script.scopes, use.scope) }
+  claim every pool in result { is_out_of_sight(@script, pool.home, pool.uses) }
+
   var locals = List<Pool>()
   for home, group in uses.group_by(use => scopes.outermost_function(@script.scopes, use.scope)) {
+    invariant every pool in locals { is_out_of_sight(@script, pool.home, pool.uses) }
+
+    prove uses.has(group[0]) and scopes.outermost_function(@script.scopes, group[0].scope) == home
     if home is some(function) and @paying_pool(function, group) is some(pool) { locals.push(pool) }
   }
 
@@ -47,6 +64,8 @@ fn Planner.best_pools(self, uses: [LiteralUse]) -> List<Pool> {
 
 // Returns none if the pool wouldn't make the script shorter.
 fn Planner.paying_pool(self, home: Size, uses: [LiteralUse]) -> Pool? {
+  claim if result is some(pool) { pool.home == home and pool.uses == uses }
+
   if uses.size < 2 { return none }
   statements = @script.statements
   literal = try uses.map(use => token_at(statements, use.place)).min_by(token => token.size)
@@ -64,6 +83,9 @@ fn Planner.paying_pool(self, home: Size, uses: [LiteralUse]) -> Pool? {
 }
 
 fn Planner.add(edit self, take pool: Pool) {
+  proved require is_out_of_sight(@script, pool.home, pool.uses)
+  claim identical(@script, old @script)
+
   name = @names.add(prefix(pool.home), @reach(pool.home, pool.uses))
   @homes.add(pool.home)
   @pools.push(Pool { ..pool, name })

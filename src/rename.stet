@@ -6,8 +6,8 @@ import ./scopes
 pub fn choose_names(script: Script, outside_words: Set<Text>) -> Names {
   claim result.given.size == script.variables.size
 
-  // No variable is renamed if it's a global or a class's, if its spelling can be seen, or if its
-  // function is inspected.
+  // No variable is renamed if it's a global or a class's, if its spelling can be seen, or if it
+  // belongs to or is used in a function that's inspected, or any scope inside one.
   claim every id, variable in script.variables {
     if must_keep(script, variable, outside_words) { result.given[id] == variable.spelling }
   }
@@ -32,7 +32,8 @@ pub fn choose_names(script: Script, outside_words: Set<Text>) -> Names {
 spec fn must_keep(script: Script, variable: Variable, outside_words: Set<Text>) -> Bool {
   home = script.scopes.get(variable.home) else return false
   home.kind is :module(_) | :class
-    or (home.is_inspected and home.parent is not none)
+    or scopes.is_in_inspector(script.scopes, variable.home)
+    or (any start in variable.mentioned_in { scopes.is_in_inspector(script.scopes, start) })
     or variable.exposure == :visible
     or (variable.exposure is :unless_used(word) and outside_words.has(word))
 }

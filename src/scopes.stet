@@ -1,10 +1,23 @@
 // What a script's scopes allow: which are left alone, and which of them a variable reaches.
-import ./python { Scope }
+import ./python { Scope, Scopes }
 
-// A scope that's inspected is left alone, with all that's inside it. The module is an exception,
-// since seeing the globals doesn't show any function's variables.
-pub fn is_left_alone(scopes: [Scope], id: Size) -> Bool {
-  claim if scopes[id].is_inspected and scopes[id].parent is not none { result }
+// Says whether `inner` is `outer`, or is written somewhere inside it.
+pub spec fn is_within(scopes: [Scope], inner: Size, outer: Size) -> Bool {
+  decreases inner
+
+  if inner == outer { return true }
+  if inner >= scopes.size { return false }
+  scopes[inner].parent is some(parent) and parent < inner and is_within(scopes, parent, outer)
+}
+
+// Says whether a scope is inspected, or is inside one that is. The module doesn't count, since
+// seeing the globals doesn't show any function's variables.
+pub spec fn is_in_inspector(scopes: [Scope], id: Size) -> Bool {
+  any outer in 1..scopes.size { scopes[outer].is_inspected and is_within(scopes, id, outer) }
+}
+
+pub fn is_left_alone(scopes: Scopes, id: Size) -> Bool {
+  claim result == is_in_inspector(scopes, id)
 
   parent = scopes[id].parent else return false
   scopes[id].is_inspected or is_left_alone(scopes, parent)
@@ -61,7 +74,11 @@ pub fn reach(scopes: [Scope], home: Size, mentioned_in: [Size]) -> List<Size> {
 }
 
 // Returns the outermost `def` that's around a scope, or is the scope itself.
-pub fn outermost_function(scopes: [Scope], id: Size) -> Size? {
+pub fn outermost_function(scopes: Scopes, id: Size) -> Size? {
+  claim if result is some(function) {
+    function > 0 and if is_in_inspector(scopes, function) { is_in_inspector(scopes, id) }
+  }
+
   parent = try scopes[id].parent
   outermost_function(scopes, parent) else if scopes[id].kind is :function(_) { id } else { none }
 }
