@@ -1,16 +1,18 @@
 // Names a repeated literal once, wherever that saves bytes.
 import ./layout
 import ./names { Names }
-import ./python { LiteralUse, Place, Script, Statement }
+import ./python { LiteralUse, Script, Token }
 import ./scopes
+import ./tokens { token_at }
 
 const module_scope = 0
 
 // A definition such as `a="trail"` at the top of its home, and the uses that it replaces.
 pub data Pool {
-  name: Text,
-  literal: Text,
+  name: Token,
+  literal: Token,
   home: Size,
+  start: Size,  // the statement that its definition goes before
   uses: List<LiteralUse>,
   saving: Int,  // in bytes, after paying for the definition
 }
@@ -77,9 +79,10 @@ fn Planner.paying_pool(self, home: Size, uses: [LiteralUse]) -> Pool? {
   })
 
   // After another definition, it only takes a semicolon.
-  gap = if @homes.has(home) { 1 } else { layout.added_gap(statements, body_start(@script, home)) }
+  start = body_start(@script, home)
+  gap = if @homes.has(home) { 1 } else { layout.added_gap(statements, start) }
   saving = saved_at_uses - (name.size + "=".size + literal.size + gap)
-  if saving > 0 { Pool { name, literal, home, uses, saving } } else { none }
+  if saving > 0 { Pool { name, literal, home, start, uses, saving } } else { none }
 }
 
 fn Planner.add(edit self, take pool: Pool) {
@@ -100,36 +103,9 @@ fn Planner.reach(self, home: Size, uses: [LiteralUse]) -> List<Size> {
   scopes.reach(@script.scopes, home, uses.map(use => use.scope))
 }
 
-fn token_at(statements: [Statement], place: Place) -> Str {
-  statements[place.statement].tokens[place.token]
-}
-
 fn body_start(script: Script, home: Size) -> Size {
   match script.scopes[home].kind {
     :module(start) | :function(start) => start
     :class | :expression => panic("a pool's home is the module or a function")
   }
-}
-
-// `statements` are the script's own, though its variables may have been renamed.
-pub fn pooled(script: Script, take statements: List<Statement>, pools: [Pool]) -> List<Statement> {
-  var definitions = Map<Size, List<Statement>>()
-  for pool in pools {
-    for use in pool.uses {
-      statements[use.place.statement].tokens[use.place.token] = pool.name
-    }
-
-    at = body_start(script, pool.home)
-    tokens: List<python.Token> = [pool.name, "=", pool.literal]
-    definition = Statement { depth: statements[at].depth, is_simple: true, tokens }
-    definitions.get_or_insert(at, []).push(definition)
-  }
-
-  var combined = List<Statement>()
-  for at, statement in take statements {
-    if definitions.get(at) is some(added) { combined.extend(added) }
-    combined.push(statement)
-  }
-
-  combined
 }

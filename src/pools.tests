@@ -1,17 +1,18 @@
 import ./python { Python }
 import ./rename
+import ./rewrite { rewritten }
 
 // Also checks that the pools save exactly what they were weighed at, and that each of them pays.
 fn with_pools(source: Str) -> Text {
   script = Python.read(source)
   given = rename.choose_names(script, Set())
-  statements = rename.renamed(script, given)
+  statements = rewritten(script, given, [])
   pools = choose_pools(script, given, Set())
-  text = layout.write(pooled(script, statements, pools))
+  text = layout.write(rewritten(script, given, pools))
   expect layout.write(statements).size - text.size == pools.sum(pool => pool.saving)
   for left_out in pools {
     others = pools.filter(pool => pool != left_out)
-    expect layout.write(pooled(script, statements, others)).size > text.size
+    expect layout.write(rewritten(script, given, others)).size > text.size
   }
 
   expect Python.first_difference(source, text, Set()) is none

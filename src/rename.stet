@@ -1,15 +1,17 @@
-// Decides which variables may be renamed, and writes their new names into the script.
+// Decides which variables may be renamed, and what to.
 import ./names { Names, Request }
-import ./python { Script, Statement, Variable }
+import ./python { Script, Variable }
 import ./scopes
 
 pub fn choose_names(script: Script, outside_words: Set<Text>) -> Names {
   claim result.given.size == script.variables.size
 
-  // No variable is renamed if it's a global or a class's, if its spelling can be seen, or if it
+  // A variable is kept if it's a global or a class's, if its spelling can be seen, or if it
   // belongs to or is used in a function that's inspected, or any scope inside one.
   claim every id, variable in script.variables {
-    if must_keep(script, variable, outside_words) { result.given[id] == variable.spelling }
+    if must_keep(script, variable, outside_words) {
+      result.variables[id].is_kept and result.given[id] == variable.spelling
+    }
   }
 
   // No capture: on the way from a mention to its variable's home, Python meets no other variable of
@@ -52,16 +54,4 @@ fn request(script: Script, variable: Variable, outside_words: Set<Text>) -> Requ
 
   is_kept = not is_local or is_inspected or is_visible
   Request { spelling: variable.spelling, is_kept, uses: variable.places.size, reach }
-}
-
-pub fn renamed(script: Script, names: Names) -> List<Statement> {
-  var statements = copy script.statements
-  for id, variable in script.variables {
-    if names.variables[id].is_kept { continue }
-    for place in variable.places {
-      statements[place.statement].tokens[place.token] = names.given[id]
-    }
-  }
-
-  statements
 }

@@ -1,11 +1,12 @@
 import ./layout
 import ./python { Python }
+import ./rewrite { rewritten }
 
 // Also expects the check to accept the result.
 fn short(source: Str) -> Text {
   script = Python.read(source)
   outside_words = Set.of(script.outside_words)
-  text = layout.write(renamed(script, choose_names(script, outside_words)))
+  text = layout.write(rewritten(script, choose_names(script, outside_words), []))
   expect Python.first_difference(source, text, outside_words) is none
   text
 }

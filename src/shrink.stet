@@ -4,6 +4,7 @@ import ./names { Names }
 import ./pools { Pool }
 import ./python { Python, Script }
 import ./rename
+import ./rewrite { rewritten }
 import ./scopes
 
 pub data Savings { comments: Int = 0, spacing: Int = 0, names: Int = 0, literals: Int = 0 }
@@ -46,11 +47,10 @@ pub fn shrink(original: Original, outside_words: Set<Text>) -> Shrunk {
   compact = layout.write(script.statements)
 
   chosen_names = rename.choose_names(script, outside_words)
-  statements = rename.renamed(script, chosen_names)
-  renamed = layout.write(statements)
+  renamed = layout.write(rewritten(script, chosen_names, []))
 
   chosen_pools = pools.choose_pools(script, chosen_names, outside_words)
-  text = layout.write(pools.pooled(script, statements, chosen_pools))
+  text = layout.write(rewritten(script, chosen_names, chosen_pools))
 
   // A script can grow by being converted to UTF-8, or by gaining the space in `1if`.
   if text.size >= source.size {
