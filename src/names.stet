@@ -88,6 +88,8 @@ pub fn Names.assign(take variables: List<Request>) -> Names {
 // Keeps a name from being given to any later variable that reaches the scope.
 pub fn Names.reserve(edit self, scope: Size, name: Str) { @taken.add((scope, name)) }
 
+pub spec fn Names.is_taken(self, scope: Size, name: Text) -> Bool { @taken.has((scope, name)) }
+
 // Returns the name that `add` would give.
 pub fn Names.shortest_free(self, prefix: Str, reach: [Size]) -> Text {
   first_free(@taken, prefix, reach)
@@ -95,6 +97,14 @@ pub fn Names.shortest_free(self, prefix: Str, reach: [Size]) -> Text {
 
 // Adds a variable that the original doesn't have, and returns its name, which has the prefix.
 pub fn Names.add(edit self, prefix: Str, take reach: List<Size>) -> Text {
+  claim result.starts_with(prefix) and @given == old @given + [result]
+  claim @variables
+    == old @variables + [Request { spelling: result, is_kept: false, uses: 0, reach: old reach }]
+  claim every scope in old reach { not (old self).is_taken(scope, result) }
+  claim every entry: (Size, Text) {
+    if (old self).is_taken(entry.0, entry.1) { @is_taken(entry.0, entry.1) }
+  }
+
   name = first_free(@taken, prefix, reach)
   occupy(edit @taken, name, reach)
   @variables.push(Request { spelling: name, is_kept: false, uses: 0, reach })
@@ -118,6 +128,7 @@ fn occupy(edit taken: Set<(Size, Text)>, name: Text, reach: [Size]) {
 }
 
 fn first_free(taken: Set<(Size, Text)>, prefix: Str, reach: [Size]) -> Text {
+  claim result.starts_with(prefix)
   claim every scope in reach { not taken.has((scope, result)) }
 
   var rank = 0

@@ -2,6 +2,7 @@
 import ./layout
 import ./names { Names }
 import ./python { LiteralUse, Script, Token }
+import ./rename
 import ./scopes
 import ./tokens { token_at }
 
@@ -18,8 +19,45 @@ pub data Pool {
 }
 
 // Holds the pools that have been chosen so far.
-type Planner { script: read Script, names: Names, pools: List<Pool>, homes: Set<Size> }
+type Planner {
+  script: read Script,
+  outside_words: read Set<Text>,
+  names: Names,  // the variables', and then the pools'
+  pools: List<Pool>,
+  homes: Set<Size>,
+}
+  claim rename.knows_variables(@names, @script)
+  claim @names.variables.size == @script.variables.size + @pools.size
+  claim every at, pool in @pools {
+    knows_pool(@names, @script, @script.variables.size + at, pool)
+  }
+  claim every word in @outside_words { @names.is_taken(module_scope, word) }
+  claim every pool in @pools { is_private(pool, @outside_words) }
   claim every pool in @pools { is_out_of_sight(@script, pool.home, pool.uses) }
+
+spec fn knows_pool(names: Names, script: Script, id: Int, pool: Pool) -> Bool {
+  0 <= id < names.variables.size
+    and not names.variables[id].is_kept
+    and names.given[id] == pool.name
+    and scopes.covers(
+      script.scopes,
+      names.variables[id].reach,
+      pool.home,
+      pool.uses.map(use => use.scope),
+    )
+}
+
+// A global pool's name isn't public, and no script in the run has it as an outside word.
+spec fn is_private(pool: Pool, outside_words: Set<Text>) -> Bool {
+  pool.home != module_scope or (pool.name.starts_with("_") and not outside_words.has(pool.name))
+}
+
+// Says whether Python would meet a name in `scope` before it finds the pool, or in the same place.
+spec fn hides(script: Script, scope: Size, pool: Pool) -> Bool {
+  scope == pool.home or any use in pool.uses {
+    scopes.looks_through(script.scopes, use.scope, pool.home, scope)
+  }
+}
 
 // No pool is used or defined in a function that's inspected, or in any scope inside one. And
 // there's no global pool if the script can list or set any global.
@@ -31,12 +69,32 @@ pub spec fn is_out_of_sight(script: Script, home: Size, uses: [LiteralUse]) -> B
 
 // The busiest literals go first, and take the shortest names that the variables have left.
 pub fn choose_pools(script: Script, take names: Names, outside_words: Set<Text>) -> List<Pool> {
+  proved require names.given.size == script.variables.size and rename.knows_variables(names, script)
   claim every pool in result { is_out_of_sight(script, pool.home, pool.uses) }
+  claim every pool in result { is_private(pool, outside_words) }
+
+  // No variable captures a pool's name, and no pool captures a variable's.
+  claim every pool in result {
+    every id, variable in script.variables {
+      if (old names).given[id] == pool.name {
+        not hides(script, variable.home, pool) and every start in variable.mentioned_in {
+          not scopes.looks_through(script.scopes, start, variable.home, pool.home)
+        }
+      }
+    }
+  }
+
+  // No pool captures another's name.
+  claim every at, pool in result {
+    every other_at, other in result {
+      if other_at != at and other.name == pool.name { not hides(script, other.home, pool) }
+    }
+  }
 
   // Another script could read or set a global of any of these names, as in `gate._a = 1`.
   for word in outside_words { names.reserve(module_scope, word) }
 
-  var planner = Planner { script, names, pools: [], homes: Set() }
+  var planner = Planner { script, outside_words, names, pools: [], homes: Set() }
   for literal in script.literals.sorted_by(literal => -literal.uses.size) {
     uses = literal.uses.filter(use => not scopes.is_left_alone(script.scopes, use.scope))
     for pool in planner.best_pools(uses) { planner.add(pool) }
@@ -87,7 +145,8 @@ fn Planner.paying_pool(self, home: Size, uses: [LiteralUse]) -> Pool? {
 
 fn Planner.add(edit self, take pool: Pool) {
   proved require is_out_of_sight(@script, pool.home, pool.uses)
-  claim identical(@script, old @script)
+  claim identical(@script, old @script) and identical(@outside_words, old @outside_words)
+  claim (old @names.given).is_prefix_of(@names.given)
 
   name = @names.add(prefix(pool.home), @reach(pool.home, pool.uses))
   @homes.add(pool.home)

@@ -4,7 +4,7 @@ import ./python { Script, Variable }
 import ./scopes
 
 pub fn choose_names(script: Script, outside_words: Set<Text>) -> Names {
-  claim result.given.size == script.variables.size
+  claim result.given.size == script.variables.size and knows_variables(result, script)
 
   // A variable is kept if it's a global or a class's, if its spelling can be seen, or if it
   // belongs to or is used in a function that's inspected, or any scope inside one.
@@ -29,6 +29,13 @@ pub fn choose_names(script: Script, outside_words: Set<Text>) -> Names {
   }
 
   Names.assign(script.variables.map(variable => request(script, variable, outside_words)))
+}
+
+// Says whether `names` begins with the script's variables, and knows each scope that they reach.
+pub spec fn knows_variables(names: Names, script: Script) -> Bool {
+  names.variables.size >= script.variables.size and every id, variable in script.variables {
+    scopes.covers(script.scopes, names.variables[id].reach, variable.home, variable.mentioned_in)
+  }
 }
 
 spec fn must_keep(script: Script, variable: Variable, outside_words: Set<Text>) -> Bool {

@@ -34,14 +34,18 @@ pub spec fn looks_through(scopes: [Scope], start: Size, home: Size, scope: Size)
     and looks_through(scopes, parent, home, scope)
 }
 
-// Returns a variable's home, and each scope that Python looks through on its way there.
-pub fn reach(scopes: [Scope], home: Size, mentioned_in: [Size]) -> List<Size> {
-  claim result.has(home)
-  claim every start in mentioned_in {
+// Says whether `reach` has a variable's home, and each scope on the way there from a mention.
+pub spec fn covers(scopes: [Scope], reach: [Size], home: Size, mentioned_in: [Size]) -> Bool {
+  reach.has(home) and every start in mentioned_in {
     every scope: Size {
-      if looks_through(scopes, start, home, scope) { result.has(scope) }
+      if looks_through(scopes, start, home, scope) { reach.has(scope) }
     }
   }
+}
+
+// Returns a variable's home, and each scope that Python looks through on its way there.
+pub fn reach(scopes: [Scope], home: Size, mentioned_in: [Size]) -> List<Size> {
+  claim covers(scopes, result, home, mentioned_in)
 
   var reached = Set.of([home])
   for at, start in mentioned_in {
