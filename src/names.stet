@@ -90,26 +90,29 @@ pub fn Names.reserve(edit self, scope: Size, name: Str) { @taken.add((scope, nam
 
 pub spec fn Names.is_taken(self, scope: Size, name: Text) -> Bool { @taken.has((scope, name)) }
 
-// Returns the name that `add` would give.
+pub spec fn Names.is_free(self, name: Text, reach: [Size]) -> Bool {
+  every scope in reach { not @is_taken(scope, name) }
+}
+
 pub fn Names.shortest_free(self, prefix: Str, reach: [Size]) -> Text {
+  claim result.starts_with(prefix) and @is_free(result, reach)
+
   first_free(@taken, prefix, reach)
 }
 
-// Adds a variable that the original doesn't have, and returns its name, which has the prefix.
-pub fn Names.add(edit self, prefix: Str, take reach: List<Size>) -> Text {
-  claim result.starts_with(prefix) and @given == old @given + [result]
+// Adds a variable that the original doesn't have.
+pub fn Names.add(edit self, name: Text, take reach: List<Size>) {
+  proved require @is_free(name, reach)
+  claim @given == old @given + [name]
   claim @variables
-    == old @variables + [Request { spelling: result, is_kept: false, uses: 0, reach: old reach }]
-  claim every scope in old reach { not (old self).is_taken(scope, result) }
+    == old @variables + [Request { spelling: name, is_kept: false, uses: 0, reach: old reach }]
   claim every entry: (Size, Text) {
     if (old self).is_taken(entry.0, entry.1) { @is_taken(entry.0, entry.1) }
   }
 
-  name = first_free(@taken, prefix, reach)
   occupy(edit @taken, name, reach)
   @variables.push(Request { spelling: name, is_kept: false, uses: 0, reach })
   @given.push(name)
-  name
 }
 
 fn busiest_first(variables: [Request]) -> List<Int> {

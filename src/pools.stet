@@ -1,9 +1,10 @@
 // Names a repeated literal once, wherever that saves bytes.
 import ./layout
 import ./names { Names }
-import ./python { LiteralUse, Script, Token }
+import ./python { LiteralUse, Script, Statement, Token }
 import ./rename
 import ./scopes
+import ./sizes
 import ./tokens { token_at }
 
 const module_scope = 0
@@ -24,7 +25,7 @@ type Planner {
   outside_words: read Set<Text>,
   names: Names,  // the variables', and then the pools'
   pools: List<Pool>,
-  homes: Set<Size>,
+  starts: Set<Size>,
 }
   claim rename.knows_variables(@names, @script)
   claim @names.variables.size == @script.variables.size + @pools.size
@@ -34,6 +35,38 @@ type Planner {
   claim every word in @outside_words { @names.is_taken(module_scope, word) }
   claim every pool in @pools { is_private(pool, @outside_words) }
   claim every pool in @pools { is_out_of_sight(@script, pool.home, pool.uses) }
+  claim every start: Size {
+    @starts.has(start) == @pools.any(pool => pool.start == start)
+  }
+  claim every start in @starts { start < @script.statements.size }
+  claim are_weighed(@script.statements, @pools)
+
+// Says whether each pool's saving is what it saves on top of those before it, and is above zero.
+pub spec fn are_weighed(statements: [Statement], pools: [Pool]) -> Bool {
+  pool = pools.last() else return true
+  earlier = pools[..pools.size - 1]
+  are_weighed(statements, earlier) and pays(statements, earlier, pool)
+}
+
+spec fn pays(statements: [Statement], earlier: [Pool], pool: Pool) -> Bool {
+  pool.start < statements.size
+    and pool.saving > 0
+    and pool.saving
+      == saved_at_uses(statements, pool.uses, pool.name)
+        - definition_cost(statements, earlier, pool)
+}
+
+pub spec fn saved_at_uses(statements: [Statement], uses: [LiteralUse], name: Token) -> Int {
+  uses.sum(use => sizes.saved_at(statements, use.place, name))
+}
+
+pub spec fn definition_cost(statements: [Statement], earlier: [Pool], pool: Pool) -> Int {
+  is_first = not earlier.any(other => other.start == pool.start)
+  pool.name.size
+    + 1
+    + pool.literal.size
+    + if is_first { sizes.new_gap(statements, pool.start) } else { 1 }
+}
 
 spec fn knows_pool(names: Names, script: Script, id: Int, pool: Pool) -> Bool {
   0 <= id < names.variables.size
@@ -71,6 +104,7 @@ pub spec fn is_out_of_sight(script: Script, home: Size, uses: [LiteralUse]) -> B
 pub fn choose_pools(script: Script, take names: Names, outside_words: Set<Text>) -> List<Pool> {
   proved require names.given.size == script.variables.size and rename.knows_variables(names, script)
   claim every pool in result { is_out_of_sight(script, pool.home, pool.uses) }
+  claim are_weighed(script.statements, result)
   claim every pool in result { is_private(pool, outside_words) }
 
   // No variable captures a pool's name, and no pool captures a variable's.
@@ -94,10 +128,10 @@ pub fn choose_pools(script: Script, take names: Names, outside_words: Set<Text>)
   // Another script could read or set a global of any of these names, as in `gate._a = 1`.
   for word in outside_words { names.reserve(module_scope, word) }
 
-  var planner = Planner { script, outside_words, names, pools: [], homes: Set() }
+  var planner = Planner { script, outside_words, names, pools: [], starts: Set() }
   for literal in script.literals.sorted_by(literal => -literal.uses.size) {
     uses = literal.uses.filter(use => not scopes.is_left_alone(script.scopes, use.scope))
-    for pool in planner.best_pools(uses) { planner.add(pool) }
+    for pool in planner.best_pools(uses) { planner.add(pool.home, pool.uses) }
   }
 
   planner.pools
@@ -125,32 +159,41 @@ fn Planner.best_pools(self, uses: [LiteralUse]) -> List<Pool> {
 // Returns none if the pool wouldn't make the script shorter.
 fn Planner.paying_pool(self, home: Size, uses: [LiteralUse]) -> Pool? {
   claim if result is some(pool) { pool.home == home and pool.uses == uses }
+  claim if result is some(pool) { pays(@script.statements, @pools, pool) }
+  claim if result is some(pool) {
+    pool.name.starts_with(prefix(home)) and @names.is_free(pool.name, @reach(home, uses))
+  }
 
   if uses.size < 2 { return none }
   statements = @script.statements
   literal = try uses.map(use => token_at(statements, use.place)).min_by(token => token.size)
   name = @names.shortest_free(prefix(home), @reach(home, uses))
 
-  saved_at_uses = uses.sum(use => {
-    layout.width(statements, use.place, token_at(statements, use.place))
+  var saved = 0
+  for at, use in uses {
+    invariant saved == saved_at_uses(statements, uses[..at], name)
+
+    saved += layout.width(statements, use.place, token_at(statements, use.place))
       - layout.width(statements, use.place, name)
-  })
+  }
 
   // After another definition, it only takes a semicolon.
   start = body_start(@script, home)
-  gap = if @homes.has(home) { 1 } else { layout.added_gap(statements, start) }
-  saving = saved_at_uses - (name.size + "=".size + literal.size + gap)
+  gap = if @starts.has(start) { 1 } else { layout.added_gap(statements, start) }
+  saving = saved - (name.size + "=".size + literal.size + gap)
   if saving > 0 { Pool { name, literal, home, start, uses, saving } } else { none }
 }
 
-fn Planner.add(edit self, take pool: Pool) {
-  proved require is_out_of_sight(@script, pool.home, pool.uses)
+// Weighs the pool again, so that its name and its saving don't depend on when it was proposed.
+fn Planner.add(edit self, home: Size, uses: [LiteralUse]) {
+  proved require is_out_of_sight(@script, home, uses)
   claim identical(@script, old @script) and identical(@outside_words, old @outside_words)
   claim (old @names.given).is_prefix_of(@names.given)
 
-  name = @names.add(prefix(pool.home), @reach(pool.home, pool.uses))
-  @homes.add(pool.home)
-  @pools.push(Pool { ..pool, name })
+  pool = @paying_pool(home, uses) else return
+  @names.add(pool.name, @reach(home, uses))
+  @starts.add(pool.start)
+  @pools.push(pool)
 }
 
 // The underscore keeps a global out of what `from script import *` hands to another script.

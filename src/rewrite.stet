@@ -1,20 +1,43 @@
 // Writes the chosen names into a script.
+part proofs/rewrite
+
+import ./layout
 import ./names { Names }
 import ./pools { Pool }
 import ./python { Place, Script, Statement }
+import ./sizes { text_size }
 import ./tokens { Replacement }
 
 // Returns the script with its variables renamed and its literals pooled.
 pub fn rewritten(script: Script, names: Names, chosen: [Pool]) -> List<Statement> {
   proved require names.variables.size == script.variables.size
+  proved require pools.are_weighed(script.statements, chosen)
   claim result == defined(with_new_names(script, names, chosen), chosen, script.statements.size)
+  claim text_size(result) == renamed_size(script, names) - chosen.sum(pool => pool.saving)
 
-  with_definitions(with_new_names(script, names, chosen), chosen)
+  statements = with_new_names(script, names, chosen)
+  proof defining_pools(statements, script.statements, chosen, statements.size, [])
+  proof savings_add_up(script.statements, chosen)
+  with_definitions(statements, chosen)
+}
+
+// Each literal that's named makes the written script shorter than it is with only the earlier ones.
+pub proof fn every_pool_saves_bytes(script: Script, names: Names, chosen: [Pool], at: Size) {
+  require names.variables.size == script.variables.size
+  require pools.are_weighed(script.statements, chosen) and at < chosen.size
+  claim if rewritten(script, names, chosen[..at]) returns without_it {
+    if rewritten(script, names, chosen[..at + 1]) returns with_it {
+      layout.write(with_it).size < layout.write(without_it).size
+    }
+  }
+
+  earlier_are_weighed(script.statements, chosen, at + 1)
+  prove chosen[..at + 1][..at] == chosen[..at]
 }
 
 fn with_new_names(script: Script, names: Names, chosen: [Pool]) -> List<Statement> {
   proved require names.variables.size == script.variables.size
-  claim tokens.have_same_shape(result, script.statements)
+  claim sizes.have_same_shape(result, script.statements)
 
   // Each name is written at all of its places.
   claim every id, variable in script.variables {
@@ -36,7 +59,17 @@ fn with_new_names(script: Script, names: Names, chosen: [Pool]) -> List<Statemen
     }
   }
 
+  claim text_size(result) == renamed_size(script, names) - saved_by_pools(script.statements, chosen)
+
   tokens.replaced(script.statements, variable_names(script, names) + pool_names(chosen))
+}
+
+spec fn renamed_size(script: Script, names: Names) -> Int {
+  text_size(script.statements) - tokens.saved_by(script.statements, variable_names(script, names))
+}
+
+spec fn saved_by_pools(statements: [Statement], chosen: [Pool]) -> Int {
+  chosen.sum(pool => pools.saved_at_uses(statements, pool.uses, pool.name))
 }
 
 spec fn is_renamed(script: Script, names: Names, place: Place) -> Bool {
@@ -70,6 +103,10 @@ fn variable_names(script: Script, names: Names) -> List<Replacement> {
 }
 
 fn pool_names(chosen: [Pool]) -> List<Replacement> {
+  claim every script: Script {
+    tokens.saved_by(script.statements, result) == saved_by_pools(script.statements, chosen)
+  }
+
   claim every each in result { is_pooled(chosen, each.place) }
   claim every pool in chosen {
     every use in pool.uses {
@@ -107,8 +144,11 @@ fn with_definitions(take statements: List<Statement>, chosen: [Pool]) -> List<St
 spec fn defined(statements: [Statement], chosen: [Pool], count: Int) -> [Statement] {
   if not 0 < count <= statements.size { return [] }
   last = statements[count - 1]
-  here = chosen.filter(pool => pool.start == count - 1)
-  defined(statements, chosen, count - 1) + here.map(pool => definition(pool, last.depth)) + [last]
+  defined(statements, chosen, count - 1) + definitions_at(chosen, count - 1, last.depth) + [last]
+}
+
+spec fn definitions_at(chosen: [Pool], start: Int, depth: Size) -> [Statement] {
+  chosen.filter(pool => pool.start == start).map(pool => definition(pool, depth))
 }
 
 fn definition(pool: Pool, depth: Size) -> Statement {
