@@ -35,6 +35,7 @@ type Planner {
   claim every word in @outside_words { @names.is_taken(module_scope, word) }
   claim every pool in @pools { is_private(pool, @outside_words) }
   claim every pool in @pools { is_out_of_sight(@script, pool.home, pool.uses) }
+  claim every pool in @pools { stands_for_a_literal(@script, pool) }
   claim every start: Size {
     @starts.has(start) == @pools.any(pool => pool.start == start)
   }
@@ -80,6 +81,24 @@ spec fn knows_pool(names: Names, script: Script, id: Int, pool: Pool) -> Bool {
     )
 }
 
+// A pool's uses all have one value, and it's defined as one of them is spelled, at its home's
+// start.
+spec fn stands_for_a_literal(script: Script, pool: Pool) -> Bool {
+  have_one_value(script, pool.uses) and is_defined_well(script, pool)
+}
+
+spec fn have_one_value(script: Script, uses: [LiteralUse]) -> Bool {
+  any literal in script.literals {
+    every use in uses { literal.uses.has(use) }
+  }
+}
+
+spec fn is_defined_well(script: Script, pool: Pool) -> Bool {
+  home = script.scopes.get(pool.home) else return false
+  (home.kind == :module(pool.start) or home.kind == :function(pool.start))
+    and any use in pool.uses { tokens.holds(script.statements, use.place, pool.literal) }
+}
+
 // A global pool's name isn't public, and no script in the run has it as an outside word.
 spec fn is_private(pool: Pool, outside_words: Set<Text>) -> Bool {
   pool.home != module_scope or (pool.name.starts_with("_") and not outside_words.has(pool.name))
@@ -104,6 +123,7 @@ pub spec fn is_out_of_sight(script: Script, home: Size, uses: [LiteralUse]) -> B
 pub fn choose_pools(script: Script, take names: Names, outside_words: Set<Text>) -> List<Pool> {
   proved require names.given.size == script.variables.size and rename.knows_variables(names, script)
   claim every pool in result { is_out_of_sight(script, pool.home, pool.uses) }
+  claim every pool in result { stands_for_a_literal(script, pool) }
   claim are_weighed(script.statements, result)
   claim every pool in result { is_private(pool, outside_words) }
 
@@ -142,9 +162,16 @@ pub fn choose_pools(script: Script, take names: Names, outside_words: Set<Text>)
 fn Planner.best_pools(self, uses: [LiteralUse]) -> List<Pool> {
   proved require every use in uses { not scopes.is_in_inspector(@script.scopes, use.scope) }
   claim every pool in result { is_out_of_sight(@script, pool.home, pool.uses) }
+  claim every pool in result {
+    every use in pool.uses { uses.has(use) }
+  }
 
   var locals = List<Pool>()
   for home, group in uses.group_by(use => scopes.outermost_function(@script.scopes, use.scope)) {
+    invariant every pool in locals {
+      every use in pool.uses { uses.has(use) }
+    }
+
     invariant every pool in locals { is_out_of_sight(@script, pool.home, pool.uses) }
 
     prove uses.has(group[0]) and scopes.outermost_function(@script.scopes, group[0].scope) == home
@@ -159,7 +186,10 @@ fn Planner.best_pools(self, uses: [LiteralUse]) -> List<Pool> {
 // Returns none if the pool wouldn't make the script shorter.
 fn Planner.paying_pool(self, home: Size, uses: [LiteralUse]) -> Pool? {
   claim if result is some(pool) { pool.home == home and pool.uses == uses }
-  claim if result is some(pool) { pays(@script.statements, @pools, pool) }
+  claim if result is some(pool) {
+    pays(@script.statements, @pools, pool) and is_defined_well(@script, pool)
+  }
+
   claim if result is some(pool) {
     pool.name.starts_with(prefix(home)) and @names.is_free(pool.name, @reach(home, uses))
   }
@@ -186,7 +216,7 @@ fn Planner.paying_pool(self, home: Size, uses: [LiteralUse]) -> Pool? {
 
 // Weighs the pool again, so that its name and its saving don't depend on when it was proposed.
 fn Planner.add(edit self, home: Size, uses: [LiteralUse]) {
-  proved require is_out_of_sight(@script, home, uses)
+  proved require is_out_of_sight(@script, home, uses) and have_one_value(@script, uses)
   claim identical(@script, old @script) and identical(@outside_words, old @outside_words)
   claim (old @names.given).is_prefix_of(@names.given)
 

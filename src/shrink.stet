@@ -43,6 +43,22 @@ pub fn all_outside_words(originals: [Original]) -> Set<Text> {
 pub fn shrink(original: Original, outside_words: Set<Text>) -> Shrunk {
   claim if succeeds { result.original_size == original.source.size }
 
+  // The output is the original, or else the script with the chosen names written into it.
+  claim if succeeds {
+    result.bytes == original.source
+      or result.bytes == shrunk_text(original.script, outside_words).bytes
+  }
+
+  // Any output but the original itself has passed the check.
+  claim if succeeds {
+    result.bytes == original.source
+      or any Python.first_difference(before, after, words) returned none {
+        before == original.source
+          and after.bytes == result.bytes
+          and identical(words, outside_words)
+      }
+  }
+
   Original { source, script } = original
   compact = layout.write(script.statements)
 
@@ -75,6 +91,11 @@ pub fn shrink(original: Original, outside_words: Set<Text>) -> Shrunk {
 
   short_names = list_short_names(script, chosen_names, chosen_pools)
   Shrunk { original_size: source.size, bytes: text.into_bytes(), savings, short_names }
+}
+
+spec fn shrunk_text(script: Script, outside_words: Set<Text>) -> Text {
+  chosen = rename.choose_names(script, outside_words)
+  layout.write(rewritten(script, chosen, pools.choose_pools(script, chosen, outside_words)))
 }
 
 fn list_short_names(script: Script, chosen_names: Names, chosen_pools: [Pool]) -> List<ShortName> {
