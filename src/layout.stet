@@ -3,18 +3,22 @@ import ./python { Place, Statement, Token }
 import ./sizes
 
 pub fn write(statements: [Statement]) -> Text {
+  // Apart from spaces, line breaks and semicolons, the text is just the tokens, in order.
+  claim ink(result.bytes) == statements.flat_map(statement => tokens_ink(statement.tokens))
   claim result.size == sizes.text_size(statements)
 
   var text = ""
   for at, statement in statements {
+    invariant ink(text.bytes) == statements[..at].flat_map(done => tokens_ink(done.tokens))
     invariant text.size + sizes.gaps(statements[max(at - 1, 0)..])
       == statements[..at].sum(done => sizes.line_size(done.tokens, done.tokens.size))
         + sizes.gaps(statements)
 
     if at > 0 { text.add(separator(statements[at - 1], statements[at..])) }
-    spec line_start = text.size
+    spec earlier = text
     for position, token in statement.tokens {
-      invariant text.size == line_start + sizes.line_size(statement.tokens, position)
+      invariant ink(text.bytes) == ink(earlier.bytes) + tokens_ink(statement.tokens[..position])
+      invariant text.size == earlier.size + sizes.line_size(statement.tokens, position)
 
       if position > 0 and needs_space(statement.tokens[position - 1], token) { text.push(' ') }
 
@@ -24,6 +28,10 @@ pub fn write(statements: [Statement]) -> Text {
 
   text
 }
+
+spec fn ink(bytes: [u8]) -> [u8] { bytes.filter(byte => byte is not ' ' | '\n' | ';') }
+
+spec fn tokens_ink(tokens: [Token]) -> [u8] { tokens.flat_map(token => ink(token.bytes)) }
 
 // Returns the bytes that `token` would take at a place, with any spaces that it needs there.
 pub fn width(statements: [Statement], place: Place, token: Token) -> Int {
@@ -47,6 +55,7 @@ pub fn added_gap(statements: [Statement], at: Size) -> Int {
 
 // Returns what goes between `previous` and the first of `rest`.
 fn separator(previous: Statement, rest: [Statement]) -> Text {
+  claim ink(result.bytes).size == 0
   claim result.size == sizes.gap(previous, rest[0], sizes.fits(rest[0].depth, rest))
 
   next = rest[0]

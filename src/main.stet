@@ -16,6 +16,23 @@ type Scripts = List<cli.File> where it.size > 0
 
 Options is cli.Cli { scripts as "SCRIPT", out as "-o --out FOLDER" }
 
+// No file is written or removed until its own name has been compared with the inputs.
+claim before io.save(path, _) {
+  any refuse_clashes(names, folder, _) returned _ { is_among(path, folder, names) }
+}
+
+claim before io.remove(path, _) {
+  any refuse_clashes(names, folder, _) returned _ { is_among(path, folder, names) }
+}
+
+claim never uses files except [io.read, io.stat, io.make_folders, io.save, io.remove]
+
+spec fn is_among(path: Path, folder: Path, names: [Text]) -> Bool {
+  any name in names { identical(path, path_in(folder, name)) }
+}
+
+fn path_in(folder: Path, name: Str) -> Path { "{folder}/{name}" }
+
 // An output would take the place of something that the user needs.
 type Clash = same_name(Text) | is_an_input(Text)
 
@@ -71,7 +88,7 @@ fn refuse_clashes(names: [Text], folder: Path, scripts: [cli.File]) {
   for name in names {
     if seen.has(name) { fail Clash.same_name(name) }
     seen.add(name)
-    if io.stat("{folder}/{name}") is some(stat) and inputs.has((stat.device, stat.inode)) {
+    if io.stat(path_in(folder, name)) is some(stat) and inputs.has((stat.device, stat.inode)) {
       fail Clash.is_an_input(name)
     }
   }
@@ -84,9 +101,9 @@ fn save(outputs: [Output], folder: Path, scripts: [cli.File]) {
   refuse_clashes(names, folder, scripts)
   for output in outputs {
     // A run that's cut short may leave a script without a table, but not with another version's.
-    table_path: Path = "{folder}/{table_name(output)}"
+    table_path = path_in(folder, table_name(output))
     io.remove(table_path)
-    io.save("{folder}/{output.name}", output.shrunk.bytes)
+    io.save(path_in(folder, output.name), output.shrunk.bytes)
     io.save(table_path, report.original_names(output.shrunk))
   }
 }
