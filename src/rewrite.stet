@@ -32,7 +32,6 @@ pub proof fn every_pool_saves_bytes(script: Script, names: Names, chosen: [Pool]
   }
 
   earlier_are_weighed(script.statements, chosen, at + 1)
-  prove chosen[..at + 1][..at] == chosen[..at]
 }
 
 fn with_new_names(script: Script, names: Names, chosen: [Pool]) -> List<Statement> {

@@ -97,11 +97,5 @@ pub proof fn inserting_a_statement(before: [Statement], added: Statement, after:
     fits(depth, before + [added] + after) == fits(depth, before + after)
   }
 
-  if before.size > 0 {
-    inserting_a_statement(before[1..], added, after)
-    prove (before + [added] + after)[1..] == before[1..] + [added] + after
-    prove (before + after)[1..] == before[1..] + after
-  } else {
-    prove before + after == after and (before + [added] + after)[1..] == after
-  }
+  if before.size > 0 { inserting_a_statement(before[1..], added, after) }
 }

@@ -35,7 +35,6 @@ pub fn replaced(original: [Statement], replacements: [Replacement]) -> List<Stat
       written.has(done.place) and holds(statements, done.place, done.token)
     }
 
-    invariant every place in written { replacements[..at].any(done => done.place == place) }
     invariant every place: Place {
       if has_place(original, place) and not written.has(place) {
         holds(statements, place, token_at(original, place))

@@ -44,10 +44,6 @@ proof fn defining_pools(
     added = definitions_at(chosen, count - 1, last.depth)
     defining_pools(statements, original, chosen, count - 1, added + [last] + rest)
     defining_pools_at(statements, original, chosen, count - 1, rest)
-    prove defined(statements, chosen, count) + rest
-      == defined(statements, chosen, count - 1) + (added + [last] + rest)
-    prove statements[..count - 1] + (added + [last] + rest)
-      == statements[..count - 1] + added + ([last] + rest)
   }
 }
 
