@@ -1,4 +1,6 @@
 // Names a repeated literal once, wherever that saves bytes.
+part proofs/pools
+
 import ./layout
 import ./names { Names }
 import ./python { LiteralUse, Script, Statement, Token }
@@ -41,83 +43,6 @@ type Planner {
   }
   claim every start in @starts { start < @script.statements.size }
   claim are_weighed(@script.statements, @pools)
-
-// Says whether each pool's saving is what it saves on top of those before it, and is above zero.
-pub spec fn are_weighed(statements: [Statement], pools: [Pool]) -> Bool {
-  pool = pools.last() else return true
-  earlier = pools[..pools.size - 1]
-  are_weighed(statements, earlier) and pays(statements, earlier, pool)
-}
-
-spec fn pays(statements: [Statement], earlier: [Pool], pool: Pool) -> Bool {
-  pool.start < statements.size
-    and pool.saving > 0
-    and pool.saving
-      == saved_at_uses(statements, pool.uses, pool.name)
-        - definition_cost(statements, earlier, pool)
-}
-
-pub spec fn saved_at_uses(statements: [Statement], uses: [LiteralUse], name: Token) -> Int {
-  uses.sum(use => sizes.saved_at(statements, use.place, name))
-}
-
-pub spec fn definition_cost(statements: [Statement], earlier: [Pool], pool: Pool) -> Int {
-  is_first = not earlier.any(other => other.start == pool.start)
-  pool.name.size
-    + 1
-    + pool.literal.size
-    + if is_first { sizes.new_gap(statements, pool.start) } else { 1 }
-}
-
-spec fn knows_pool(names: Names, script: Script, id: Int, pool: Pool) -> Bool {
-  0 <= id < names.variables.size
-    and not names.variables[id].is_kept
-    and names.given[id] == pool.name
-    and scopes.covers(
-      script.scopes,
-      names.variables[id].reach,
-      pool.home,
-      pool.uses.map(use => use.scope),
-    )
-}
-
-// A pool's uses all have one value, and it's defined as one of them is spelled, at its home's
-// start.
-spec fn stands_for_a_literal(script: Script, pool: Pool) -> Bool {
-  have_one_value(script, pool.uses) and is_defined_well(script, pool)
-}
-
-spec fn have_one_value(script: Script, uses: [LiteralUse]) -> Bool {
-  any literal in script.literals {
-    every use in uses { literal.uses.has(use) }
-  }
-}
-
-spec fn is_defined_well(script: Script, pool: Pool) -> Bool {
-  home = script.scopes.get(pool.home) else return false
-  (home.kind == :module(pool.start) or home.kind == :function(pool.start))
-    and any use in pool.uses { tokens.holds(script.statements, use.place, pool.literal) }
-}
-
-// A global pool's name isn't public, and no script in the run has it as an outside word.
-spec fn is_private(pool: Pool, outside_words: Set<Text>) -> Bool {
-  pool.home != module_scope or (pool.name.starts_with("_") and not outside_words.has(pool.name))
-}
-
-// Says whether Python would meet a name in `scope` before it finds the pool, or in the same place.
-spec fn hides(script: Script, scope: Size, pool: Pool) -> Bool {
-  scope == pool.home or any use in pool.uses {
-    scopes.looks_through(script.scopes, use.scope, pool.home, scope)
-  }
-}
-
-// No pool is used or defined in a function that's inspected, or in any scope inside one. And
-// there's no global pool if the script can list or set any global.
-pub spec fn is_out_of_sight(script: Script, home: Size, uses: [LiteralUse]) -> Bool {
-  (every use in uses { not scopes.is_in_inspector(script.scopes, use.scope) })
-    and not scopes.is_in_inspector(script.scopes, home)
-    and not (home == module_scope and script.globals_are_open)
-}
 
 // The busiest literals go first, and take the shortest names that the variables have left.
 pub fn choose_pools(script: Script, take names: Names, outside_words: Set<Text>) -> List<Pool> {
@@ -240,4 +165,42 @@ fn body_start(script: Script, home: Size) -> Size {
     :module(start) | :function(start) => start
     :class | :expression => panic("a pool's home is the module or a function")
   }
+}
+
+// A pool's uses all have one value, and it's defined as one of them is spelled, at its home's
+// start.
+spec fn stands_for_a_literal(script: Script, pool: Pool) -> Bool {
+  have_one_value(script, pool.uses) and is_defined_well(script, pool)
+}
+
+spec fn have_one_value(script: Script, uses: [LiteralUse]) -> Bool {
+  any literal in script.literals {
+    every use in uses { literal.uses.has(use) }
+  }
+}
+
+spec fn is_defined_well(script: Script, pool: Pool) -> Bool {
+  home = script.scopes.get(pool.home) else return false
+  (home.kind == :module(pool.start) or home.kind == :function(pool.start))
+    and any use in pool.uses { tokens.holds(script.statements, use.place, pool.literal) }
+}
+
+// A global pool's name isn't public, and no script in the run has it as an outside word.
+spec fn is_private(pool: Pool, outside_words: Set<Text>) -> Bool {
+  pool.home != module_scope or (pool.name.starts_with("_") and not outside_words.has(pool.name))
+}
+
+// Says whether Python would meet a name in `scope` before it finds the pool, or in the same place.
+spec fn hides(script: Script, scope: Size, pool: Pool) -> Bool {
+  scope == pool.home or any use in pool.uses {
+    scopes.looks_through(script.scopes, use.scope, pool.home, scope)
+  }
+}
+
+// No pool is used or defined in a function that's inspected, or in any scope inside one. And
+// there's no global pool if the script can list or set any global.
+pub spec fn is_out_of_sight(script: Script, home: Size, uses: [LiteralUse]) -> Bool {
+  (every use in uses { not scopes.is_in_inspector(script.scopes, use.scope) })
+    and not scopes.is_in_inspector(script.scopes, home)
+    and not (home == module_scope and script.globals_are_open)
 }
