@@ -56,3 +56,8 @@ test "scopes that share a name are numbered in the order that they're written" {
     "f#2 four",
   ]
 }
+
+test "the text of an f-string in a set isn't taken for a literal" {
+  source = each(`x={f"{km} miles along",f"{pace} miles along"}`, `x={f"{km:>{w}}"},f"{km:>{w}}"`)
+  expect text_of(source) == source
+}
