@@ -1,0 +1,83 @@
+#!/usr/bin/env python3
+"""Puts every kind of expression inside every other. Each has to be shrunk, and give the same value."""
+from itertools import product
+from pathlib import Path
+
+from drawn import shrink
+
+# Each ? is a smaller expression.
+FORMS = [
+    "?",
+    "[?, *[?]]",
+    "(?, 1)",
+    "{?, ?}",
+    "{?: ?, **{1: ?}}",
+    "[?][0:1][0]",
+    "? .__class__",
+    "(? + ?)",
+    "(not ?)",
+    "(? in {?} == ?)",
+    "(? or ?)",
+    "(? if ? else ?)",
+    "(found := ?)",
+    "dict(key=?)",
+    "(lambda item=?, /: (item, ?))()",
+    "[? for item in [?] if ?]",
+    "{? for item in [1]}",
+    "{item: ? for item in [1]}",
+    "list(? for item in [1])",
+    'f"""{ ? }juniper trail"""',
+    'f"""{ ? !r:>{miles}}é\n{ ? = }"""',
+]
+
+# Each has a variable to rename, or a literal that's worth naming, or text that looks like one.
+LEAVES = [
+    "miles",
+    "100000",
+    "'juniper trail'",
+    "'juniper' ' trail'",
+    "f'{miles}juniper trail'",
+    "'juniper trail' f'{miles:>{miles}}'",
+]
+
+
+def compiles(text):
+    """An f-string can't hold its own quotes, and := can't go everywhere."""
+    try:
+        compile(text, "script", "exec")
+    except SyntaxError:
+        return False
+    return True
+
+
+def functions(outer):
+    for number, (inner, leaf) in enumerate(product(FORMS, LEAVES)):
+        expression = outer.replace("?", inner).replace("?", leaf)
+        yield f"def case_{number}():\n    miles = 3\n    return {expression}, 'juniper trail', 100000\n"
+
+
+def values(script):
+    namespace, found = {}, {}
+    exec(script.read_bytes(), namespace)
+    for name in namespace:
+        if name.startswith("case_"):
+            try:
+                found[name] = namespace[name]()
+            except TypeError:
+                found[name] = TypeError
+    return found
+
+
+def main():
+    scripts = [Path(f"{number}.py") for number in range(len(FORMS))]
+    for script, outer in zip(scripts, FORMS):
+        script.write_text("".join(filter(compiles, functions(outer))), encoding="utf-8")
+
+    totals = shrink(scripts, "small")
+    assert all(total > 0 for total in totals[2:]), f"a step did nothing: {totals}"
+    for script in scripts:
+        before, after = values(script), values("small" / script)
+        assert before and after == before, [(script, name) for name in before if after[name] != before[name]]
+
+
+main()
