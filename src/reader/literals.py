@@ -10,7 +10,7 @@ def poolable_literals(scopes):
     for node in scopes.scope_of:
         if isinstance(node, ast.Expr) and isinstance(node.value, ast.Constant):
             fixed.add(node.value)  # It may be a docstring.
-        elif isinstance(node, (ast.JoinedStr, ast.pattern)) and node not in fixed:
+        elif isinstance(node, (ast.JoinedStr, ast.pattern)):
             fixed.update(ast.walk(node))
         elif isinstance(node, ast.Set):
             # A set of constant numbers is built in another way, which can change its order.
