@@ -61,3 +61,8 @@ test "the text of an f-string in a set isn't taken for a literal" {
   source = each(`x={f"{km} miles along",f"{pace} miles along"}`, `x={f"{km:>{w}}"},f"{km:>{w}}"`)
   expect text_of(source) == source
 }
+
+test "a private name that := sets in a comprehension is kept" {
+  source = "class C:\n def m(a):return[(__km:=1)for __km in a]"
+  expect text_of(source) == source
+}
