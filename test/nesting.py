@@ -1,5 +1,6 @@
 #!/usr/bin/env python3
 """Puts every kind of expression inside every other. Each has to be shrunk, and give the same value."""
+import re
 from itertools import product
 from pathlib import Path
 
@@ -53,7 +54,12 @@ def compiles(text):
 def functions(outer):
     for number, (inner, leaf) in enumerate(product(FORMS, LEAVES)):
         expression = outer.replace("?", inner).replace("?", leaf)
-        yield f"def case_{number}():\n    miles = 3\n    return {expression}, 'juniper trail', 100000\n"
+        body = f"miles = 3; return {expression}, 'juniper trail', 100000"
+        yield f"def case_{number}(): {body}\n"
+
+        # The same with one name for every variable, which Python stores as _Post__km.
+        body = re.sub("miles|item|found", "__km", body)
+        yield f"class Post:\n    def show(): {body}\ncase_{number}_private = Post.show\n"
 
 
 def values(script):
@@ -63,8 +69,8 @@ def values(script):
         if name.startswith("case_"):
             try:
                 found[name] = namespace[name]()
-            except TypeError:
-                found[name] = TypeError
+            except (NameError, TypeError, ValueError) as error:
+                found[name] = type(error)
     return found
 
 
