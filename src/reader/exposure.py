@@ -35,9 +35,16 @@ class Exposures:
             for inner in ast.walk(node.value)
         }
 
+        # Python 3.11 lets := set a comprehension's own variable, but only if it has a name like __km.
+        self.special_names = CLASS_MACHINERY | {
+            scope.mangled(node.target.id)
+            for node, scope in scopes.scope_of.items()
+            if isinstance(node, ast.NamedExpr) and scope.mangled(node.target.id) != node.target.id
+        }
+
     def of(self, variable):
         mentions = self.scopes.mentions[variable]
-        if not variable.home.is_function or variable.name in CLASS_MACHINERY:
+        if not variable.home.is_function or variable.name in self.special_names:
             return Exposure.visible
         if any(self.shows_spelling(each.node) for each in mentions):
             return Exposure.visible
