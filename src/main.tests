@@ -80,6 +80,15 @@ test "every bad script is reported, and nothing is written" with scenarios {
   })
 }
 
+test "a script that trips up the Python side is named, and nothing is written" with scenarios {
+  with_scripts(() => {
+    write_file("odd.py", "\u{ff2e}one = 1")  // Python reads this as a variable that's named None.
+    outcome = run_command("gate.py odd.py -o small")
+    expect outcome.exit_code == 1 and outcome.stderr.starts_with("shrink: odd.py: ")
+    expect read_file("small/gate.py") is none
+  })
+}
+
 test "an original is never overwritten" with scenarios {
   with_scripts(() => {
     stderr = "shrink: gate.py would overwrite an input, so choose another --out\n"
