@@ -1,10 +1,11 @@
 // shrink SCRIPT... --out FOLDER
 import cli
+import glue
 import io
 import system
 import ./python { InvalidScript }
 import ./report { Output }
-import ./shrink { Original }
+import ./shrink { FailedCheck, Original }
 
 // Shrinks Python scripts, and prints the bytes that each step saved.
 data Options {
@@ -50,6 +51,7 @@ fn read_all(scripts: [cli.File]) -> List<Original>? {
         io.Error(error) => "{error.unquoted()}"
         InvalidScript { line: some(line), message } => "{script.text()}:{line}: {message}"
         InvalidScript { line: none, message } => "{script.text()}: {message}"
+        glue.LibraryError(error) => "{script.text()}: Python couldn't read it: {error.message}"
       })
 
       continue
@@ -68,7 +70,12 @@ fn shrink_all(scripts: [cli.File]) -> List<Output>? {
   var outputs = List<Output>()
   for at, script in scripts {
     shrunk = shrink.shrink(originals[at], outside_words) catch e {
-      complain("{script.text()}: a bug in the shrinker spoiled the output, as {e.difference}")
+      problem = match e {
+        FailedCheck { difference } => "a bug in the shrinker spoiled the output, as {difference}"
+        glue.LibraryError(error) => "Python couldn't check the output: {error.message}"
+      }
+
+      complain("{script.text()}: {problem}")
       return none
     }
 

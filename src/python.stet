@@ -1,6 +1,7 @@
 // What Python's own parser knows about a script. python.py answers the port, with the modules in
 // reader/. They report facts, and leave it to Stet to decide what to change. The modules in
 // checker/ judge the result, and share no code with them.
+import glue
 
 // An f-string is cut into several tokens, so that each name inside it has its own.
 pub type Token = Text where it.size > 0
@@ -63,11 +64,12 @@ pub data Script {
 pub data InvalidScript { line: Size?, message: Text }
 
 pub port Python {
-  read(source: [u8]) readonly -> Script fails InvalidScript
+  read(source: [u8]) readonly -> Script fails InvalidScript | glue.LibraryError
 
   // Compiles both, and describes the first difference other than the names of local variables and
   // of pooled literals. Those count too if a keyword could pass them, or their function is
   // inspected. The original has to be one that `read` accepts, and the words are those of the whole
   // run.
   first_difference(original: [u8], shrunk: Str, outside_words: Set<Text>) readonly -> Text?
+    fails glue.LibraryError
 }
