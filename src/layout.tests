@@ -68,3 +68,8 @@ test "what Python can't compile is refused" {
   expect compact("# coding: hex\n") fails InvalidScript { .. }
   expect compact("x = 1" + " + 1".repeat(100_000)) fails InvalidScript { .. }
 }
+
+test "an encoding is only declared where Python looks for one" {
+  expect compact("# Gate\rx = 1\ropen(x, encoding=usual)\r") == "x=1;open(x,encoding=usual)"
+  expect compact(concat(["# coding: latin-1, by Ren", [0xe9], "\nx = 1"])) == "x=1"
+}
