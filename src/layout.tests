@@ -73,3 +73,19 @@ test "an encoding is only declared where Python looks for one" {
   expect compact("# Gate\rx = 1\ropen(x, encoding=usual)\r") == "x=1;open(x,encoding=usual)"
   expect compact(concat(["# coding: latin-1, by Ren", [0xe9], "\nx = 1"])) == "x=1"
 }
+
+// The check has Python's compiler decode the original, so it doesn't share the reader's way.
+test "a script is decoded as Python does it, whatever its head and its line endings" {
+  (head, encoded) = each(
+    ("", concat(["é"])),
+    ("\u{feff}# $\n", concat(["é"])),
+    ("# $\n\n# coding: latin-1\n", concat(["é"])),
+    ("# coding: latin-1 $\n", concat([[0xe9]])),
+    ("#!py\n# $ coding=cp1251\n", concat([[0xe9]])),
+    ("\n# coding: shift_jis $\n", concat([[0x83, 0x5c]])),
+  )
+
+  text = "{head}x = '''$\n$''' # $\ng(encoding=usual)\n".replace("\n", each("\n", "\r\n", "\r"))
+  source = text.bytes.replace("$", encoded)
+  expect Python.first_difference(source, compact(source), Set()) is none
+}
