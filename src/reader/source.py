@@ -1,6 +1,6 @@
 """Splits a script into statements and tokens. Positions are offsets in its UTF-8 bytes."""
 import ast
-import importlib.util
+import io
 import re
 import tokenize
 from bisect import bisect_left, bisect_right
@@ -27,7 +27,10 @@ class Statement(NamedTuple):
 
 def decode(raw):
     """Honors a declared encoding and converts line endings, as Python does when it runs a file."""
-    return importlib.util.decode_source(raw)
+    # The tokenize module wants lines that are already split, and valid as UTF-8.
+    lines = (line.decode(errors="replace").encode() for line in raw.splitlines(keepends=True))
+    encoding, _ = tokenize.detect_encoding(lines.__next__)
+    return io.TextIOWrapper(io.BytesIO(raw), encoding).read()
 
 
 class Source:
