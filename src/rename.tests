@@ -78,6 +78,16 @@ test "a function that inspects its variables is left alone, with the outer ones 
   expect short("dir()\ndef f():here=1") == "dir()\ndef f():a=1"
 }
 
+test "a function is left alone if it inspects its variables in a roundabout way" {
+  look = each("__import__('pdb').set_trace()", "getattr(builtins,'locals')()", "Tools.eval('km')")
+  setup = if look.contains("Tools") { "class Tools:eval=eval" } else { "import builtins" }
+  expect is_unchanged("{setup}\ndef f():km=1;{look}")
+}
+
+test "a local function that inspects itself keeps its own name" {
+  expect is_unchanged("import sys\ndef f():\n def show():sys._getframe().f_code.co_name\n show()")
+}
+
 test "a private function's parameters are renamed, except those that are passed by keyword" {
   expect short("def _f(km,a,*,pace=1):return km*a*pace\n_f(1,a=2)")
     == "def _f(b,a,*,c=1):return b*a*c\n_f(1,a=2)"
