@@ -66,3 +66,68 @@ test "a private name that := sets in a comprehension is kept" {
   source = "class C:\n def m(a):return[(__km:=1)for __km in a]"
   expect text_of(source) == source
 }
+
+// A way to get at $name in $module.
+table Route | setup: Str                       | tool: Str {
+  attribute | "import $module"                 | "$module.$name"
+  alias     | "import $module as m"            | "m.$name"
+  imported  | "from $module import $name as t" | "t"
+  star      | "from $module import *"          | "$name"
+  by_name   | "import $module"                 | "getattr($module,'$name')"
+  computed  | "import $module"                 | "getattr($module,x)"
+  inline    | ""                               | "__import__('$module').$name"
+  loaded    | "from importlib import import_module as load" | "load('$module').$name"
+  cached    | "import sys"                     | "sys.modules['$module'].$name"
+  listed    | "import $module"                 | "vars($module)['$name']"
+  stored    | "import $module"                 | "$module.__dict__['$name']"
+  copied    | "import $module;m=$module"       | "m.$name"
+  borrowed  | "import gate"                    | "gate.$module.$name"
+  in_class  | "from $module import *\nclass Tools:$name=$name" | "Tools.$name"
+  replaced  | "from $module import *\nt=$name;$name=None" | "t"
+}
+
+// Puts the tool at the script's ?, after whatever the route needs.
+fn Route.script(self, tool: Str, script: Str) -> Text {
+  (module, some(name)) = tool.cut('.') else panic("a tool is given as module.name")
+  "{@setup}\n{script.replace("?", @tool)}".replace("$module", module).replace("$name", name)
+}
+
+test "a function that inspects its variables is left alone, however it gets the tool" {
+  (tool, use) = each(
+    ("builtins.locals", "?()"),
+    ("builtins.vars", "?()"),
+    ("builtins.dir", "?()"),
+    ("builtins.eval", "?('km')"),
+    ("builtins.exec", "?('g(km)')"),
+    ("builtins.breakpoint", "?()"),
+    ("sys.breakpointhook", "?()"),
+    ("sys._getframe", "?().f_code.co_name"),
+    ("inspect.stack", "?()[0].function"),
+    ("inspect.signature", "?(x)"),
+    ("inspect.Signature", "?.from_callable(x)"),
+    ("pdb.set_trace", "?()"),
+    ("pdb.post_mortem", "?()"),
+    ("pdb.Pdb", "?().set_trace()"),
+    ("traceback.StackSummary", "?.extract(x,capture_locals=1)"),
+    ("operator.attrgetter", "?('tb_frame.f_locals')(x)"),
+    ("operator.attrgetter", "?('__closure__')(x)"),
+  )
+
+  function = " def show(*stops):km='juniper','juniper';"
+  source = each(Route.all).script(tool, "def f():\n{function}{use}\n show()")
+  expect text_of(source).contains(function)
+}
+
+test "no global is added to a script that can list its globals, however it gets the tool" {
+  (tool, use) = each(
+    ("builtins.globals", "?()"),
+    ("builtins.__import__", "vars(?(__name__))"),
+    ("builtins.getattr", "?(f,'__globals__')"),
+    ("importlib.import_module", "vars(?(__name__))"),
+    ("inspect.getmodule", "vars(?(f))"),
+    ("sys.modules", "vars(?[__name__])"),
+  )
+
+  source = each(Route.all).script(tool, "def f():{use}\ng('juniper','juniper')")
+  expect text_of(source).ends_with("g('juniper','juniper')")
+}
