@@ -24,8 +24,8 @@
 - Tracebacks and Python's own error messages show the short names and the new line numbers.
 
 **Inspection**
-- A function inspects its variables if it calls `locals`, `eval`, `exec`, `vars()`, `dir()` or a debugger, or gets a frame. It keeps its names and literals, as do the scopes inside it and the outer variables that it uses. It still loses its comments and spaces.
-- If there's no telling whose variables are seen, as with another frame's `f_locals`, `inspect.signature` or `peek = locals`, the whole script keeps its names and literals.
+- A function inspects its variables if it calls `locals`, `eval`, `exec`, `vars()`, `dir()` or Python's debugger, or gets a frame. It keeps its own name, and its names and literals, as do the scopes inside it and the outer variables that it uses. It still loses its comments and spaces.
+- If there's no telling whose variables are seen, as with another frame's `f_locals`, `inspect.signature`, `__closure__`, `peek = locals` or `vars(builtins)`, the whole script keeps its names and literals.
 - Only a script's own code is searched for inspection. A library that reads its caller's variables sees the short names, and a script that lists another's globals, as with `dir(gate)`, sees its literals' names.
 
 **Literals**

@@ -62,7 +62,8 @@ test "a function that looks at its own variables is found" {
 
 test "look-alikes don't count" {
   expect inspected(each("vars(x)", "dir(x)", "x.eval()", "x.signature", "lambda dir: dir()")) == ""
-  expect inspected("dir", "dir = 'north'") == ""
+  expect inspected("dir", each("dir = 'north'", "for dir in x: g(dir)")) == ""
+  expect inspected(each("getattr(sys, 'frozen', 0)", "g(sys.argv)"), "'f_locals'; import sys") == ""
 }
 
 test "where there's no telling whose variables are seen, every scope counts" {

@@ -19,6 +19,7 @@ NAMED_AFTER_FUNCTION = (ast.Yield, ast.YieldFrom, ast.GeneratorExp, ast.Lambda, 
 class Exposures:
     def __init__(self, source, scopes, inspection):
         self.scopes = scopes
+        self.inspectors = {scope.node for scope in inspection.inspecting}  # A frame has its function's name.
         self.calls = cache(self.calls)  # Every parameter of a function asks for them.
 
         # Code that isn't in the tree, such as an eval's, may call the functions in these scopes.
@@ -102,7 +103,7 @@ class Exposures:
     def shows_spelling(self, node):
         if isinstance(node, ast.FunctionDef):
             inside = (inner for statement in node.body for inner in ast.walk(statement))
-            return any(isinstance(inner, NAMED_AFTER_FUNCTION) for inner in inside)
+            return node in self.inspectors or any(isinstance(inner, NAMED_AFTER_FUNCTION) for inner in inside)
         if isinstance(node, ast.alias):
             return node.asname is None
         return node in self.echoed or isinstance(node, (ast.ClassDef, ast.AsyncFunctionDef))

@@ -1,7 +1,9 @@
 """Finds the code that can see variables by their names, as locals() and eval() do."""
 import ast
+import re
 
-from reader.scopes import COMPREHENSIONS, is_read
+from reader.meanings import IMPORTERS, Meanings, string_argument
+from reader.scopes import COMPREHENSIONS
 
 # These see the variables of the function that calls them.
 SEES_CALLER_UNLESS_GIVEN_OBJECT = {"builtins.vars", "builtins.dir"}
@@ -14,11 +16,13 @@ SEES_CALLER_AND_GLOBALS = {
     "builtins.exec",
     "inspect.stack",
     "pdb.set_trace",
+    "sys.breakpointhook",
 }
 
 # These can show the variables of any function at all.
-REVEALING_ATTRIBUTES = {"f_locals", "co_varnames", "co_cellvars", "co_freevars"}
+REVEALING_ATTRIBUTES = {"f_locals", "co_varnames", "co_cellvars", "co_freevars", "__closure__"}
 REVEALING_FUNCTIONS = {
+    "inspect.Signature",
     "inspect.getargvalues",
     "inspect.getasyncgenlocals",
     "inspect.getcallargs",
@@ -27,69 +31,46 @@ REVEALING_FUNCTIONS = {
     "inspect.getfullargspec",
     "inspect.getgeneratorlocals",
     "inspect.signature",
+    "pdb.Pdb",
+    "pdb.pm",
+    "pdb.post_mortem",
+    "pdb.run",
+    "pdb.runcall",
 }
 
-SEES_GLOBALS = {"builtins.globals", "sys.modules", "__main__"}
+# A script that passes one of these modules around may use any of the functions above.
+REVEALING_MODULES = {"builtins", "inspect", "pdb", "sys"}
+
+SEES_GLOBALS = {"builtins.globals", "inspect.getmodule", "sys.modules", "__main__"}
 GLOBALS_ATTRIBUTES = {"__globals__", "f_globals"}
 
 
 class Inspection:
     def __init__(self, scopes):
-        self.scopes = scopes
+        self.scopes, self.meanings = scopes, Meanings(scopes)
         self.inspecting = set()  # the scopes whose variables can be seen by name
-        self.globals_are_open = False  # unknown code can list or set the module's variables
-        self.imports = {}  # each variable that an import binds, and the dotted names it may stand for
-        self.star_imports = ["builtins"]
-        self.assigned = {
-            variable
-            for variable, mentions in scopes.mentions.items()
-            if not all(is_read(each.node) or isinstance(each.node, ast.alias) for each in mentions)
-        }
+        self.globals_are_open = bool(self.meanings.star_imports)  # unknown code can list or set them
 
         for node in scopes.scope_of:
-            if isinstance(node, ast.alias):
-                self.note_import(node, scopes.parent_of[node])
-        for node in scopes.scope_of:
-            if isinstance(node, (ast.Name, ast.Attribute)) and isinstance(node.ctx, ast.Load):
+            match node:
+                case ast.Attribute(ctx=ast.Load()):
+                    self.note_attribute(node.attr, self.is_own_frame(node.value))
+                case ast.keyword(arg="capture_locals"):  # The traceback module takes it.
+                    self.mark_everything()
+                case ast.Constant(value=str(text)) if not isinstance(scopes.parent_of[node], ast.Expr):
+                    for word in re.findall(r"\w+", text):
+                        self.note_attribute(word)  # It may be passed to getattr, attrgetter or format.
+            if self.meanings.of(node):
                 self.note_use(node)
-            elif isinstance(node, ast.Constant) and isinstance(node.value, str):
-                self.note_attribute(node.value)  # It may be passed to getattr.
-
-    def note_import(self, alias, statement):
-        if alias.name == "*":
-            self.star_imports.append(statement.module)
-            self.globals_are_open = True
-            return
-        if isinstance(statement, ast.ImportFrom):
-            meaning = f"{statement.module}.{alias.name}"
-        else:
-            meaning = alias.name if alias.asname else alias.name.partition(".")[0]
-        self.imports.setdefault(self.scopes.variable_of(alias), set()).add(meaning)
-
-    def meanings(self, node):
-        """Returns the dotted names that `name` or `name.attribute` may stand for."""
-        if isinstance(node, ast.Attribute):
-            owners = self.meanings(node.value) if isinstance(node.value, ast.Name) else ()
-            return {f"{owner}.{node.attr}" for owner in owners}
-        if node.id == "__builtins__":
-            return {"builtins"}
-
-        variable = self.scopes.variable_of(node)
-        imported = self.imports.get(variable, set())
-        # Until a global is assigned, its name still finds the builtin. But one that's assigned and
-        # isn't being called is the script's own, as in `dir = "north"`.
-        if variable.home.is_function or (variable in self.assigned and not self.scopes.call_of(node)):
-            return imported
-        return imported | {f"{module}.{node.id}" for module in self.star_imports}
 
     def note_use(self, node):
-        meanings, call = self.meanings(node), self.scopes.call_of(node)
-        if isinstance(node, ast.Attribute) and not self.is_own_frame(node.value):
-            self.note_attribute(node.attr)
-        if meanings & SEES_GLOBALS or getattr(node, "attr", None) in GLOBALS_ATTRIBUTES:
+        meanings, call = self.meanings.of(node), self.scopes.call_of(node)
+        whole = self.meanings.used_whole(node)
+        imports_anything = meanings & IMPORTERS and not (call and string_argument(call, 0))
+        if meanings & SEES_GLOBALS or imports_anything or "importlib" in whole:
             self.globals_are_open = True
 
-        if meanings & REVEALING_FUNCTIONS:
+        if meanings & REVEALING_FUNCTIONS or whole & REVEALING_MODULES:
             self.mark_everything()
         elif meanings & (SEES_ONLY_CALLER | SEES_CALLER_AND_GLOBALS):
             if call is None:
@@ -98,14 +79,13 @@ class Inspection:
                 self.mark(self.scopes.scope_of[node])
                 self.globals_are_open |= bool(meanings & SEES_CALLER_AND_GLOBALS)
 
-    def note_attribute(self, name):
-        if name in REVEALING_ATTRIBUTES:
+    def note_attribute(self, name, is_of_own_frame=False):
+        self.globals_are_open |= name in GLOBALS_ATTRIBUTES
+        if name in REVEALING_ATTRIBUTES and not is_of_own_frame:
             self.mark_everything()
 
     def is_own_frame(self, node):
-        if not isinstance(node, ast.Call) or node.args:
-            return False
-        return isinstance(node.func, (ast.Name, ast.Attribute)) and self.meanings(node.func) & GETS_FRAME
+        return isinstance(node, ast.Call) and not node.args and self.meanings.of(node.func) & GETS_FRAME
 
     def mark(self, scope):
         # From Python 3.12 on, a comprehension shares the frame of the code around it.
