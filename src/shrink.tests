@@ -131,3 +131,12 @@ test "no global is added to a script that can list its globals, however it gets 
   source = each(Route.all).script(tool, "def f():{use}\ng('juniper','juniper')")
   expect text_of(source).ends_with("g('juniper','juniper')")
 }
+
+test "a parameter is kept if code in a string passes it by keyword" {
+  source = each(
+    "'>>> _walk(km=1)'\ndef _walk(km):pass\n_walk(1);doctest.testmod()",
+    "class C:\n def m(self):pass\neval('C.m(self=1)')",
+  )
+
+  expect text_of(source) == source
+}
