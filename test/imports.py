@@ -40,20 +40,35 @@ USES = [
     "del {other}.{short}",
     "log(hasattr({other}, '{short}'))",
     "from {other} import {short} as found; log(found)",
+    "import timeit; timeit.timeit('go(km=1)', 'from {other} import _walk_{other} as go', number=1)",
+    "import pkgutil; log(pkgutil.resolve_name('{other}:_walk_{other}')(km=?))",
+    "import pkgutil; log(pkgutil.resolve_name('{other}.{short}'))",
+    "log(eval('{other}._walk_{other}(km=1)'))",
+    "log(eval('{other}.Sign_{other}.read(self = 1, km = 2)'))",
 ]
+
+
+def visit(uses):
+    body = [line for use in uses for line in ["try: " + use, "except Exception as error: log(type(error))"]]
+    return "\n".join(["def visit():", *indented(body), ""])
 
 
 def write_script(writer, me):
     """The scripts import each other in a circle, and each has a `visit` that uses the others."""
     choose = writer.random.choice
     others = [each for each in MODULES if each != me]
-    body = []
+    uses = []
     for _ in range(writer.random.randint(1, 3)):
         use = choose(USES).format(other=choose(others), short=choose(["_a", "_b", "_c"]))
-        body += ["try: " + writer.fill(use, 0), "except Exception as error: log(type(error))"]
+        uses.append(writer.fill(use, 0))
     imports = [f"import {', '.join(others)}", choose(["", "", "", f"from {choose(others)} import *"])]
-    lines = [OFFER.format(me=me), *imports, writer.script(), "def visit():", *indented(body)]
-    return "\n".join(lines) + "\n"
+    return "\n".join([OFFER.format(me=me), *imports, writer.script(), visit(uses)])
+
+
+def write_plain_script(use, me):
+    """Only lake uses another script, and only in one way, so nothing else can protect that use."""
+    use = use.format(other="gate", short="_a").replace("?", "1") if me == "lake" else "pass"
+    return "\n".join([OFFER.format(me=me), "import gate" * (me == "lake"), visit([use])])
 
 
 def behavior(folder):
@@ -72,19 +87,28 @@ def behavior(folder):
     return events
 
 
+def compare(title, texts):
+    """Each set gets a run of its own, or one's use of `self` would protect all the others."""
+    before, after = Path(title), Path(title, "small")
+    before.mkdir()
+    scripts = [before / f"{name}.py" for name in MODULES]
+    for script, text in zip(scripts, texts):
+        script.write_text(text)
+    shrink(scripts, after)
+
+    outputs = "\n\n".join((after / script.name).read_text() for script in scripts)
+    assert behavior(after) == behavior(before), f"{title}:\n{outputs}"
+    return outputs
+
+
 def main():
+    for number, use in enumerate(USES):
+        compare(f"use {number}", [write_plain_script(use, name) for name in MODULES])
+
     renamed = pooled = 0
     for seed in seeds(40):
-        # Each set gets a run of its own, or one's use of `self` would protect all the others.
-        before, after, writer = Path(f"{seed}"), Path(f"{seed}/small"), Writer(seed)
-        before.mkdir()
-        scripts = [before / f"{name}.py" for name in MODULES]
-        for name, script in zip(MODULES, scripts):
-            script.write_text(write_script(writer, name))
-        shrink(scripts, after)
-
-        outputs = "\n\n".join((after / script.name).read_text() for script in scripts)
-        assert behavior(after) == behavior(before), f"seed {seed}:\n{outputs}"
+        writer = Writer(seed)
+        outputs = compare(f"seed {seed}", [write_script(writer, name) for name in MODULES])
         renamed += "def _walk_gate(km," not in outputs
         pooled += "='notice from gate'" in outputs
 
