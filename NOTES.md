@@ -17,8 +17,8 @@
 ## Other rules
 **Names**
 - Only a function's, a lambda's or a comprehension's variables are renamed. Globals and class variables keep their spelling, even with an underscore.
-- A parameter that can take a keyword is renamed only if its function is local or has a private global name such as `_walk`, is only ever called directly, has no `**` parameter, and is never given that keyword or a `**` argument. A private global function counts as public if any script in the run imports it, or has its name as an attribute or a string.
-- A method's `self` or `cls` is renamed, unless the method has a `**` parameter or a script in the run could pass that keyword: it has the word as a keyword or a string, or has a `**` argument and inspects a function with that variable. Positional-only, `*` and `**` parameters are renamed too. An annotation keeps any of these, unless every call is in sight as above.
+- A parameter that can take a keyword is renamed only if its function is local or has a private global name such as `_walk`, is only ever called directly, has no `**` parameter, and is never given that keyword or a `**` argument. A private global function counts as public if any script in the run imports it, or has its name as an attribute or anywhere in a string.
+- A method's `self` or `cls` is renamed, unless the method has a `**` parameter or a script in the run could pass that keyword: it has the word as a keyword or a string, has `self=` inside a string, or has a `**` argument and inspects a function with that variable. Positional-only, `*` and `**` parameters are renamed too. An annotation keeps any of these, unless every call is in sight as above.
 - A decorator keeps all of a function's parameters, unless it's `classmethod`, `property` or a property's setter, getter or deleter.
 - A local name is kept where the script could read it back: a class, an import with no `as`, anything in `f"{x=}"`, and a function that's decorated, passed around, `async`, a generator, or has a function, class or generator expression inside. So is a local named `super`, or after something that a class sets by itself, such as `__class__`, and a name such as `__km` that `:=` sets inside a class.
 - Tracebacks and Python's own error messages show the short names and the new line numbers.
@@ -29,7 +29,7 @@
 - Only a script's own code is searched for inspection. A library that reads its caller's variables sees the short names, and a script that lists another's globals, as with `dir(gate)`, sees its literals' names.
 
 **Literals**
-- Strings, bytes, numbers, `True`, `False`, `None` and `...` can be named. The name is defined at the top of an outermost function, or of the script if that saves more. A global one begins with an underscore, and isn't a name that any script in the run imports, or has as an attribute or a string.
+- Strings, bytes, numbers, `True`, `False`, `None` and `...` can be named. The name is defined at the top of an outermost function, or of the script if that saves more. A global one begins with an underscore, and isn't a name that any script in the run imports, or has as an attribute or anywhere in a string.
 - No global is added to a script that could list or set any global, as with `globals()`, `eval`, `sys.modules` or `import *`.
 - A literal stays where it is in a docstring, an f-string, a `case` pattern, an annotation that's kept as text, or the body of a class with bases or a metaclass. In a set display, only strings are named.
 

@@ -7,6 +7,7 @@ from reader.scopes import FUNCTIONS
 from stet import Exposure
 
 ECHO_SIGN = re.compile(rb"[\s)]*=")
+KEYWORD = re.compile(r"\b(\w+)\s*=")
 RECEIVERS = {"self", "cls"}
 
 # A class sets these without saying so, or for `super`, the compiler looks for that very name.
@@ -124,13 +125,16 @@ def outside_words(scopes, inspection):
     words, has_double_star = set(), False
     for node in scopes.scope_of:
         match node:
-            case ast.keyword(arg=word) | ast.Constant(value=str(word)) if word in RECEIVERS:
+            case ast.keyword(arg=word) if word in RECEIVERS:
                 words.add(word)
             case ast.keyword(arg=None):
                 has_double_star = True
-            case ast.Attribute(attr=word) | ast.alias(name=word) | ast.Constant(value=str(word)):
-                if is_private(word):
-                    words.add(word)
+            case ast.Attribute(attr=word) | ast.alias(name=word) if is_private(word):
+                words.add(word)
+            case ast.Constant(value=str(text)):
+                # It may be a name, a dotted path, or code such as a doctest.
+                words.update(filter(is_private, re.findall(r"\w+", text)))
+                words.update(RECEIVERS & {text, *KEYWORD.findall(text)})
 
     # Base.show(**locals()) passes self by keyword.
     if has_double_star:
