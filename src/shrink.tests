@@ -140,3 +140,8 @@ test "a parameter is kept if code in a string passes it by keyword" {
 
   expect text_of(source) == source
 }
+
+test "a local is kept if a class with a metaclass looks it up" {
+  source = "def f():\n km=3\n class C({each("metaclass=Preset", "Base")}):x=km"
+  expect text_of(source) == source
+}
