@@ -1,7 +1,8 @@
 """Draws random scripts, and has the built program shrink them.
 
 The scripts nest every kind of scope, and use few names, among them the shrinker's favorites. They
-pass what they compute to `log`, and closures to `later`, which whoever runs them has to provide.
+pass what they compute to `log`, and closures to `later`, and may use `Preset`. Whoever runs them
+has to provide all three.
 """
 import os
 import random
@@ -13,6 +14,13 @@ NAMES = ["a", "b", "c", "_a", "trail", "miles", "summit", "__pace"]
 LITERALS = ["'juniper'", "'juni' 'per'", "b'juniper'", "100000", "100000.0", "True", "None", "1"]
 
 warnings.simplefilter("ignore")
+
+
+class Preset(type):
+    """Gives a class's body some names that it never set."""
+
+    def __prepare__(name, bases):
+        return {each: f"preset {each}" for each in ["a", "c", "e", "_b", "trail"]}
 
 
 class Writer:
@@ -79,7 +87,8 @@ class Writer:
 
     def class_(self, depth):
         method = ["def show(self, miles):", *indented([*self.block(depth), "return type(self)"])]
-        return ["class Post:", *indented([*self.block(depth), *method]), "log(Post().show(miles=1))"]
+        head = self.random.choice(["class Post:", "class Post:", "class Post(metaclass=Preset):"])
+        return [head, *indented([*self.block(depth), *method]), "log(Post().show(miles=1))"]
 
     def script(self):
         """Tries until it has one that compiles, since `nonlocal` and := can't go everywhere."""

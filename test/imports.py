@@ -5,7 +5,7 @@ import importlib
 import sys
 from pathlib import Path
 
-from drawn import Writer, indented, seeds, shrink
+from drawn import Preset, Writer, indented, seeds, shrink
 
 MODULES = ["gate", "lake", "ridge"]
 
@@ -75,6 +75,7 @@ def behavior(folder):
     """Returns what the scripts log, and what each then offers."""
     events = []
     builtins.log, builtins.later = lambda value: events.append(repr(value)), lambda closure: None
+    builtins.Preset = Preset
     sys.path.insert(0, str(folder))
     modules = [importlib.import_module(name) for name in MODULES]
     for module in modules:

@@ -2,13 +2,13 @@
 """Runs random scripts before and after the built program shrinks them, and compares what they do."""
 from pathlib import Path
 
-from drawn import Writer, seeds, shrink
+from drawn import Preset, Writer, seeds, shrink
 
 
 def behavior(source):
     """Returns what a script logs, what its closures return afterward, and its public names."""
     events, closures = [], []
-    namespace = {"log": lambda value: events.append(repr(value)), "later": closures.append}
+    namespace = {"log": lambda value: events.append(repr(value)), "later": closures.append, "Preset": Preset}
     exec(source, namespace)
     for closure in closures:
         try:
