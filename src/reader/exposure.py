@@ -48,7 +48,7 @@ class Exposures:
         mentions = self.scopes.mentions[variable]
         if not variable.home.is_function or variable.name in self.special_names:
             return Exposure.visible
-        if any(self.shows_spelling(each.node) for each in mentions):
+        if any(self.shows_spelling(each.node) or each.scope.may_have_metaclass() for each in mentions):
             return Exposure.visible
         # Whoever gets hold of a function can read its __name__.
         if any(isinstance(each.node, FUNCTIONS) for each in mentions) and self.calls(variable) is None:

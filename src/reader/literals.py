@@ -18,15 +18,10 @@ def poolable_literals(scopes):
 
     by_value = {}
     for node, scope in scopes.scope_of.items():
-        if isinstance(node, ast.Constant) and node not in fixed and not may_have_metaclass(scope):
+        if isinstance(node, ast.Constant) and node not in fixed and not scope.may_have_metaclass():
             # The type keeps 1, 1.0 and True apart.
             by_value.setdefault((type(node.value), node.value), []).append(node)
     return [nodes for nodes in by_value.values() if len(nodes) > 1]
-
-
-def may_have_metaclass(scope):
-    """A metaclass can answer for any name that its class's body looks up."""
-    return scope.is_class and bool(scope.node.bases or scope.node.keywords)
 
 
 def preamble_size(owner):

@@ -27,6 +27,10 @@ class Scope:
             yield scope
             scope = scope.parent
 
+    def may_have_metaclass(self):
+        """A metaclass can answer for any name that its class's body looks up."""
+        return self.is_class and bool(self.node.bases or self.node.keywords)
+
     def mangled(self, name):
         """Inside the class Post, Python reads __id as _Post__id."""
         owner = (self.class_name or "").lstrip("_")
