@@ -70,6 +70,29 @@ test "a pool isn't given a name that another script could set" with scenarios {
   })
 }
 
+test "a function is left alone if another script reads its variables for it" with scenarios {
+  with_scripts(() => {
+    write_file("lib.py", "import sys\ndef say(text): print(text % sys._getframe(1).f_locals)")
+    write_file("user.py", "from lib import say\ndef f(): km = 3; say('%(km)s')")
+    expect run_command("lib.py user.py -o small").exit_code == 0
+    expect read_file("small/user.py") == "from lib import say\ndef f():km=3;say('%(km)s')"
+  })
+}
+
+test "a script gains no global, and keeps its keywords, if another can reach any of its globals"
+    with scenarios {
+  with_scripts(() => {
+    lib = "def _walk(km):return'juniper trail'\n_walk('juniper trail')"
+    write_file("lib.py", "{lib}  # one")
+    write_file(
+      "user.py",
+      each("exec(open('lib.py').read())", "import lib\ngetattr(lib, '_' + action)(km=1)"),
+    )
+    expect run_command("lib.py user.py -o small").exit_code == 0
+    expect read_file("small/lib.py") == lib
+  })
+}
+
 test "every bad script is reported, and nothing is written" with scenarios {
   with_scripts(() => {
     write_file("bad.py", "x = 1\nreturn\n")
