@@ -16,6 +16,9 @@ def _walk_{me}(km, pace=1):
     return km, pace, 'notice from {me}'
 def rest_{me}(km, pace=1):
     return _walk_{me}(km, pace), 'notice from {me}'
+def ask_{me}(question, /):
+    height = 'notice from {me}'
+    return list(question())
 class Sign_{me}:
     def read(self, km):
         return km, 'notice from {me}'
@@ -43,8 +46,23 @@ USES = [
     "import timeit; timeit.timeit('go(km=1)', 'from {other} import _walk_{other} as go', number=1)",
     "import pkgutil; log(pkgutil.resolve_name('{other}:_walk_{other}')(km=?))",
     "import pkgutil; log(pkgutil.resolve_name('{other}.{short}'))",
+]
+
+# Each of these stops much of the shrinking in its whole run, so the random sets leave them out.
+WIDE_USES = [
     "log(eval('{other}._walk_{other}(km=1)'))",
     "log(eval('{other}.Sign_{other}.read(self = 1, km = 2)'))",
+    "log([name for name in dir({other}) if '__' not in name])",
+    "import {other} as post; log([name for name in post.__dict__ if '__' not in name])",
+    "log([getattr(post, '_' + 'walk_{other}')(km=?) for post in [{other}]])",
+    "log(eval('{other}.%swalk_{other}(km=1)' % '_'))",
+    "import sys; log(len(vars(sys.modules['{other}'])))",
+    "log(len(vars(__import__('{other}'.strip()))))",
+    "from {other} import rest_{other} as rest; log(len(rest.__globals__))",
+    "one = {{}}; exec(open({other}.__file__).read(), one); log(len(one))",
+    "import sys; log({other}.ask_{other}(lambda: sys._getframe(1).f_locals))",
+    "log({other}.ask_{other}(locals))",
+    "import inspect; log(str(inspect.signature({other}.Sign_{other}.read)))",
 ]
 
 
@@ -103,7 +121,7 @@ def compare(title, texts):
 
 
 def main():
-    for number, use in enumerate(USES):
+    for number, use in enumerate(USES + WIDE_USES):
         compare(f"use {number}", [write_plain_script(use, name) for name in MODULES])
 
     renamed = pooled = 0
