@@ -5,7 +5,8 @@ import io
 import system
 import ./python { InvalidScript }
 import ./report { Output }
-import ./shrink { FailedCheck, Original }
+import ./run { Original, Run }
+import ./shrink { FailedCheck }
 
 // Shrinks Python scripts, and prints the bytes that each step saved.
 data Options {
@@ -46,7 +47,7 @@ fn file_name(script: cli.File) -> Text {
 fn read_all(scripts: [cli.File]) -> List<Original>? {
   var originals = List<Original>()
   for script in scripts {
-    original = Original.read(io.read(script.path())) catch e {
+    original = Original.read(file_name(script), io.read(script.path())) catch e {
       complain(match e {
         io.Error(error) => "{error.unquoted()}"
         InvalidScript { line: some(line), message } => "{script.text()}:{line}: {message}"
@@ -65,11 +66,16 @@ fn read_all(scripts: [cli.File]) -> List<Original>? {
 
 // Returns none once it has reported a failure.
 fn shrink_all(scripts: [cli.File]) -> List<Output>? {
+  // Each script is shrunk in the knowledge of what all the others can do to it.
+  claim before shrink.shrink(_, run) {
+    any read_all(_) returned some(originals) { run.allows_for(originals) }
+  }
+
   originals = try read_all(scripts)
-  outside_words = shrink.all_outside_words(originals)
+  run = Run.of(originals)
   var outputs = List<Output>()
   for at, script in scripts {
-    shrunk = shrink.shrink(originals[at], outside_words) catch e {
+    shrunk = shrink.shrink(originals[at], run) catch e {
       problem = match e {
         FailedCheck { difference } => "a bug in the shrinker spoiled the output, as {difference}"
         glue.LibraryError(error) => "Python couldn't check the output: {error.message}"
@@ -79,7 +85,7 @@ fn shrink_all(scripts: [cli.File]) -> List<Output>? {
       return none
     }
 
-    outputs.push(Output { name: file_name(script), shrunk })
+    outputs.push(Output { name: originals[at].name, shrunk })
   }
 
   outputs

@@ -5,6 +5,7 @@ import ./layout
 import ./names { Names }
 import ./python { LiteralUse, Script, Statement, Token }
 import ./rename
+import ./run { Run }
 import ./scopes
 import ./sizes
 import ./tokens { token_at }
@@ -24,7 +25,7 @@ pub data Pool {
 // Holds the pools that have been chosen so far.
 type Planner {
   script: read Script,
-  outside_words: read Set<Text>,
+  run: read Run,
   names: Names,  // the variables', and then the pools'
   pools: List<Pool>,
   starts: Set<Size>,
@@ -34,9 +35,9 @@ type Planner {
   claim every at, pool in @pools {
     knows_pool(@names, @script, @script.variables.size + at, pool)
   }
-  claim every word in @outside_words { @names.is_taken(module_scope, word) }
-  claim every pool in @pools { is_private(pool, @outside_words) }
-  claim every pool in @pools { is_out_of_sight(@script, pool.home, pool.uses) }
+  claim every word in @run.outside_words { @names.is_taken(module_scope, word) }
+  claim every pool in @pools { is_private(pool, @run) }
+  claim every pool in @pools { is_out_of_sight(@script, @run, pool.home, pool.uses) }
   claim every pool in @pools { stands_for_a_literal(@script, pool) }
   claim every start: Size {
     @starts.has(start) == @pools.any(pool => pool.start == start)
@@ -45,12 +46,12 @@ type Planner {
   claim are_weighed(@script.statements, @pools)
 
 // The busiest literals go first, and take the shortest names that the variables have left.
-pub fn choose_pools(script: Script, take names: Names, outside_words: Set<Text>) -> List<Pool> {
+pub fn choose_pools(script: Script, take names: Names, run: Run) -> List<Pool> {
   proved require names.given.size == script.variables.size and rename.knows_variables(names, script)
-  claim every pool in result { is_out_of_sight(script, pool.home, pool.uses) }
+  claim every pool in result { is_out_of_sight(script, run, pool.home, pool.uses) }
   claim every pool in result { stands_for_a_literal(script, pool) }
   claim are_weighed(script.statements, result)
-  claim every pool in result { is_private(pool, outside_words) }
+  claim every pool in result { is_private(pool, run) }
 
   // No variable captures a pool's name, and no pool captures a variable's.
   claim every pool in result {
@@ -70,10 +71,12 @@ pub fn choose_pools(script: Script, take names: Names, outside_words: Set<Text>)
     }
   }
 
-  // Another script could read or set a global of any of these names, as in `gate._a = 1`.
-  for word in outside_words { names.reserve(module_scope, word) }
+  if run.variables_are_open { return [] }
 
-  var planner = Planner { script, outside_words, names, pools: [], starts: Set() }
+  // Another script could read or set a global of any of these names, as in `gate._a = 1`.
+  for word in run.outside_words { names.reserve(module_scope, word) }
+
+  var planner = Planner { script, run, names, pools: [], starts: Set() }
   for literal in script.literals.sorted_by(literal => -literal.uses.size) {
     uses = literal.uses.filter(use => not scopes.is_left_alone(script.scopes, use.scope))
     for pool in planner.best_pools(uses) { planner.add(pool.home, pool.uses) }
@@ -85,8 +88,9 @@ pub fn choose_pools(script: Script, take names: Names, outside_words: Set<Text>)
 // Weighs one global name against a local name in each function, which is shorter but is defined
 // more often.
 fn Planner.best_pools(self, uses: [LiteralUse]) -> List<Pool> {
+  proved require not @run.variables_are_open
   proved require every use in uses { not scopes.is_in_inspector(@script.scopes, use.scope) }
-  claim every pool in result { is_out_of_sight(@script, pool.home, pool.uses) }
+  claim every pool in result { is_out_of_sight(@script, @run, pool.home, pool.uses) }
   claim every pool in result {
     every use in pool.uses { uses.has(use) }
   }
@@ -97,13 +101,13 @@ fn Planner.best_pools(self, uses: [LiteralUse]) -> List<Pool> {
       every use in pool.uses { uses.has(use) }
     }
 
-    invariant every pool in locals { is_out_of_sight(@script, pool.home, pool.uses) }
+    invariant every pool in locals { is_out_of_sight(@script, @run, pool.home, pool.uses) }
 
     prove uses.has(group[0]) and scopes.outermost_function(@script.scopes, group[0].scope) == home
     if home is some(function) and @paying_pool(function, group) is some(pool) { locals.push(pool) }
   }
 
-  if @script.globals_are_open { return locals }
+  if @script.globals_are_open or @run.globals_are_open { return locals }
   global = @paying_pool(module_scope, uses) else return locals
   if global.saving > locals.sum(pool => pool.saving) { [global] } else { locals }
 }
@@ -141,8 +145,8 @@ fn Planner.paying_pool(self, home: Size, uses: [LiteralUse]) -> Pool? {
 
 // Weighs the pool again, so that its name and its saving don't depend on when it was proposed.
 fn Planner.add(edit self, home: Size, uses: [LiteralUse]) {
-  proved require is_out_of_sight(@script, home, uses) and have_one_value(@script, uses)
-  claim identical(@script, old @script) and identical(@outside_words, old @outside_words)
+  proved require is_out_of_sight(@script, @run, home, uses) and have_one_value(@script, uses)
+  claim identical(@script, old @script) and identical(@run, old @run)
   claim (old @names.given).is_prefix_of(@names.given)
 
   pool = @paying_pool(home, uses) else return
@@ -186,8 +190,8 @@ spec fn is_defined_well(script: Script, pool: Pool) -> Bool {
 }
 
 // A global pool's name isn't public, and no script in the run has it as an outside word.
-spec fn is_private(pool: Pool, outside_words: Set<Text>) -> Bool {
-  pool.home != module_scope or (pool.name.starts_with("_") and not outside_words.has(pool.name))
+spec fn is_private(pool: Pool, run: Run) -> Bool {
+  pool.home != module_scope or (pool.name.starts_with("_") and not run.outside_words.has(pool.name))
 }
 
 // Says whether Python would meet a name in `scope` before it finds the pool, or in the same place.
@@ -198,9 +202,10 @@ spec fn hides(script: Script, scope: Size, pool: Pool) -> Bool {
 }
 
 // No pool is used or defined in a function that's inspected, or in any scope inside one. And
-// there's no global pool if the script can list or set any global.
-pub spec fn is_out_of_sight(script: Script, home: Size, uses: [LiteralUse]) -> Bool {
+// there's no global pool if this script or another can list or set any of its globals.
+pub spec fn is_out_of_sight(script: Script, run: Run, home: Size, uses: [LiteralUse]) -> Bool {
   (every use in uses { not scopes.is_in_inspector(script.scopes, use.scope) })
     and not scopes.is_in_inspector(script.scopes, home)
-    and not (home == module_scope and script.globals_are_open)
+    and not run.variables_are_open
+    and not (home == module_scope and (script.globals_are_open or run.globals_are_open))
 }

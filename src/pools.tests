@@ -5,9 +5,9 @@ import ./rewrite { rewritten }
 // Also checks that the pools save exactly what they were weighed at, and that each of them pays.
 fn with_pools(source: Str) -> Text {
   script = Python.read(source)
-  given = rename.choose_names(script, Set())
+  given = rename.choose_names(script, Run {})
   statements = rewritten(script, given, [])
-  pools = choose_pools(script, given, Set())
+  pools = choose_pools(script, given, Run {})
   text = layout.write(rewritten(script, given, pools))
   expect layout.write(statements).size - text.size == pools.sum(pool => pool.saving)
   for left_out in pools {

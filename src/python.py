@@ -63,6 +63,9 @@ def read(raw):
         literals=[Literal([describe_use(node) for node in nodes]) for nodes in literals],
         globals_are_open=inspection.globals_are_open,
         outside_words=outside_words(scopes, inspection),
+        whole_modules=sorted(inspection.whole_modules),
+        sees_any_global=inspection.sees_any_global,
+        sees_any_variable=inspection.sees_any_variable,
         comment_bytes=source.comment_bytes,
     )
 

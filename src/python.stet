@@ -36,7 +36,8 @@ pub data Place { statement: Size, token: Size }
 pub type Exposure =
   | hidden
   | visible
-  | unless_used(Text)  // a parameter that's hidden, unless this is among a script's outside words
+  | unless_passed(Text)  // a method's self or cls, unless that's among a script's outside words
+  | unless_shared(Text)  // a parameter, unless a script can reach the private global of this name
 
 // `home` and `mentioned_in` are positions in the script's scopes. A builtin's home is the module.
 pub data Variable {
@@ -58,6 +59,9 @@ pub data Script {
   literals: List<Literal>,  // only those that are repeated
   globals_are_open: Bool,  // something such as globals() or `import *` can list or set any global
   outside_words: List<Text>,  // such as _load in `lib._load` or `"_load"`, and self in `f(self=x)`
+  whole_modules: List<Text>,  // such as lib in `dir(lib)`, with other names that may not be modules
+  sees_any_global: Bool,  // any script's, as with eval() or sys.modules
+  sees_any_variable: Bool,  // any function's in any script, as with its caller's f_locals
   comment_bytes: Size,  // the size of the comments, which the statements leave out
 }
 

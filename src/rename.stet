@@ -1,15 +1,17 @@
 // Decides which variables may be renamed, and what to.
 import ./names { Names, Request }
 import ./python { Script, Variable }
+import ./run { Run }
 import ./scopes
 
-pub fn choose_names(script: Script, outside_words: Set<Text>) -> Names {
+pub fn choose_names(script: Script, run: Run) -> Names {
   claim result.given.size == script.variables.size and knows_variables(result, script)
 
   // A variable is kept if it's a global or a class's, if its spelling can be seen, or if it
-  // belongs to or is used in a function that's inspected, or any scope inside one.
+  // belongs to or is used in a function that's inspected, or any scope inside one. So is every
+  // variable, if a script in the run can see any function's.
   claim every id, variable in script.variables {
-    if must_keep(script, variable, outside_words) {
+    if must_keep(script, variable, run) {
       result.variables[id].is_kept and result.given[id] == variable.spelling
     }
   }
@@ -28,7 +30,7 @@ pub fn choose_names(script: Script, outside_words: Set<Text>) -> Names {
     }
   }
 
-  Names.assign(script.variables.map(variable => request(script, variable, outside_words)))
+  Names.assign(script.variables.map(variable => request(script, variable, run)))
 }
 
 // Says whether `names` begins with the script's variables, and knows each scope that they reach.
@@ -38,25 +40,30 @@ pub spec fn knows_variables(names: Names, script: Script) -> Bool {
   }
 }
 
-spec fn must_keep(script: Script, variable: Variable, outside_words: Set<Text>) -> Bool {
+spec fn must_keep(script: Script, variable: Variable, run: Run) -> Bool {
   home = script.scopes.get(variable.home) else return false
   home.kind is :module(_) | :class
     or scopes.is_in_inspector(script.scopes, variable.home)
     or (any start in variable.mentioned_in { scopes.is_in_inspector(script.scopes, start) })
     or variable.exposure == :visible
-    or (variable.exposure is :unless_used(word) and outside_words.has(word))
+    or (variable.exposure is :unless_passed(word) and run.outside_words.has(word))
+    or (variable.exposure is :unless_shared(word) and run.outside_words.has(word))
+    or (variable.exposure is :unless_shared(_) and run.globals_are_open)
+    or run.variables_are_open
 }
 
-fn request(script: Script, variable: Variable, outside_words: Set<Text>) -> Request {
+fn request(script: Script, variable: Variable, run: Run) -> Request {
   reach = scopes.reach(script.scopes, variable.home, variable.mentioned_in)
   is_local = script.scopes[variable.home].kind is :function(_) | :expression
 
   // locals() also shows the outer variables that a function uses, or passes on to an inner one.
-  is_inspected = reach.any(scope => scopes.is_left_alone(script.scopes, scope))
+  is_inspected =
+    run.variables_are_open or reach.any(scope => scopes.is_left_alone(script.scopes, scope))
   is_visible = match variable.exposure {
     :hidden => false
     :visible => true
-    :unless_used(word) => outside_words.has(word)
+    :unless_passed(word) => run.outside_words.has(word)
+    :unless_shared(word) => run.globals_are_open or run.outside_words.has(word)
   }
 
   is_kept = not is_local or is_inspected or is_visible

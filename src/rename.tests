@@ -6,7 +6,7 @@ import ./rewrite { rewritten }
 fn short(source: Str) -> Text {
   script = Python.read(source)
   outside_words = Set.of(script.outside_words)
-  text = layout.write(rewritten(script, choose_names(script, outside_words), []))
+  text = layout.write(rewritten(script, choose_names(script, Run { outside_words }), []))
   expect Python.first_difference(source, text, outside_words) is none
   text
 }

@@ -5,6 +5,7 @@ import ./pools { Pool }
 import ./python { Python, Script }
 import ./rename
 import ./rewrite { rewritten }
+import ./run { Original, Run }
 import ./scopes
 
 pub data Savings { comments: Int = 0, spacing: Int = 0, names: Int = 0, literals: Int = 0 }
@@ -27,26 +28,12 @@ pub type Shrunk {
 // This is a bug in the shrinker, and not in the script.
 pub data FailedCheck { difference: Text }
 
-pub type Original { pub readonly source: List<u8>, script: Script }
-
-pub fn Original.read(source: [u8]) -> Original {
-  claim if succeeds { result.source == source }
-
-  Original { source, script: Python.read(source) }
-}
-
-// Scripts that are shrunk together may use each other's private functions.
-pub fn all_outside_words(originals: [Original]) -> Set<Text> {
-  Set.of(originals.flat_map(original => original.script.outside_words))
-}
-
-pub fn shrink(original: Original, outside_words: Set<Text>) -> Shrunk {
+pub fn shrink(original: Original, run: Run) -> Shrunk {
   claim if succeeds { result.original_size == original.source.size }
 
   // The output is the original, or else the script with the chosen names written into it.
   claim if succeeds {
-    result.bytes == original.source
-      or result.bytes == shrunk_text(original.script, outside_words).bytes
+    result.bytes == original.source or result.bytes == shrunk_text(original.script, run).bytes
   }
 
   // Any output but the original itself has passed the check.
@@ -55,17 +42,17 @@ pub fn shrink(original: Original, outside_words: Set<Text>) -> Shrunk {
       or any Python.first_difference(before, after, words) returned none {
         before == original.source
           and after.bytes == result.bytes
-          and identical(words, outside_words)
+          and identical(words, run.outside_words)
       }
   }
 
-  Original { source, script } = original
+  Original { source, script, .. } = original
   compact = layout.write(script.statements)
 
-  chosen_names = rename.choose_names(script, outside_words)
+  chosen_names = rename.choose_names(script, run)
   renamed = layout.write(rewritten(script, chosen_names, []))
 
-  chosen_pools = pools.choose_pools(script, chosen_names, outside_words)
+  chosen_pools = pools.choose_pools(script, chosen_names, run)
   text = layout.write(rewritten(script, chosen_names, chosen_pools))
 
   // A script can grow by being converted to UTF-8, or by gaining the space in `1if`.
@@ -78,7 +65,7 @@ pub fn shrink(original: Original, outside_words: Set<Text>) -> Shrunk {
     }
   }
 
-  if Python.first_difference(source, text, outside_words) is some(difference) {
+  if Python.first_difference(source, text, run.outside_words) is some(difference) {
     fail FailedCheck { difference }
   }
 
@@ -93,9 +80,9 @@ pub fn shrink(original: Original, outside_words: Set<Text>) -> Shrunk {
   Shrunk { original_size: source.size, bytes: text.into_bytes(), savings, short_names }
 }
 
-spec fn shrunk_text(script: Script, outside_words: Set<Text>) -> Text {
-  chosen = rename.choose_names(script, outside_words)
-  layout.write(rewritten(script, chosen, pools.choose_pools(script, chosen, outside_words)))
+spec fn shrunk_text(script: Script, run: Run) -> Text {
+  chosen = rename.choose_names(script, run)
+  layout.write(rewritten(script, chosen, pools.choose_pools(script, chosen, run)))
 }
 
 fn list_short_names(script: Script, chosen_names: Names, chosen_pools: [Pool]) -> List<ShortName> {

@@ -1,6 +1,6 @@
 fn shrink_alone(source: [u8]) -> Shrunk {
-  original = Original.read(source)
-  shrink(original, all_outside_words([original]))
+  original = Original.read("gate.py", source)
+  shrink(original, Run.of([original]))
 }
 
 test "each step's savings are counted" {

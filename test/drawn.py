@@ -117,3 +117,11 @@ def shrink(scripts, folder):
     command = [os.environ["PROGRAM"], *scripts, "--out", folder]
     report = subprocess.run(command, check=True, stdout=subprocess.PIPE, text=True).stdout
     return [int(number) for number in report.splitlines()[-1].split()[1:]]
+
+
+def shrink_unrelated(scripts, folder):
+    """Gives those with an eval their own run, or no script would get a global name for a literal."""
+    with_eval = [script for script in scripts if "eval(" in script.read_text()]
+    if with_eval:
+        shrink(with_eval, folder)
+    return shrink([script for script in scripts if script not in with_eval], folder)

@@ -5,7 +5,7 @@ import csv
 from collections import Counter
 from pathlib import Path
 
-from drawn import Writer, seeds, shrink
+from drawn import Writer, seeds, shrink_unrelated
 
 EXPRESSION_SCOPES = {
     ast.Lambda: "<lambda>",
@@ -148,7 +148,7 @@ def main():
     scripts = [Path(f"{seed}.py") for seed in seeds(150)]
     for seed, script in enumerate(scripts):
         script.write_text(Writer(seed).script())
-    shrink(scripts, "small")
+    shrink_unrelated(scripts, "small")
     assert sum(map(check, scripts)) > len(scripts), "hardly anything was renamed"
 
 

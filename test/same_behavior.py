@@ -2,7 +2,7 @@
 """Runs random scripts before and after the built program shrinks them, and compares what they do."""
 from pathlib import Path
 
-from drawn import Preset, Writer, seeds, shrink
+from drawn import Preset, Writer, seeds, shrink_unrelated
 
 
 def behavior(source):
@@ -23,7 +23,7 @@ def main():
     for seed, script in enumerate(scripts):
         script.write_text(Writer(seed).script())
 
-    totals = shrink(scripts, "small")
+    totals = shrink_unrelated(scripts, "small")
     assert all(total > 0 for total in totals), f"a step did nothing: {totals}"
 
     for script in scripts:

@@ -76,7 +76,7 @@ class Exposures:
         if variable.home.parent.is_class:
             is_receiver = parameter in [*args.posonlyargs, *args.args][:1] and parameter.arg in RECEIVERS
             is_hidden = is_receiver and parameter.annotation is None
-            return Exposure.unless_used(parameter.arg) if is_hidden else Exposure.visible
+            return Exposure.unless_passed(parameter.arg) if is_hidden else Exposure.visible
         return self.by_callers(variable.name, function)
 
     def by_callers(self, name, function):
@@ -93,7 +93,7 @@ class Exposures:
             return Exposure.visible
         if holder.home.is_function:
             return Exposure.hidden
-        return Exposure.unless_used(holder.name) if is_private(holder.name) else Exposure.visible
+        return Exposure.unless_shared(holder.name) if is_private(holder.name) else Exposure.visible
 
     def only_binds(self, decorator):
         """Any other decorator may read a function's signature, or call it by keyword."""

@@ -41,7 +41,8 @@ REVEALING_FUNCTIONS = {
 # A script that passes one of these modules around may use any of the functions above.
 REVEALING_MODULES = {"builtins", "inspect", "pdb", "sys"}
 
-SEES_GLOBALS = {"builtins.globals", "inspect.getmodule", "sys.modules", "__main__"}
+# These can lead to the globals of any script at all.
+SEES_ANY_GLOBAL = {*SEES_CALLER_AND_GLOBALS, "inspect.getmodule", "sys.modules", "__main__"}
 GLOBALS_ATTRIBUTES = {"__globals__", "f_globals"}
 
 
@@ -50,39 +51,46 @@ class Inspection:
         self.scopes, self.meanings = scopes, Meanings(scopes)
         self.inspecting = set()  # the scopes whose variables can be seen by name
         self.globals_are_open = bool(self.meanings.star_imports)  # unknown code can list or set them
+        self.whole_modules = set()
+        self.sees_any_global = self.sees_any_variable = False  # in other scripts too
 
         for node in scopes.scope_of:
             match node:
                 case ast.Attribute(ctx=ast.Load()):
                     self.note_attribute(node.attr, self.is_own_frame(node.value))
                 case ast.keyword(arg="capture_locals"):  # The traceback module takes it.
-                    self.mark_everything()
+                    self.sees_any_variable = True
                 case ast.Constant(value=str(text)) if not isinstance(scopes.parent_of[node], ast.Expr):
                     for word in re.findall(r"\w+", text):
                         self.note_attribute(word)  # It may be passed to getattr, attrgetter or format.
             if self.meanings.of(node):
                 self.note_use(node)
 
+        self.sees_any_global |= self.sees_any_variable
+        self.globals_are_open |= self.sees_any_global
+        if self.sees_any_variable:
+            self.inspecting.update(scopes.all)
+
     def note_use(self, node):
         meanings, call = self.meanings.of(node), self.scopes.call_of(node)
         whole = self.meanings.used_whole(node)
         imports_anything = meanings & IMPORTERS and not (call and string_argument(call, 0))
-        if meanings & SEES_GLOBALS or imports_anything or "importlib" in whole:
-            self.globals_are_open = True
+        self.whole_modules |= whole
+        self.globals_are_open |= "builtins.globals" in meanings
+        self.sees_any_global |= bool(meanings & SEES_ANY_GLOBAL or imports_anything or "importlib" in whole)
 
         if meanings & REVEALING_FUNCTIONS or whole & REVEALING_MODULES:
-            self.mark_everything()
+            self.sees_any_variable = True
         elif meanings & (SEES_ONLY_CALLER | SEES_CALLER_AND_GLOBALS):
             if call is None:
-                self.mark_everything()  # It's being passed around, so any function may call it.
+                self.sees_any_variable = True  # It's being passed around, so any function may call it.
             elif not (meanings & SEES_CALLER_UNLESS_GIVEN_OBJECT and has_argument(call)):
                 self.mark(self.scopes.scope_of[node])
-                self.globals_are_open |= bool(meanings & SEES_CALLER_AND_GLOBALS)
 
     def note_attribute(self, name, is_of_own_frame=False):
-        self.globals_are_open |= name in GLOBALS_ATTRIBUTES
+        self.sees_any_global |= name in GLOBALS_ATTRIBUTES
         if name in REVEALING_ATTRIBUTES and not is_of_own_frame:
-            self.mark_everything()
+            self.sees_any_variable = True
 
     def is_own_frame(self, node):
         return isinstance(node, ast.Call) and not node.args and self.meanings.of(node.func) & GETS_FRAME
@@ -94,11 +102,6 @@ class Inspection:
             scope = scope.parent
         self.inspecting.add(scope)
         self.globals_are_open |= scope is self.scopes.module
-
-    def mark_everything(self):
-        if len(self.inspecting) < len(self.scopes.all):
-            self.inspecting.update(self.scopes.all)
-        self.globals_are_open = True
 
 
 def has_argument(call):

@@ -1,0 +1,59 @@
+// The scripts that are shrunk together, and what they could see of each other.
+import ./python { Python, Script }
+
+// `name` is the file's, without its folders.
+pub type Original {
+  pub readonly name: Text,
+  pub readonly source: List<u8>,
+  pub readonly script: Script,
+}
+
+pub fn Original.read(name: Str, source: [u8]) -> Original {
+  claim if succeeds { result.name == name and result.source == source }
+
+  Original { name, source, script: Python.read(source) }
+}
+
+// Any script may import or call any other, so these hold for all of them.
+pub data Run {
+  outside_words: Set<Text> = Set(),
+  globals_are_open: Bool = false,    // a script can list or set another's globals
+  variables_are_open: Bool = false,  // a script can see the variables of another's functions
+}
+
+pub fn Run.of(originals: [Original]) -> Run {
+  claim result.allows_for(originals)
+
+  whole_modules = Set.of(originals.flat_map(original => original.script.whole_modules))
+  Run {
+    outside_words: Set.of(originals.flat_map(original => original.script.outside_words)),
+    globals_are_open: originals.any(original => {
+      original.script.sees_any_global or is_among(original.name, whole_modules)
+    }),
+    variables_are_open: originals.any(original => original.script.sees_any_variable),
+  }
+}
+
+// Says whether nothing that a script can do to the others has been left out.
+pub spec fn Run.allows_for(self, originals: [Original]) -> Bool {
+  every original in originals {
+    (every word in original.script.outside_words { @outside_words.has(word) })
+      and (@variables_are_open or not original.script.sees_any_variable)
+      and (@globals_are_open or not original.script.sees_any_global)
+      and every module in original.script.whole_modules {
+        @globals_are_open or not originals.any(other => may_be(module, other.name))
+      }
+  }
+}
+
+// A package is imported by the name of its folder, which could be anything on the post.
+spec fn may_be(module: Str, file_name: Str) -> Bool {
+  file_name == "__init__.py" or file_name.strip_suffix(".py") == module
+}
+
+fn is_among(file_name: Str, modules: Set<Text>) -> Bool {
+  claim every module in modules { result or not may_be(module, file_name) }
+
+  if file_name == "__init__.py" { return not modules.is_empty() }
+  file_name.strip_suffix(".py") is some(module) and modules.has(module)
+}
