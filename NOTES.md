@@ -32,6 +32,7 @@
 **Literals**
 - Strings, bytes, numbers, `True`, `False`, `None` and `...` can be named. The name is defined at the top of an outermost function, or of the script if that saves more. A global one begins with an underscore, and isn't a name that any script in the run imports, or has as an attribute or anywhere in a string.
 - No global is added to a script that could list or set any global, as with `globals()`, `eval`, `sys.modules` or `import *`.
+- No global is added to any script in a run that has code which Python may call as it exits: a `__del__`, an import of `weakref`, or a generator or `async` function with a `try` or a `with`.
 - A literal stays where it is in a docstring, an f-string, a `case` pattern, an annotation that's kept as text, or the body of a class with bases or a metaclass. In a set display, only strings are named.
 
 **Output**

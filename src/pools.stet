@@ -107,7 +107,7 @@ fn Planner.best_pools(self, uses: [LiteralUse]) -> List<Pool> {
     if home is some(function) and @paying_pool(function, group) is some(pool) { locals.push(pool) }
   }
 
-  if @script.globals_are_open or @run.globals_are_open { return locals }
+  if @script.globals_are_open or @run.globals_are_open or @run.has_finalizer { return locals }
   global = @paying_pool(module_scope, uses) else return locals
   if global.saving > locals.sum(pool => pool.saving) { [global] } else { locals }
 }
@@ -202,10 +202,12 @@ spec fn hides(script: Script, scope: Size, pool: Pool) -> Bool {
 }
 
 // No pool is used or defined in a function that's inspected, or in any scope inside one. And
-// there's no global pool if this script or another can list or set any of its globals.
+// there's no global pool if this script or another can list or set any of its globals, or
+// could use the pool after Python has cleared it.
 pub spec fn is_out_of_sight(script: Script, run: Run, home: Size, uses: [LiteralUse]) -> Bool {
   (every use in uses { not scopes.is_in_inspector(script.scopes, use.scope) })
     and not scopes.is_in_inspector(script.scopes, home)
     and not run.variables_are_open
     and not (home == module_scope and (script.globals_are_open or run.globals_are_open))
+    and not (home == module_scope and run.has_finalizer)
 }

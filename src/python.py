@@ -7,6 +7,7 @@ from itertools import chain
 
 import checker
 from reader.exposure import Exposures, outside_words
+from reader.finalizers import has_finalizer
 from reader.inspection import Inspection
 from reader.literals import poolable_literals, preamble_size
 from reader.places import cut, span_of
@@ -66,6 +67,7 @@ def read(raw):
         whole_modules=sorted(inspection.whole_modules),
         sees_any_global=inspection.sees_any_global,
         sees_any_variable=inspection.sees_any_variable,
+        has_finalizer=has_finalizer(scopes),
         comment_bytes=source.comment_bytes,
     )
 

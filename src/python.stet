@@ -62,6 +62,7 @@ pub data Script {
   whole_modules: List<Text>,  // such as lib in `dir(lib)`, with other names that may not be modules
   sees_any_global: Bool,  // any script's, as with eval() or sys.modules
   sees_any_variable: Bool,  // any function's in any script, as with its caller's f_locals
+  has_finalizer: Bool,  // code such as a __del__, which may run while Python clears the globals
   comment_bytes: Size,  // the size of the comments, which the statements leave out
 }
 

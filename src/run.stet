@@ -19,6 +19,7 @@ pub data Run {
   outside_words: Set<Text> = Set(),
   globals_are_open: Bool = false,    // a script can list or set another's globals
   variables_are_open: Bool = false,  // a script can see the variables of another's functions
+  has_finalizer: Bool = false,       // a script may call another's code after its globals are gone
 }
 
 pub fn Run.of(originals: [Original]) -> Run {
@@ -31,6 +32,7 @@ pub fn Run.of(originals: [Original]) -> Run {
       original.script.sees_any_global or is_among(original.name, whole_modules)
     }),
     variables_are_open: originals.any(original => original.script.sees_any_variable),
+    has_finalizer: originals.any(original => original.script.has_finalizer),
   }
 }
 
@@ -40,6 +42,7 @@ pub spec fn Run.allows_for(self, originals: [Original]) -> Bool {
     (every word in original.script.outside_words { @outside_words.has(word) })
       and (@variables_are_open or not original.script.sees_any_variable)
       and (@globals_are_open or not original.script.sees_any_global)
+      and (@has_finalizer or not original.script.has_finalizer)
       and every module in original.script.whole_modules {
         @globals_are_open or not originals.any(other => may_be(module, other.name))
       }

@@ -16,6 +16,7 @@ test "a script that only uses names that it spells out opens nothing to the othe
     "from gate import*",
     "globals()",
     "def f():locals()",
+    "def f():yield\ntry:f()\nfinally:pass",
   )
 
   expect run_with(source) == Run {}
