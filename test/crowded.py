@@ -10,6 +10,7 @@ LINES = 20_000
 # The head of a script, and each of its lines.
 SHAPES = {
     "literals": ("", "print('trail marker {n}', 'trail marker {n}')"),
+    "locals": ("def f():", " marker_{n} = x"),
 }
 
 
