@@ -17,10 +17,15 @@ const keywords: Set<Text> = Set.of([
 // A variable that needs a name. It may have to keep its spelling.
 pub data Request { spelling: Text, is_kept: Bool, uses: Size, reach: List<Size> }
 
+// For a scope and a prefix, how many of the first names can't be given there. The search for a free
+// name starts after them, or its time would grow with the square of a scope's names.
+type UsedRanks = Map<(Size, Text), Size>
+
 pub type Names {
   pub readonly variables: List<Request>,
   pub readonly given: List<Text>,  // the name of each variable
   taken: Set<(Size, Text)>,        // each scope, with each name that reaches it
+  used_ranks: UsedRanks,
 }
   claim @given.size == @variables.size
   claim every id, variable in @variables {
@@ -59,6 +64,7 @@ pub fn Names.assign(take variables: List<Request>) -> Names {
   }
 
   order = busiest_first(variables)
+  var used_ranks = UsedRanks()
   for at, next in order {
     invariant every id, variable in variables {
       if variable.is_kept or order[..at].has(id) { occupies(taken, given[id], variable.reach) }
@@ -77,12 +83,13 @@ pub fn Names.assign(take variables: List<Request>) -> Names {
     }
 
     if variables[next].is_kept { continue }
-    name = first_free(taken, "", variables[next].reach)
+    name = first_free(taken, used_ranks, "", variables[next].reach)
     occupy(edit taken, name, variables[next].reach)
+    count_used(edit used_ranks, taken, "", variables[next].reach)
     given[next] = name
   }
 
-  Names { variables, given, taken }
+  Names { variables, given, taken, used_ranks }
 }
 
 // Keeps a name from being given to any later variable that reaches the scope.
@@ -97,11 +104,11 @@ pub spec fn Names.is_free(self, name: Text, reach: [Size]) -> Bool {
 pub fn Names.shortest_free(self, prefix: Str, reach: [Size]) -> Text {
   claim result.starts_with(prefix) and @is_free(result, reach)
 
-  first_free(@taken, prefix, reach)
+  first_free(@taken, @used_ranks, prefix, reach)
 }
 
 // Adds a variable that the original doesn't have.
-pub fn Names.add(edit self, name: Text, take reach: List<Size>) {
+pub fn Names.add(edit self, prefix: Str, name: Text, take reach: List<Size>) {
   proved require @is_free(name, reach)
   claim @given == old @given + [name]
   claim @variables
@@ -111,6 +118,7 @@ pub fn Names.add(edit self, name: Text, take reach: List<Size>) {
   }
 
   occupy(edit @taken, name, reach)
+  count_used(edit @used_ranks, @taken, prefix, reach)
   @variables.push(Request { spelling: name, is_kept: false, uses: 0, reach })
   @given.push(name)
 }
@@ -130,14 +138,25 @@ fn occupy(edit taken: Set<(Size, Text)>, name: Text, reach: [Size]) {
   for scope in reach { taken.add((scope, name)) }
 }
 
-fn first_free(taken: Set<(Size, Text)>, prefix: Str, reach: [Size]) -> Text {
+fn count_used(edit used_ranks: UsedRanks, taken: Set<(Size, Text)>, prefix: Str, reach: [Size]) {
+  for scope in reach {
+    edit used = used_ranks.get_or_insert((scope, prefix), 0)
+    while not can_give(taken, "{prefix}{name_at(used)}", [scope]) { used += 1 }
+  }
+}
+
+fn can_give(taken: Set<(Size, Text)>, name: Text, reach: [Size]) -> Bool {
+  reach.all(scope => not taken.has((scope, name))) and not keywords.has(name)
+}
+
+fn first_free(taken: Set<(Size, Text)>, used_ranks: UsedRanks, prefix: Str, reach: [Size]) -> Text {
   claim result.starts_with(prefix)
   claim every scope in reach { not taken.has((scope, result)) }
 
-  var rank = 0
+  var rank: Int = reach.map(scope => used_ranks.get((scope, prefix)) else 0).max() else 0
   loop {
     name = "{prefix}{name_at(rank)}"
-    if reach.all(scope => not taken.has((scope, name))) and not keywords.has(name) { return name }
+    if can_give(taken, name, reach) { return name }
     rank += 1
   }
 }

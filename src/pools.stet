@@ -150,7 +150,7 @@ fn Planner.add(edit self, home: Size, uses: [LiteralUse]) {
   claim (old @names.given).is_prefix_of(@names.given)
 
   pool = @paying_pool(home, uses) else return
-  @names.add(pool.name, @reach(home, uses))
+  @names.add(prefix(home), pool.name, @reach(home, uses))
   @starts.add(pool.start)
   @pools.push(pool)
 }
