@@ -3,7 +3,10 @@
 ## Open questions about the spec
 - **Can a public function's parameters be shortened if this script never passes them by keyword?** Another script or the post's firmware might, so they keep their spelling.
 - **Are docstrings comments?** A script can read them, so they stay.
-- **Does each script have its own global names on the post?** We assume so. A literal that several functions share gets a global name such as `_a`, so two scripts that run in one namespace could overwrite each other's.
+- **Does each script have its own global names on the post?** We assume so. A literal that several functions share gets a global name such as `_a`, so two scripts that the firmware runs in one namespace could overwrite each other's. Without those globals, scripts would be a little larger.
+- **Should an output keep its original's permissions?** It gets a new file's, so a script with a `#!` line is no longer executable, and one that only its owner could read is readable by others. It could copy them instead.
+- **Is a run's safety worth its bytes?** We assume that any script in a run may call any other, so one that can inspect any function stops all renaming in the run. Following the imports would save more, but would miss scripts that only meet through the firmware.
+- **Do local functions' names matter in logs?** They're shortened, so a helper or a log format that prints its caller's name shows `a`. Keeping them would cost a few bytes for each.
 
 ## Rules that must always hold
 1. A shrunk script does what the original did.
@@ -21,7 +24,8 @@
 - A method's `self` or `cls` is renamed, unless the method has a `**` parameter or a script in the run could pass that keyword: it has the word as a keyword or a string, has `self=` inside a string, or has a `**` argument and inspects a function with that variable. Positional-only, `*` and `**` parameters are renamed too. An annotation keeps any of these, unless every call is in sight as above.
 - A decorator keeps all of a function's parameters, unless it's `classmethod`, `property` or a property's setter, getter or deleter.
 - A local name is kept where the script could read it back: a class, an import with no `as`, anything in `f"{x=}"` or in the body of a class with bases or a metaclass, and a function that's decorated, passed around, `async`, a generator, or has a function, class or generator expression inside. So is a local named `super`, or after something that a class sets by itself, such as `__class__`, and a name such as `__km` that `:=` sets inside a class.
-- Tracebacks and Python's own error messages show the short names and the new line numbers.
+- Tracebacks, logs and Python's own error messages show the short names and the new line numbers.
+- What Python doesn't promise may change: the order of a set, whether two equal tuples are one object, and the order in which a function's variables are freed.
 
 **Inspection**
 - A function inspects its variables if it calls `locals`, `eval`, `exec`, `vars()`, `dir()` or Python's debugger, or gets a frame. It keeps its own name, and its names and literals, as do the scopes inside it and the outer variables that it uses. It still loses its comments and spaces.
