@@ -1,45 +1,45 @@
 # Notes
 
 ## Open questions about the spec
-- **Can a public function's parameters be shortened if this script never passes them by keyword?** Another script or the post's firmware might, so they keep their spelling.
-- **Are docstrings comments?** A script can read them, so they stay.
-- **Does each script have its own global names on the post?** We assume so. A literal that several functions share gets a global name such as `_a`, so two scripts that the firmware runs in one namespace could overwrite each other's. Without those globals, scripts would be a little larger.
-- **Should an output keep its original's permissions?** It gets a new file's, so a script with a `#!` line is no longer executable, and one that only its owner could read is readable by others. It could copy them instead.
-- **Is a run's safety worth its bytes?** We assume that any script in a run may call any other, so one that can inspect any function stops all renaming in the run. Following the imports would save more, but would miss scripts that only meet through the firmware.
-- **Do local functions' names matter in logs?** They're shortened, so a helper or a log format that prints its caller's name shows `a`. Keeping them would cost a few bytes for each.
+None.
 
 ## Rules that must always hold
 1. A shrunk script does what the original did.
 2. No shortened name captures another.
 3. Public names, and parameters that are passed by keyword, keep their spelling.
-4. A function that inspects its own variables is left alone.
+4. A function that inspects its own variables is left alone, whichever of the run's scripts its tool came through.
 5. The output is never longer in bytes than the input, and the savings in the report add up to the difference.
 6. A literal is named only where that saves bytes.
-7. My original scripts are never overwritten.
+7. My originals are never changed, and neither are their permissions.
+8. No file that's written ever gives its group or others a permission that the original didn't, even for a moment.
 
 ## Other rules
 **Names**
 - Only a function's, a lambda's or a comprehension's variables are renamed. Globals and class variables keep their spelling, even with an underscore.
+- A public function's parameters keep their spelling even if no script in the run passes them by keyword, since another script or the post's firmware might.
 - A parameter that can take a keyword is renamed only if its function is local or has a private global name such as `_walk`, is only ever called directly, has no `**` parameter, and is never given that keyword or a `**` argument. A private global function counts as public if any script in the run imports it, or has its name as an attribute or anywhere in a string.
 - A method's `self` or `cls` is renamed, unless the method has a `**` parameter or a script in the run could pass that keyword: it has the word as a keyword or a string, has `self=` inside a string, or has a `**` argument and inspects a function with that variable. Positional-only, `*` and `**` parameters are renamed too. An annotation keeps any of these, unless every call is in sight as above.
 - A decorator keeps all of a function's parameters, unless it's `classmethod`, `property` or a property's setter, getter or deleter.
 - A local name is kept where the script could read it back: a class, an import with no `as`, anything in `f"{x=}"` or in the body of a class with bases or a metaclass, and a function that's decorated, passed around, `async`, a generator, or has a function, class or generator expression inside. So is a local named `super`, or after something that a class sets by itself, such as `__class__`, and a name such as `__km` that `:=` sets inside a class.
-- Tracebacks, logs and Python's own error messages show the short names and the new line numbers.
+- Local functions' names are shortened, even though logs show them. Tracebacks, logs and Python's own error messages have the short names and the new line numbers.
 - What Python doesn't promise may change: the order of a set, whether two equal tuples are one object, and the order in which a function's variables are freed.
 
 **Inspection**
 - A function inspects its variables if it calls `locals`, `eval`, `exec`, `vars()`, `dir()` or Python's debugger, or gets a frame. It keeps its own name, and its names and literals, as do the scopes inside it and the outer variables that it uses. It still loses its comments and spaces.
+- Any script in a run is taken to call any other, whether or not it imports it, since they may meet through the firmware.
 - If there's no telling whose variables are seen, as with another frame's `f_locals`, `inspect.signature`, `__closure__`, `peek = locals` or `vars(builtins)`, every script in the run keeps its names and literals.
 - If a script could list or set another's globals, no script in the run gains a global, and all private global functions count as public. That's so if it uses `eval`, `exec`, a debugger, a frame, `sys.modules` or `__globals__`, imports a name that it computes, or passes one of the run's scripts around whole, as in `dir(gate)`. An `__init__.py` is taken to be any module.
 - Only the run's scripts are searched for inspection. Code outside it sees the short names, and so does a tool such as `inspect.signature` that a script takes from another script's imports.
 
 **Literals**
 - Strings, bytes, numbers, `True`, `False`, `None` and `...` can be named. The name is defined at the top of an outermost function, or of the script if that saves more. A global one begins with an underscore, and isn't a name that any script in the run imports, or has as an attribute or anywhere in a string.
+- Each script has its own globals on a post, so two scripts may each gain an `_a`.
 - No global is added to a script that could list or set any global, as with `globals()`, `eval`, `sys.modules` or `import *`.
 - No global is added to any script in a run that has code which Python may call as it exits: a `__del__`, an import of `weakref`, or a generator or `async` function with a `try` or a `with`.
 - A literal stays where it is in a docstring, an f-string, a `case` pattern, an annotation that's kept as text, or the body of a class with bases or a metaclass. In a set display, only strings are named.
 
 **Output**
+- Docstrings aren't comments, so they stay.
 - A `#!` line stays. The output is UTF-8 with LF line endings and no final newline, and doesn't take the original's permissions.
 - The report counts a change of encoding or line endings under spacing. A step's saving can be negative, as when Latin-1 becomes UTF-8.
 - A script that wouldn't get shorter is copied as it is, comments and all.
