@@ -93,6 +93,85 @@ test "a script gains no global, and keeps its keywords, if another can reach any
   })
 }
 
+// Returns the report's rows without its heading, for a run of the scripts in this order.
+fn rows_for(scripts: [(Str, Str)]) -> List<Text> {
+  for (path, source) in scripts { write_file(path, source) }
+  outcome = run_command("{scripts.map(script => script.0).join(" ")} --out small")
+  expect outcome.exit_code == 0
+  outcome.stdout.lines().map(row => row.words().list().join(" ")).split_off(1)
+}
+
+test "a function is left alone if it borrows locals from another script" with scenarios {
+  with_scripts(() => {
+    post = """
+      from tools import peek
+      def sign():
+          trail = 'Falls'
+          return '\{trail}'.format(**peek())
+      print(sign())
+
+      """
+    expect rows_for([("tools.py", "from builtins import locals as peek\n"), ("post.py", post)])
+      == ["tools.py 36 0 1 0 0 35", "post.py 107 0 13 0 0 94", "total 143 0 14 0 0 129"]
+  })
+}
+
+test "a signature is kept if the tool that shows it comes through a star" with scenarios {
+  with_scripts(() => {
+    post = "from tools import *\ndef route(*stops):\n    return stops\nprint(signature(route))\n"
+    expect rows_for([("tools.py", "from inspect import signature\n"), ("post.py", post)])
+      == ["tools.py 30 0 1 0 0 29", "post.py 80 0 7 0 0 73", "total 110 0 8 0 0 102"]
+  })
+}
+
+test "a function is left alone if its eval comes through two scripts" with scenarios {
+  with_scripts(() => {
+    post = """
+      import tools
+      def minutes():
+          distance = 3
+          return tools.work_out('distance * 14')
+      print(minutes())
+
+      """
+    rows = rows_for([
+      ("post.py", post),
+      ("tools.py", "from base import compute as work_out\n"),
+      ("base.py", "from builtins import eval as compute\n"),
+    ])
+
+    expect rows == [
+      "post.py 105 0 12 0 0 93",
+      "tools.py 37 0 1 0 0 36",
+      "base.py 37 0 1 0 0 36",
+      "total 179 0 14 0 0 165",
+    ]
+  })
+}
+
+test "a script gains no global if it borrows globals from another" with scenarios {
+  with_scripts(() => {
+    post = "from tools import listing;print('juniper trail','juniper trail',*listing())"
+    _ = rows_for([("tools.py", "from builtins import globals as listing"), ("post.py", post)])
+    expect read_file("small/post.py") == post
+  })
+}
+
+test "borrowing an ordinary function costs no savings" with scenarios {
+  with_scripts(() => {
+    post = """
+      from tools import up
+      def minutes():
+          distance = 2.5
+          return up(distance * 14)
+      print(minutes())
+
+      """
+    expect rows_for([("tools.py", "from math import ceil as up\n"), ("post.py", post)])
+      == ["tools.py 28 0 1 0 0 27", "post.py 101 0 14 14 0 73", "total 129 0 15 14 0 100"]
+  })
+}
+
 test "every bad script is reported, and nothing is written" with scenarios {
   with_scripts(() => {
     write_file("bad.py", "x = 1\nreturn\n")
