@@ -9,6 +9,7 @@ import checker
 from reader.exposure import Exposures, outside_words
 from reader.finalizers import has_finalizer
 from reader.inspection import Inspection
+from reader.lending import mentioned_words, tool_names
 from reader.literals import poolable_literals, preamble_size
 from reader.places import cut, span_of
 from reader.scopes import FUNCTIONS, Scopes
@@ -64,7 +65,9 @@ def read(raw):
         literals=[Literal([describe_use(node) for node in nodes]) for nodes in literals],
         globals_are_open=inspection.globals_are_open,
         outside_words=outside_words(scopes, inspection),
-        whole_modules=sorted(inspection.whole_modules),
+        whole_modules=inspection.whole_modules,
+        tools=list(tool_names(inspection.meanings)),
+        mentioned_words=mentioned_words(inspection.meanings),
         sees_any_global=inspection.sees_any_global,
         sees_any_variable=inspection.sees_any_variable,
         has_finalizer=has_finalizer(scopes),

@@ -59,7 +59,9 @@ pub data Script {
   literals: List<Literal>,  // only those that are repeated
   globals_are_open: Bool,  // something such as globals() or `import *` can list or set any global
   outside_words: List<Text>,  // such as _load in `lib._load` or `"_load"`, and self in `f(self=x)`
-  whole_modules: List<Text>,  // such as lib in `dir(lib)`, with other names that may not be modules
+  whole_modules: Set<Text>,  // such as lib in `dir(lib)`, with other names that may not be modules
+  tools: List<Text>,  // the names under which it imports tools for inspection, or their modules
+  mentioned_words: Set<Text>,  // such as lib and peek in `from lib import peek` or `lib.peek`
   sees_any_global: Bool,  // any script's, as with eval() or sys.modules
   sees_any_variable: Bool,  // any function's in any script, as with its caller's f_locals
   has_finalizer: Bool,  // code such as a __del__, which may run while Python clears the globals

@@ -25,13 +25,16 @@ pub data Run {
 pub fn Run.of(originals: [Original]) -> Run {
   claim result.allows_for(originals)
 
-  whole_modules = Set.of(originals.flat_map(original => original.script.whole_modules))
+  whole_modules = Set.of(originals.flat_map(original => original.script.whole_modules.keys()))
   Run {
     outside_words: Set.of(originals.flat_map(original => original.script.outside_words)),
     globals_are_open: originals.any(original => {
       original.script.sees_any_global or is_among(original.name, whole_modules)
     }),
-    variables_are_open: originals.any(original => original.script.sees_any_variable),
+    variables_are_open: originals.any(original => {
+      original.script.sees_any_variable
+        or original.script.tools.any(tool => is_borrowed(tool, original, originals))
+    }),
     has_finalizer: originals.any(original => original.script.has_finalizer),
   }
 }
@@ -41,12 +44,28 @@ pub spec fn Run.allows_for(self, originals: [Original]) -> Bool {
   every original in originals {
     (every word in original.script.outside_words { @outside_words.has(word) })
       and (@variables_are_open or not original.script.sees_any_variable)
+      and (every tool in original.script.tools {
+        @variables_are_open or not is_borrowed(tool, original, originals)
+      })
       and (@globals_are_open or not original.script.sees_any_global)
       and (@has_finalizer or not original.script.has_finalizer)
       and every module in original.script.whole_modules {
         @globals_are_open or not originals.any(other => may_be(module, other.name))
       }
   }
+}
+
+// However many scripts an import passes through, one of them has to mention the lender, and one
+// has to take the tool by the lender's name for it. So the steps between needn't be followed.
+fn is_borrowed(tool: Str, lender: Original, originals: [Original]) -> Bool {
+  is_imported = originals.any(other => {
+    words = other.script.mentioned_words
+    other.name != lender.name and (is_among(lender.name, words) or words.has("__main__"))
+  })
+
+  is_imported and originals.any(other => {
+    other.script.mentioned_words.has(tool) or is_among(lender.name, other.script.whole_modules)
+  })
 }
 
 // A package is imported by the name of its folder, which could be anything on the post.

@@ -21,3 +21,54 @@ test "a script that only uses names that it spells out opens nothing to the othe
 
   expect run_with(source) == Run {}
 }
+
+fn is_lent(tools: Str, post: Str, name: Str = "tools.py") -> Bool {
+  Run.of([Original.read(name, tools), Original.read("post.py", post)]).variables_are_open
+}
+
+test "a tool or its module stops all renaming if another script may borrow it" {
+  tools = each("from builtins import locals as peek", "import inspect as peek")
+  post = each(
+    "from tools import peek as look",
+    "from tools import*\npeek()",
+    "import lib.tools\nx=lib;x.tools.peek()",
+    "import tools\ngetattr(tools,x)",
+    "from __main__ import peek",
+  )
+
+  expect is_lent(tools, post)
+  expect is_lent(tools, "from . import peek", "__init__.py")
+}
+
+test "a tool counts if its lender takes it back from another script" {
+  expect is_lent(
+    "from builtins import locals as peek\nimport post\npost.peek()",
+    "from tools import*",
+  )
+}
+
+test "a tool that no other script borrows stops nothing" {
+  tools = "import sys\nfrom inspect import stack\nfrom math import ceil\ndef f():stack()"
+  post = each(
+    "from tools import ceil",
+    "from tools import*\nceil(sys.argv)",
+    "import tools,inspect\ntools.sys.exit(tools.ceil(x['sys']));inspect.stack()",
+    "if __name__=='__main__':x.stack",
+  )
+
+  expect not is_lent(tools, post)
+  expect not Run.of([Original.read("__init__.py", "{tools};g(x.stack,str)")]).variables_are_open
+}
+
+test "a tool that a script keeps in a variable or a class is open to the others" {
+  source = each(
+    "import importlib\nload=importlib.import_module",
+    "class Tools:from builtins import locals as peek",
+    "import tools\nlook=vars(tools)['inspect']",
+    "import tools\nlook=tools.__dict__['inspect']",
+    "import tools\nx=tools;x.inspect.signature(f)",
+  )
+
+  expect run_with(source).variables_are_open
+  expect run_with("listing=globals") == Run { globals_are_open: true }
+}

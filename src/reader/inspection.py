@@ -2,7 +2,7 @@
 import ast
 import re
 
-from reader.meanings import IMPORTERS, Meanings, string_argument
+from reader.meanings import IMPORTERS, TOOL_MODULES, Meanings, last_word, string_argument
 from reader.scopes import COMPREHENSIONS
 
 # These see the variables of the function that calls them.
@@ -38,12 +38,11 @@ REVEALING_FUNCTIONS = {
     "pdb.runcall",
 }
 
-# A script that passes one of these modules around may use any of the functions above.
-REVEALING_MODULES = {"builtins", "inspect", "pdb", "sys"}
-
 # These can lead to the globals of any script at all.
-SEES_ANY_GLOBAL = {*SEES_CALLER_AND_GLOBALS, "inspect.getmodule", "sys.modules", "__main__"}
+SEES_ANY_GLOBAL = {*SEES_CALLER_AND_GLOBALS, "inspect.getmodule", "sys.modules"}
 GLOBALS_ATTRIBUTES = {"__globals__", "f_globals"}
+
+TOOLS = {"builtins.globals", *SEES_ONLY_CALLER, *SEES_ANY_GLOBAL, *REVEALING_FUNCTIONS, *IMPORTERS}
 
 
 class Inspection:
@@ -58,6 +57,8 @@ class Inspection:
             match node:
                 case ast.Attribute(ctx=ast.Load()):
                     self.note_attribute(node.attr, self.is_own_frame(node.value))
+                case ast.alias() if scopes.scope_of[node].is_class and is_tool(self.meanings.aliases[node]):
+                    self.sees_any_variable = True  # Any function may call what a class holds.
                 case ast.keyword(arg="capture_locals"):  # The traceback module takes it.
                     self.sees_any_variable = True
                 case ast.Constant(value=str(text)) if not isinstance(scopes.parent_of[node], ast.Expr):
@@ -77,9 +78,10 @@ class Inspection:
         imports_anything = meanings & IMPORTERS and not (call and string_argument(call, 0))
         self.whole_modules |= whole
         self.globals_are_open |= "builtins.globals" in meanings
-        self.sees_any_global |= bool(meanings & SEES_ANY_GLOBAL or imports_anything or "importlib" in whole)
+        self.sees_any_global |= "builtins.globals" in meanings and not call  # Another script may call it.
+        self.sees_any_global |= bool(meanings & SEES_ANY_GLOBAL or "__main__" in meanings or imports_anything)
 
-        if meanings & REVEALING_FUNCTIONS or whole & REVEALING_MODULES:
+        if meanings & REVEALING_FUNCTIONS or whole & TOOL_MODULES or (meanings & IMPORTERS and not call):
             self.sees_any_variable = True
         elif meanings & (SEES_ONLY_CALLER | SEES_CALLER_AND_GLOBALS):
             if call is None:
@@ -102,6 +104,11 @@ class Inspection:
             scope = scope.parent
         self.inspecting.add(scope)
         self.globals_are_open |= scope is self.scopes.module
+
+
+def is_tool(meaning):
+    """A tool's module counts too."""
+    return meaning in TOOLS or last_word(meaning) in TOOL_MODULES
 
 
 def has_argument(call):

@@ -7,6 +7,9 @@ import ast
 
 from reader.scopes import is_read
 
+# The tools for inspection come from these, so a script that passes one around may use any of them.
+TOOL_MODULES = {"builtins", "importlib", "inspect", "pdb", "sys"}
+
 IMPORTERS = {"builtins.__import__", "importlib.__import__", "importlib.import_module"}
 USES_ONE_ATTRIBUTE = {"builtins.getattr", "builtins.hasattr", "builtins.setattr", "builtins.delattr"}
 GIVES_ANY_ATTRIBUTE = {"__dict__", "__dir__", "__getattribute__", "__setattr__"}
@@ -16,7 +19,8 @@ class Meanings:
     def __init__(self, scopes):
         self.scopes = scopes
         self.imports = {}  # each variable that an import binds, and what it may stand for
-        self.star_imports = []
+        self.aliases = {}  # each name in an import statement, and what it stands for
+        self.star_imports = {}  # each * in one, and its module
         for node in scopes.scope_of:
             if isinstance(node, ast.alias):
                 self.note_import(node, scopes.parent_of[node])
@@ -50,12 +54,13 @@ class Meanings:
 
     def note_import(self, alias, statement):
         if alias.name == "*":
-            self.star_imports.append(statement.module or "")
+            self.star_imports[alias] = last_word(statement.module or "")
             return
         if isinstance(statement, ast.ImportFrom):
             meaning = member(statement.module or "", alias.name)
         else:
             meaning = last_word(alias.name) if alias.asname else alias.name.partition(".")[0]
+        self.aliases[alias] = meaning
         self.imports.setdefault(self.scopes.variable_of(alias), set()).add(meaning)
 
     def set_at(self, node):
@@ -71,14 +76,26 @@ class Meanings:
         match node:
             case ast.Name(ctx=ast.Load()):
                 return self.find_name(node)
+            case ast.Attribute(value=ast.Attribute(attr=module), ctx=ast.Load()) if module in TOOL_MODULES:
+                return {member(module, node.attr)}  # The x in `x.sys.modules` may hold a script.
             case ast.Attribute(ctx=ast.Load()):
                 return {member(owner, node.attr) for owner in self.of(node.value)}
             case ast.Subscript(slice=ast.Constant(value=str(name))) if "sys.modules" in self.of(node.value):
                 return {last_word(name)}
+            case ast.Subscript(slice=ast.Constant(value=str(name))) if owners := self.listed_by(node.value):
+                return {member(owner, name) for owner in owners}
             case ast.Call() if self.of(node.func) & IMPORTERS and (name := string_argument(node, 0)):
                 return {name.partition(".")[0], last_word(name)}
             case ast.Call() if "builtins.getattr" in self.of(node.func) and (name := string_argument(node, 1)):
                 return {member(owner, name) for owner in self.of(node.args[0])}
+
+    def listed_by(self, node):
+        """Returns what `gate` may stand for, in `vars(gate)` or `gate.__dict__`."""
+        match node:
+            case ast.Call(args=[owner]) if "builtins.vars" in self.of(node.func):
+                return self.of(owner)
+            case ast.Attribute(value=owner, attr="__dict__"):
+                return self.of(owner)
 
     def find_name(self, node):
         if node.id == "__builtins__":
@@ -88,7 +105,7 @@ class Meanings:
         imported = self.imports.get(variable, set())
         if variable.home.is_function or self.is_scripts_own(node, variable):
             return imported
-        return imported | {member(module, node.id) for module in ["builtins", *self.star_imports]}
+        return imported | {member(module, node.id) for module in ["builtins", *self.star_imports.values()]}
 
     def is_scripts_own(self, node, variable):
         """Until a global is set, its name still finds the builtin.
