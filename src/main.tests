@@ -157,6 +157,16 @@ test "a script gains no global if it borrows globals from another" with scenario
   })
 }
 
+test "a script gains no global if another lists it under a name that a third gave it"
+    with scenarios {
+  with_scripts(() => {
+    lib = "x='juniper trail','juniper trail'"
+    post = "import tools;print(dir(tools.shared))"
+    _ = rows_for([("lib.py", lib), ("tools.py", "import lib as shared"), ("post.py", post)])
+    expect read_file("small/lib.py") == lib
+  })
+}
+
 test "borrowing an ordinary function costs no savings" with scenarios {
   with_scripts(() => {
     post = """
