@@ -26,6 +26,10 @@ TOOLS = [
 ]
 ORDINARY = [("math", "ceil", "?(2.5)"), ("os", "getcwd", "type(?())")]
 
+# A whole script can be handed on too.
+SCRIPTS = [("base", "gate", "dir(?)"), ("base", "__main__", "dir(?)")]
+BASE, GATE = "import gate, __main__", "signs = 'juniper trail', 'juniper trail'"
+
 BORROWER = """
 def outer():
     global show
@@ -58,9 +62,9 @@ OTHER_WAYS = [
 ]
 
 
-def write_chain(draw, function, ways, places):
-    """Returns each script's text by its path. The last is post.py, which uses the function."""
-    module, expression, use = function
+def write_chain(draw, lent, ways, places):
+    """Returns each script's text by its path. The last is post.py, which uses what's lent."""
+    module, expression, use = lent
     paths = [draw.choice(places).format(number) for number in range(draw.randint(1, 3))]
     paths = [*{Path(path).name: path for path in paths}.values(), "post.py"]
     texts = {}
@@ -101,6 +105,11 @@ def main():
         ways = draw.choice([IMPORTS, IMPORTS + OTHER_WAYS])
         texts = write_chain(draw, TOOLS[seed % len(TOOLS)], ways, [*places, "kit{0}/__init__.py"])
         compare(Path(f"tool {seed}"), draw, texts)
+
+    for seed in seeds(20):
+        draw = random.Random(seed)
+        texts = write_chain(draw, draw.choice(SCRIPTS), draw.choice([IMPORTS, IMPORTS + OTHER_WAYS]), places)
+        compare(Path(f"script {seed}"), draw, {"base.py": BASE, "gate.py": GATE, **texts})
 
     for seed in seeds(20):
         draw = random.Random(seed)
