@@ -9,12 +9,12 @@ import checker
 from reader.exposure import Exposures, outside_words
 from reader.finalizers import has_finalizer
 from reader.inspection import Inspection
-from reader.lending import mentioned_words, tool_names
+from reader.lending import mentioned_words, new_names, tool_names
 from reader.literals import poolable_literals, preamble_size
 from reader.places import cut, span_of
 from reader.scopes import FUNCTIONS, Scopes
 from reader.source import Source, decode
-from stet import Exposure, InvalidScript, Literal, LiteralUse, Place, Scope, ScopeKind, Script, Statement, Variable
+from stet import Alias, Exposure, InvalidScript, Literal, LiteralUse, Place, Scope, ScopeKind, Script, Statement, Variable
 
 # Tokens and symbol tables both differ in 3.12, and the reader follows 3.11's.
 if sys.version_info[:2] != (3, 11):
@@ -66,6 +66,7 @@ def read(raw):
         globals_are_open=inspection.globals_are_open,
         outside_words=outside_words(scopes, inspection),
         whole_modules=inspection.whole_modules,
+        aliases=[Alias(*each) for each in new_names(inspection.meanings)],
         tools=list(tool_names(inspection.meanings)),
         mentioned_words=mentioned_words(inspection.meanings),
         sees_any_global=inspection.sees_any_global,

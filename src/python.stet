@@ -52,6 +52,9 @@ pub data Variable {
 pub data Literal { uses: List<LiteralUse> }
 pub data LiteralUse { place: Place, scope: Size }
 
+// `import lib.gate as g` makes g lead to gate, and `import lib.gate` makes lib lead to it.
+pub data Alias { name: Text, module: Text }
+
 pub data Script {
   statements: List<Statement>,
   scopes: Scopes,
@@ -60,6 +63,7 @@ pub data Script {
   globals_are_open: Bool,  // something such as globals() or `import *` can list or set any global
   outside_words: List<Text>,  // such as _load in `lib._load` or `"_load"`, and self in `f(self=x)`
   whole_modules: Set<Text>,  // such as lib in `dir(lib)`, with other names that may not be modules
+  aliases: List<Alias>,
   tools: List<Text>,  // the names under which it imports tools for inspection, or their modules
   mentioned_words: Set<Text>,  // such as lib and peek in `from lib import peek` or `lib.peek`
   sees_any_global: Bool,  // any script's, as with eval() or sys.modules

@@ -25,10 +25,10 @@ pub data Run {
 pub fn Run.of(originals: [Original]) -> Run {
   claim result.allows_for(originals)
 
-  whole_modules = Set.of(originals.flat_map(original => original.script.whole_modules.keys()))
+  whole_modules = handed_around(originals)
   Run {
     outside_words: Set.of(originals.flat_map(original => original.script.outside_words)),
-    globals_are_open: originals.any(original => {
+    globals_are_open: whole_modules.has("__main__") or originals.any(original => {
       original.script.sees_any_global or is_among(original.name, whole_modules)
     }),
     variables_are_open: originals.any(original => {
@@ -49,9 +49,27 @@ pub spec fn Run.allows_for(self, originals: [Original]) -> Bool {
       })
       and (@globals_are_open or not original.script.sees_any_global)
       and (@has_finalizer or not original.script.has_finalizer)
-      and every module in original.script.whole_modules {
-        @globals_are_open or not originals.any(other => may_be(module, other.name))
+      and every module in handed_around(originals) {
+        @globals_are_open or not may_be(module, original.name)
       }
+  }
+}
+
+// Returns the modules that are used whole, under any name that the run's imports give them.
+fn handed_around(originals: [Original]) -> Set<Text> {
+  claim every original in originals {
+    (every module in original.script.whole_modules { result.has(module) })
+      and every alias in original.script.aliases {
+        result.has(alias.module) or not result.has(alias.name)
+      }
+  }
+
+  var modules = Set.of(originals.flat_map(original => original.script.whole_modules.keys()))
+  aliases = originals.flat_map(original => original.script.aliases)
+  loop {
+    found = aliases.filter(alias => modules.has(alias.name) and not modules.has(alias.module))
+    if found.is_empty() { return modules }
+    for alias in found { modules.add(alias.module) }
   }
 }
 

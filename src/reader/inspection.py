@@ -57,8 +57,9 @@ class Inspection:
             match node:
                 case ast.Attribute(ctx=ast.Load()):
                     self.note_attribute(node.attr, self.is_own_frame(node.value))
-                case ast.alias() if scopes.scope_of[node].is_class and is_tool(self.meanings.aliases[node]):
-                    self.sees_any_variable = True  # Any function may call what a class holds.
+                case ast.alias() if scopes.scope_of[node].is_class:  # Any code may use what a class holds.
+                    self.whole_modules.add(last_word(node.name))
+                    self.sees_any_variable |= is_tool(self.meanings.aliases[node])
                 case ast.keyword(arg="capture_locals"):  # The traceback module takes it.
                     self.sees_any_variable = True
                 case ast.Constant(value=str(text)) if not isinstance(scopes.parent_of[node], ast.Expr):

@@ -1,4 +1,4 @@
-"""Lists the tools that a script's imports offer other scripts, and the words that could take theirs."""
+"""Lists what a script's imports offer other scripts, and the words with which it could take theirs."""
 import ast
 
 from reader.inspection import TOOLS, is_tool
@@ -14,6 +14,14 @@ def tool_names(meanings):
             yield variable.name
     for module in meanings.star_imports.values():
         yield from (last_word(tool) for tool in sorted(TOOLS) if tool.startswith(f"{module}."))
+
+
+def new_names(meanings):
+    """Yields each name that an import sets, with the last word of what it leads to if that differs."""
+    for alias in meanings.aliases:
+        variable, word = meanings.scopes.variable_of(alias), last_word(alias.name)
+        if variable.name != word and not variable.home.is_function:
+            yield variable.name, word
 
 
 def mentioned_words(meanings):
