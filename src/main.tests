@@ -1,5 +1,6 @@
 // These tests run the real main on a simulated machine.
-import server/scenarios { CommandResult, read_file, run_command, write_file }
+import file_details
+import server/scenarios { CommandResult, main_host, read_file, run_command, write_file }
 
 const gate = "x = 1  # one\n"
 
@@ -207,6 +208,40 @@ test "an original is never overwritten" with scenarios {
     expect run_command("posts/lake.py gate.py -o {each(".", "posts/..")}")
       == CommandResult { exit_code: 2, stderr }
     expect read_file("gate.py") == gate and read_file("lake.py") is none
+  })
+}
+
+fn set_mode(path: Path, mode: Int) {
+  main_host().run_function(() => file_details.chmod(path, mode) catch e { panic("{e}") })
+}
+
+fn mode_of(path: Path) -> Int? {
+  main_host().run_function(() => {
+    (file_details.metadata(path, follow: true) catch e { panic("{e}") })?.mode
+  })
+}
+
+test "an output gets its original's permissions, and its table gets them without execute"
+    with scenarios {
+  (original, output, names) = each(
+    (0o755, 0o755, 0o644),
+    (0o600, 0o600, 0o600),
+    (0o444, 0o644, 0o644),
+    (0o500, 0o700, 0o600),
+    (0o7777, 0o777, 0o666),
+  )
+
+  with_scripts(() => {
+    write_file("start.py", "#!/usr/bin/env python3\nprint( 'Falls' )\n")
+    set_mode("start.py", original)
+    stdout = """
+      script    before  comments  spacing  names  literals  after
+      start.py      40         0        3      0         0     37
+
+      """
+    expect run_command("start.py --out small") == CommandResult { stdout }
+    expect mode_of("small/start.py") == output and mode_of("small/start.py.names.csv") == names
+    expect mode_of("start.py") == original
   })
 }
 
