@@ -1,5 +1,6 @@
 // These tests run the real main on a simulated machine.
 import file_details
+import io
 import server/scenarios { CommandResult, main_host, read_file, run_command, write_file }
 
 const gate = "x = 1  # one\n"
@@ -242,6 +243,39 @@ test "an output gets its original's permissions, and its table gets them without
     expect run_command("start.py --out small") == CommandResult { stdout }
     expect mode_of("small/start.py") == output and mode_of("small/start.py.names.csv") == names
     expect mode_of("start.py") == original
+  })
+}
+
+type Bits = Int where 0 <= it <= 0o777
+
+test "no umask, earlier output, crash or failing disk lets anyone new at a script" (
+  original: Bits,
+  earlier: Bits,
+  umask: Bits,
+) with scenarios {
+  with_scripts(() => {
+    for name in ["key.py", "key.py.names.csv"] {
+      write_file("small/{name}", "earlier")
+      set_mode("small/{name}", earlier)
+    }
+
+    // The second is copied as it is.
+    write_file("key.py", each("def f(): key = 7", "key=7"))
+    set_mode("key.py", original | 0o400)
+    main_host().edit_disk(disk => { disk.default_umask = umask })
+
+    // Whatever a run leaves when it's stopped was there for a moment, hidden files and all.
+    simulate(() => { _ = run_command("key.py -o small") })
+    for name in main_host().run_function(() => io.list_names("small") catch e { panic("{e}") }) {
+      if read_file("small/{name}") != "earlier" {
+        expect mode_of("small/{name}") is some(mode) and (mode & 0o077 & ~original) == 0
+      }
+    }
+
+    expect run_command("key.py -o small").exit_code == 0
+    expect mode_of("small/key.py") == (original | 0o600)
+    expect mode_of("small/key.py.names.csv") == ((original | 0o600) & 0o666)
+    expect mode_of("key.py") == (original | 0o400)
   })
 }
 
