@@ -40,8 +40,8 @@ None.
 
 **Output**
 - Docstrings aren't comments, so they stay.
-- A `#!` line stays. The output is UTF-8 with LF line endings and no final newline, and doesn't take the original's permissions.
+- A `#!` line stays. The output is UTF-8 with LF line endings and no final newline.
 - The report counts a change of encoding or line endings under spacing. A step's saving can be negative, as when Latin-1 becomes UTF-8.
 - A script that wouldn't get shorter is copied as it is, comments and all.
 - The table gives a private name as Python stores it, so `__pace` inside the class `Post` is `_Post__pace`.
-- An output has its script's file name without the folders, and replaces any earlier one. A run that's cut short may leave a script without its table, but never with another version's.
+- An output has its script's file name without the folders, and replaces any earlier one. A run that's cut short may leave a script without its table, but never with another version's. It may also leave a file that only its owner can read and write.

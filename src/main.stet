@@ -1,5 +1,6 @@
 // shrink SCRIPT... --out FOLDER
 import cli
+import file_details
 import glue
 import io
 import system
@@ -18,8 +19,9 @@ type Scripts = List<cli.File> where it.size > 0
 
 Options is cli.Cli { scripts as "SCRIPT", out as "-o --out FOLDER" }
 
-// No file is written or removed until its own name has been compared with the inputs.
-claim before io.save(path, _) {
+// No file is written, removed or given permissions until its name has been compared with the
+// inputs.
+claim before io.save_private(path, _) {
   any refuse_clashes(names, folder, _) returned _ { is_among(path, folder, names) }
 }
 
@@ -27,7 +29,21 @@ claim before io.remove(path, _) {
   any refuse_clashes(names, folder, _) returned _ { is_among(path, folder, names) }
 }
 
-claim never uses files except [io.read, io.stat, io.make_folders, io.save, io.remove]
+claim before file_details.chmod(path, _) {
+  any refuse_clashes(names, folder, _) returned _ { is_among(path, folder, names) }
+}
+
+// Each file begins as its owner's alone, and only `save` lets anyone else in.
+claim never uses file_details.chmod except [save]
+
+claim never uses files except [
+  files.read,
+  io.make_folders,
+  io.save_private,
+  io.remove,
+  file_details.chmod,
+  io.File.sync,
+]
 
 spec fn is_among(path: Path, folder: Path, names: [Text]) -> Bool {
   any name in names { identical(path, path_in(folder, name)) }
@@ -43,11 +59,17 @@ fn file_name(script: cli.File) -> Text {
   last else whole
 }
 
+// One handle gives both, so the permissions are those of the file that was read.
+fn read(script: cli.File) -> Original {
+  file = io.open(script.path())
+  Original.read(file_name(script), file_details.metadata_of(file).mode, file.read_all())
+}
+
 // Reports each script that can't be read, and returns none if there were any.
 fn read_all(scripts: [cli.File]) -> List<Original>? {
   var originals = List<Original>()
   for script in scripts {
-    original = Original.read(file_name(script), io.read(script.path())) catch e {
+    original = read(script) catch e {
       complain(match e {
         io.Error(error) => "{error.unquoted()}"
         InvalidScript { line: some(line), message } => "{script.text()}:{line}: {message}"
@@ -85,7 +107,7 @@ fn shrink_all(scripts: [cli.File]) -> List<Output>? {
       return none
     }
 
-    outputs.push(Output { name: originals[at].name, shrunk })
+    outputs.push(Output { name: originals[at].name, original_mode: originals[at].mode, shrunk })
   }
 
   outputs
@@ -108,6 +130,14 @@ fn refuse_clashes(names: [Text], folder: Path, scripts: [cli.File]) {
 }
 
 fn save(outputs: [Output], folder: Path, scripts: [cli.File]) {
+  // No output or table gets a permission for its group or others that its original lacks.
+  claim before file_details.chmod(path, mode) {
+    any output in outputs {
+      is_among(path, folder, [output.name, table_name(output)])
+        and (mode & 0o077 & ~output.original_mode) == 0
+    }
+  }
+
   // The folder comes first, because a path such as new/.. leads nowhere until it's made.
   io.make_folders(folder)
   names = outputs.map(output => output.name) + outputs.map(output => table_name(output))
@@ -116,9 +146,17 @@ fn save(outputs: [Output], folder: Path, scripts: [cli.File]) {
     // A run that's cut short may leave a script without a table, but not with another version's.
     table_path = path_in(folder, table_name(output))
     io.remove(table_path)
-    io.save(path_in(folder, output.name), output.shrunk.bytes)
-    io.save(table_path, report.original_names(output.shrunk))
+    mode = (output.original_mode & 0o777) | 0o600
+    save_file(path_in(folder, output.name), output.shrunk.bytes, mode)
+    save_file(table_path, report.original_names(output.shrunk), mode & 0o666)
   }
+}
+
+// An ordinary save would begin with the umask's permissions, or with an earlier output's.
+fn save_file(path: Path, bytes: [u8], mode: Int) {
+  io.save_private(path, bytes)
+  file_details.chmod(path, mode)
+  io.open(path).sync()  // Or a power cut could undo the mode.
 }
 
 fn table_name(output: Output) -> Text { "{output.name}.names.csv" }

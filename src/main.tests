@@ -213,7 +213,16 @@ test "an original is never overwritten" with scenarios {
 }
 
 fn set_mode(path: Path, mode: Int) {
-  main_host().run_function(() => file_details.chmod(path, mode) catch e { panic("{e}") })
+  main_host().run_function(() => {
+    {
+      // Without the sync, a power cut would undo it.
+      file = io.open(path)
+      file_details.chmod(path, mode)
+      file.sync()
+    } catch e {
+      panic("{e}")
+    }
+  })
 }
 
 fn mode_of(path: Path) -> Int? {
@@ -265,14 +274,15 @@ test "no umask, earlier output, crash or failing disk lets anyone new at a scrip
     main_host().edit_disk(disk => { disk.default_umask = umask })
 
     // Whatever a run leaves when it's stopped was there for a moment, hidden files and all.
-    simulate(() => { _ = run_command("key.py -o small") })
+    var exit_code = -1
+    simulate(() => { exit_code = run_command("key.py -o small").exit_code })
     for name in main_host().run_function(() => io.list_names("small") catch e { panic("{e}") }) {
       if read_file("small/{name}") != "earlier" {
         expect mode_of("small/{name}") is some(mode) and (mode & 0o077 & ~original) == 0
       }
     }
 
-    expect run_command("key.py -o small").exit_code == 0
+    if exit_code != 0 { expect run_command("key.py -o small").exit_code == 0 }
     expect mode_of("small/key.py") == (original | 0o600)
     expect mode_of("small/key.py.names.csv") == ((original | 0o600) & 0o666)
     expect mode_of("key.py") == (original | 0o400)

@@ -3,7 +3,7 @@ import csv
 import unicode
 import ./shrink { Shrunk }
 
-pub data Output { name: Text, shrunk: Shrunk }
+pub data Output { name: Text, original_mode: Int, shrunk: Shrunk }
 
 table Column {
   before

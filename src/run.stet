@@ -1,17 +1,20 @@
 // The scripts that are shrunk together, and what they could see of each other.
 import ./python { Python, Script }
 
-// `name` is the file's, without its folders.
+// `name` is the file's, without its folders, and `mode` has its permissions.
 pub type Original {
   pub readonly name: Text,
+  pub readonly mode: Int,
   pub readonly source: List<u8>,
   pub readonly script: Script,
 }
 
-pub fn Original.read(name: Str, source: [u8]) -> Original {
-  claim if succeeds { result.name == name and result.source == source }
+pub fn Original.read(name: Str, mode: Int, source: [u8]) -> Original {
+  claim if succeeds {
+    result.name == name and result.mode == mode and result.source == source
+  }
 
-  Original { name, source, script: Python.read(source) }
+  Original { name, mode, source, script: Python.read(source) }
 }
 
 // Any script may import or call any other, so these hold for all of them.

@@ -1,5 +1,5 @@
 fn run_with(source: Str, other_name: Str = "gate.py") -> Run {
-  Run.of([Original.read("lake.py", source), Original.read(other_name, "")])
+  Run.of([Original.read("lake.py", 0o644, source), Original.read(other_name, 0o644, "")])
 }
 
 test "a script that's handed around whole has its globals opened" {
@@ -23,7 +23,10 @@ test "a script that only uses names that it spells out opens nothing to the othe
 }
 
 fn is_lent(tools: Str, post: Str, name: Str = "tools.py") -> Bool {
-  Run.of([Original.read(name, tools), Original.read("post.py", post)]).variables_are_open
+  Run.of([
+    Original.read(name, 0o644, tools),
+    Original.read("post.py", 0o644, post),
+  ]).variables_are_open
 }
 
 test "a tool or its module stops all renaming if another script may borrow it" {
@@ -57,7 +60,9 @@ test "a tool that no other script borrows stops nothing" {
   )
 
   expect not is_lent(tools, post)
-  expect not Run.of([Original.read("__init__.py", "{tools};g(x.stack,str)")]).variables_are_open
+  expect not Run.of([
+    Original.read("__init__.py", 0o644, "{tools};g(x.stack,str)"),
+  ]).variables_are_open
 }
 
 test "a tool that a script keeps in a variable or a class is open to the others" {
