@@ -6,7 +6,7 @@ import io
 import system
 import ./python { InvalidScript }
 import ./report { Output }
-import ./run { Original, Run }
+import ./run { Original, Run, revealing_line }
 import ./shrink { FailedCheck }
 
 // Shrinks Python scripts, and prints the bytes that each step saved.
@@ -107,7 +107,12 @@ fn shrink_all(scripts: [cli.File]) -> List<Output>? {
       return none
     }
 
-    outputs.push(Output { name: originals[at].name, original_mode: originals[at].mode, shrunk })
+    outputs.push(Output {
+      name: originals[at].name,
+      original_mode: originals[at].mode,
+      revealing_line: revealing_line(originals[at], originals),
+      shrunk,
+    })
   }
 
   outputs
@@ -161,6 +166,13 @@ fn save_file(path: Path, bytes: [u8], mode: Int) {
 
 fn table_name(output: Output) -> Text { "{output.name}.names.csv" }
 
+fn explain_kept_names(outputs: [Output], scripts: [cli.File]) {
+  cause = "can see any function's variables, so no names are shortened in this run"
+  for at, output in outputs {
+    if output.revealing_line is some(line) { complain("{scripts[at].text()}:{line}: {cause}") }
+  }
+}
+
 fn complain(message: Str) { Log.line("shrink: {system.unquoted_line(message)}") }
 
 fn main() -> u8 {
@@ -181,5 +193,6 @@ fn main() -> u8 {
     return io.report(3, "shrink: the report was lost: {e}")
   }
 
+  explain_kept_names(outputs, options.scripts)
   0
 }

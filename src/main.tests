@@ -184,6 +184,60 @@ test "borrowing an ordinary function costs no savings" with scenarios {
   })
 }
 
+fn blames(place: Str) -> Text {
+  "shrink: {place}: can see any function's variables, so no names are shortened in this run\n"
+}
+
+const logger = "import sys\ndef say(text):\n    print(text.format(**sys._getframe(1).f_locals))\n"
+
+test "the script that stops all renaming is named, and the report is as usual" with scenarios {
+  with_scripts(() => {
+    write_file("post.py", "def minutes():\n    distance = 3\n    return distance * 14\n")
+    write_file("lib/log.py", logger)
+    stdout = """
+      script   before  comments  spacing  names  literals  after
+      post.py      57         0       14      0         0     43
+      log.py       78         0        6      0         0     72
+      total       135         0       20      0         0    115
+
+      """
+    expect run_command("post.py lib/log.py --out small")
+      == CommandResult { stdout, stderr: blames("lib/log.py:3") }
+  })
+}
+
+test "each such script is named once, with its path as given, in the command line's order"
+    with scenarios {
+  with_scripts(() => {
+    write_file("lib/log.py", "{logger}peek = locals")
+    write_file(
+      "tools.py",
+      "from inspect import stack\nfrom builtins import eval as peek\nf.__closure__",
+    )
+    write_file("post.py", "from tools import peek")
+    expect run_command("tools.py gate.py post.py ./lib/log.py -o small").stderr
+      == blames("tools.py:2") + blames("./lib/log.py:3")
+  })
+}
+
+test "a function that inspects only its own variables isn't blamed" with scenarios {
+  with_scripts(() => {
+    call = each("locals()", "eval(x)", "peek()", "sys._getframe().f_locals")
+    write_file("post.py", "import sys\nfrom builtins import vars as peek\ndef f(): {call}")
+    write_file("user.py", "import post\npost.f()")
+    outcome = run_command("post.py user.py -o small")
+    expect outcome.exit_code == 0 and outcome.stderr == ""
+  })
+}
+
+test "a run that fails blames no script" with scenarios {
+  with_scripts(() => {
+    write_file("log.py", logger)
+    outcome = run_command(each("log.py gone.py -o small", "log.py -o .", "log.py -o gate.py"))
+    expect outcome.exit_code != 0 and not outcome.stderr.contains("can see")
+  })
+}
+
 test "every bad script is reported, and nothing is written" with scenarios {
   with_scripts(() => {
     write_file("bad.py", "x = 1\nreturn\n")

@@ -14,7 +14,9 @@ from reader.literals import poolable_literals, preamble_size
 from reader.places import cut, span_of
 from reader.scopes import FUNCTIONS, Scopes
 from reader.source import Source, decode
-from stet import Alias, Exposure, InvalidScript, Literal, LiteralUse, Place, Scope, ScopeKind, Script, Statement, Variable
+from stet import (
+    Alias, Exposure, InvalidScript, Literal, LiteralUse, Place, Scope, ScopeKind, Script, Statement, Tool, Variable
+)
 
 # Tokens and symbol tables both differ in 3.12, and the reader follows 3.11's.
 if sys.version_info[:2] != (3, 11):
@@ -67,10 +69,10 @@ def read(raw):
         outside_words=outside_words(scopes, inspection),
         whole_modules=inspection.whole_modules,
         aliases=[Alias(*each) for each in new_names(inspection.meanings)],
-        tools=list(tool_names(inspection.meanings)),
+        tools=[Tool(name, source.line(node)) for name, node in tool_names(inspection.meanings)],
         mentioned_words=mentioned_words(inspection.meanings),
         sees_any_global=inspection.sees_any_global,
-        sees_any_variable=inspection.sees_any_variable,
+        sees_any_variable_at=min(map(source.line, inspection.revealing), default=None),
         has_finalizer=has_finalizer(scopes),
         comment_bytes=source.comment_bytes,
     )

@@ -55,6 +55,9 @@ pub data LiteralUse { place: Place, scope: Size }
 // `import lib.gate as g` makes g lead to gate, and `import lib.gate` makes lib lead to it.
 pub data Alias { name: Text, module: Text }
 
+// The name under which a script imports a tool for inspection, or a tool's module.
+pub data Tool { name: Text, line: Size }
+
 pub data Script {
   statements: List<Statement>,
   scopes: Scopes,
@@ -64,10 +67,10 @@ pub data Script {
   outside_words: List<Text>,  // such as _load in `lib._load` or `"_load"`, and self in `f(self=x)`
   whole_modules: Set<Text>,  // such as lib in `dir(lib)`, with other names that may not be modules
   aliases: List<Alias>,
-  tools: List<Text>,  // the names under which it imports tools for inspection, or their modules
+  tools: List<Tool>,
   mentioned_words: Set<Text>,  // such as lib and peek in `from lib import peek` or `lib.peek`
   sees_any_global: Bool,  // any script's, as with eval() or sys.modules
-  sees_any_variable: Bool,  // any function's in any script, as with its caller's f_locals
+  sees_any_variable_at: Size?,  // the first line that can, in any script, as with f_back.f_locals
   has_finalizer: Bool,  // code such as a __del__, which may run while Python clears the globals
   comment_bytes: Size,  // the size of the comments, which the statements leave out
 }

@@ -73,6 +73,24 @@ test "where there's no telling whose variables are seen, every scope counts" {
   expect inspected("sys._getframe(1).f_locals", "import sys") == "<module> f g"
 }
 
+test "the first line that can see any function's variables is found" {
+  cause = each(
+    "x.f_locals",
+    "getattr(x, 'co_varnames')",
+    "extract(capture_locals=1)",
+    "inspect.signature(x)",
+    "g(inspect)",
+    "peek = locals",
+    "class C: import sys",
+  )
+
+  // The reader flattens an f-string's lines, and visits a function's defaults before its
+  // decorators.
+  source = "import inspect\r\nf\"\"\"\r\n\"\"\"\r\n{cause}\r\nx.__closure__"
+  expect Python.read(source).sees_any_variable_at == 4
+  expect Python.read("@g(eval)\ndef f(x=locals): pass").sees_any_variable_at == 1
+}
+
 test "code that can list or set any global is found" {
   source = each("globals()", "dir()", "from m import *", "def f(): eval('x')", "f.__globals__")
   expect Python.read(source).globals_are_open

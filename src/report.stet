@@ -3,7 +3,12 @@ import csv
 import unicode
 import ./shrink { Shrunk }
 
-pub data Output { name: Text, original_mode: Int, shrunk: Shrunk }
+pub data Output {
+  name: Text,
+  original_mode: Int,
+  revealing_line: Size?,  // where its original stopped all renaming in the run
+  shrunk: Shrunk,
+}
 
 table Column {
   before

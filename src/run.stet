@@ -34,10 +34,7 @@ pub fn Run.of(originals: [Original]) -> Run {
     globals_are_open: whole_modules.has("__main__") or originals.any(original => {
       original.script.sees_any_global or is_among(original.name, whole_modules)
     }),
-    variables_are_open: originals.any(original => {
-      original.script.sees_any_variable
-        or original.script.tools.any(tool => is_borrowed(tool, original, originals))
-    }),
+    variables_are_open: originals.any(original => revealing_line(original, originals) is not none),
     has_finalizer: originals.any(original => original.script.has_finalizer),
   }
 }
@@ -46,9 +43,9 @@ pub fn Run.of(originals: [Original]) -> Run {
 pub spec fn Run.allows_for(self, originals: [Original]) -> Bool {
   every original in originals {
     (every word in original.script.outside_words { @outside_words.has(word) })
-      and (@variables_are_open or not original.script.sees_any_variable)
+      and (@variables_are_open or original.script.sees_any_variable_at is none)
       and (every tool in original.script.tools {
-        @variables_are_open or not is_borrowed(tool, original, originals)
+        @variables_are_open or not is_borrowed(tool.name, original, originals)
       })
       and (@globals_are_open or not original.script.sees_any_global)
       and (@has_finalizer or not original.script.has_finalizer)
@@ -74,6 +71,21 @@ fn handed_around(originals: [Original]) -> Set<Text> {
     if found.is_empty() { return modules }
     for alias in found { modules.add(alias.module) }
   }
+}
+
+// Returns the first line at which a script stops all renaming in its run.
+pub fn revealing_line(original: Original, originals: [Original]) -> Size? {
+  claim if original.script.sees_any_variable_at is some(line) { result is some(at) and at <= line }
+  claim every tool in original.script.tools {
+    if is_borrowed(tool.name, original, originals) { result is some(at) and at <= tool.line }
+  }
+
+  var first = original.script.sees_any_variable_at
+  for tool in original.script.tools {
+    if is_borrowed(tool.name, original, originals) { first = min(first else tool.line, tool.line) }
+  }
+
+  first
 }
 
 // However many scripts an import passes through, one of them has to mention the lender, and one

@@ -51,26 +51,28 @@ class Inspection:
         self.inspecting = set()  # the scopes whose variables can be seen by name
         self.globals_are_open = bool(self.meanings.star_imports)  # unknown code can list or set them
         self.whole_modules = set()
-        self.sees_any_global = self.sees_any_variable = False  # in other scripts too
+        self.sees_any_global = False  # in other scripts too
+        self.revealing = []  # the nodes that can see any function's variables, in other scripts too
 
         for node in scopes.scope_of:
             match node:
                 case ast.Attribute(ctx=ast.Load()):
-                    self.note_attribute(node.attr, self.is_own_frame(node.value))
+                    self.note_attribute(node, node.attr, self.is_own_frame(node.value))
                 case ast.alias() if scopes.scope_of[node].is_class:  # Any code may use what a class holds.
                     self.whole_modules.add(last_word(node.name))
-                    self.sees_any_variable |= is_tool(self.meanings.aliases[node])
+                    if is_tool(self.meanings.aliases[node]):
+                        self.revealing.append(node)
                 case ast.keyword(arg="capture_locals"):  # The traceback module takes it.
-                    self.sees_any_variable = True
+                    self.revealing.append(node)
                 case ast.Constant(value=str(text)) if not isinstance(scopes.parent_of[node], ast.Expr):
                     for word in re.findall(r"\w+", text):
-                        self.note_attribute(word)  # It may be passed to getattr, attrgetter or format.
+                        self.note_attribute(node, word)  # It may be passed to getattr, attrgetter or format.
             if self.meanings.of(node):
                 self.note_use(node)
 
-        self.sees_any_global |= self.sees_any_variable
+        self.sees_any_global |= bool(self.revealing)
         self.globals_are_open |= self.sees_any_global
-        if self.sees_any_variable:
+        if self.revealing:
             self.inspecting.update(scopes.all)
 
     def note_use(self, node):
@@ -83,17 +85,17 @@ class Inspection:
         self.sees_any_global |= bool(meanings & SEES_ANY_GLOBAL or "__main__" in meanings or imports_anything)
 
         if meanings & REVEALING_FUNCTIONS or whole & TOOL_MODULES or (meanings & IMPORTERS and not call):
-            self.sees_any_variable = True
+            self.revealing.append(node)
         elif meanings & (SEES_ONLY_CALLER | SEES_CALLER_AND_GLOBALS):
             if call is None:
-                self.sees_any_variable = True  # It's being passed around, so any function may call it.
+                self.revealing.append(node)  # It's being passed around, so any function may call it.
             elif not (meanings & SEES_CALLER_UNLESS_GIVEN_OBJECT and has_argument(call)):
                 self.mark(self.scopes.scope_of[node])
 
-    def note_attribute(self, name, is_of_own_frame=False):
+    def note_attribute(self, node, name, is_of_own_frame=False):
         self.sees_any_global |= name in GLOBALS_ATTRIBUTES
         if name in REVEALING_ATTRIBUTES and not is_of_own_frame:
-            self.sees_any_variable = True
+            self.revealing.append(node)
 
     def is_own_frame(self, node):
         return isinstance(node, ast.Call) and not node.args and self.meanings.of(node.func) & GETS_FRAME

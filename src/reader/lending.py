@@ -6,14 +6,17 @@ from reader.meanings import TOOL_MODULES, last_word
 
 
 def tool_names(meanings):
-    """A module that keeps its own name is left out, since a borrower knows `gate.sys` for what it is."""
+    """Yields each name that an import gives to a tool, with the import's node.
+
+    A module that keeps its own name is left out, since a borrower knows `gate.sys` for what it is.
+    """
     for alias, meaning in meanings.aliases.items():
         variable = meanings.scopes.variable_of(alias)
         is_plain_module = variable.name in TOOL_MODULES and variable.name == last_word(meaning)
         if is_tool(meaning) and not is_plain_module and not variable.home.is_function:
-            yield variable.name
-    for module in meanings.star_imports.values():
-        yield from (last_word(tool) for tool in sorted(TOOLS) if tool.startswith(f"{module}."))
+            yield variable.name, alias
+    for alias, module in meanings.star_imports.items():
+        yield from ((last_word(tool), alias) for tool in sorted(TOOLS) if tool.startswith(f"{module}."))
 
 
 def new_names(meanings):
