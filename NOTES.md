@@ -1,17 +1,20 @@
 # Notes
 
 ## Open questions about the spec
-None.
+- Should a folder's group be copied? "Nobody whom the original folder shut out may get in" is read as being about the nine permissions, as it is for files. So a 750 folder is open to the group that new folders get in `--out`, which may not be the original's.
 
 ## Rules that must always hold
-1. A shrunk script does what the original did.
+1. A shrunk script does what the original did, and so does a shrunk folder.
 2. No shortened name captures another.
 3. Public names, and parameters that are passed by keyword, keep their spelling.
 4. A function that inspects its own variables is left alone, whichever of the run's scripts its tool came through.
 5. The output is never longer in bytes than the input, and the savings in the report add up to the difference.
 6. A literal is named only where that saves bytes.
-7. My originals are never changed, and neither are their permissions.
+7. My originals are never changed, and neither are their permissions. Nothing inside an input folder is ever changed, added or removed, whether the run succeeds, fails or is cut short.
 8. No file that's written ever gives its group or others a permission that the original didn't, even for a moment.
+9. Nobody whom an original folder shut out may get into its copy while that holds this run's files.
+10. After a run that succeeds, every file that's taken is at its own path below `--out`, and the report's last row gives exactly their total bytes.
+11. A run that's refused, with exit 1 or 2, leaves nothing written, not even a folder.
 
 ## Other rules
 **Names**
@@ -28,12 +31,13 @@ None.
 - A function inspects its variables if it calls `locals`, `eval`, `exec`, `vars()`, `dir()` or Python's debugger, or gets a frame. It keeps its own name, and its names and literals, as do the scopes inside it and the outer variables that it uses. It still loses its comments and spaces.
 - Any script in a run is taken to call any other, whether or not it imports it, since they may meet through the firmware.
 - If there's no telling whose variables are seen, as with another frame's `f_locals`, `inspect.signature`, `__closure__`, `peek = locals`, `load = import_module`, `vars(builtins)` or a tool that's imported in a class's body, every script in the run keeps its names and literals. The same goes if a tool may be borrowed, by the rule in README.md.
-- A run that succeeds prints a line on standard error for each script that stops all renaming, in the order of the command line. It has the path as given and the first line that's a cause: where the expression begins, or for a borrowed tool, the lender's import.
-- If a script could list or set another's globals, no script in the run gains a global, and all private global functions count as public. That's so if it uses `eval`, `exec`, a debugger, a frame, `sys.modules` or `__globals__`, imports a name that it computes, passes `globals` around, or passes one of the run's scripts around whole, as in `dir(gate)`, under any name that the run's imports give it. An `__init__.py` is taken to be any module.
+- A run that succeeds prints a line on standard error for each script that stops all renaming, in the order of the report. It has the path as given and the first line that's a cause: where the expression begins, or for a borrowed tool, the lender's import.
+- If a script could list or set another's globals, no script in the run gains a global, and all private global functions count as public. That's so if it uses `eval`, `exec`, a debugger, a frame, `sys.modules` or `__globals__`, imports a name that it computes, passes `globals` around, or passes one of the run's scripts around whole, as in `dir(gate)`, under any name that the run's imports give it. An `__init__.py` is taken to be any module, and passing a package around passes every script below its folder.
 - Only the run's scripts are searched for inspection. Code outside it sees the short names.
 
 **Literals**
 - Strings, bytes, numbers, `True`, `False`, `None` and `...` can be named. The name is defined at the top of an outermost function, or of the script if that saves more. A global one begins with an underscore, and isn't a name that any script in the run imports, or has as an attribute or anywhere in a string.
+- Importing `signs._a` sets `_a` in `signs/__init__.py`. So a word after a dot in an import counts as imported, and so does the name of each script or package beside an `__init__.py`.
 - Each script has its own globals on a post, so two scripts may each gain an `_a`.
 - No global is added to a script that could list or set any global, as with `globals()`, `eval`, `sys.modules` or `import *`.
 - No global is added to any script in a run that has code which Python may call as it exits: a `__del__`, an import of `weakref`, or a generator or `async` function with a `try` or a `with`.
@@ -45,4 +49,13 @@ None.
 - The report counts a change of encoding or line endings under spacing. A step's saving can be negative, as when Latin-1 becomes UTF-8.
 - A script that wouldn't get shorter is copied as it is, comments and all.
 - The table gives a private name as Python stores it, so `__pace` inside the class `Post` is `_Post__pace`.
-- An output has its script's file name without the folders, and replaces any earlier one. A run that's cut short may leave a script without its table, but never with another version's. It may also leave a file that only its owner can read and write.
+- An output replaces any earlier one. A run that's cut short may leave a script without its table, but never with another version's. It may also leave a file or an empty folder that only its owner can use.
+- A table that an earlier run put somewhere else, such as beside its script before `--tables` was used, is left alone like any other file.
+
+**Folders**
+- A link in an input folder goes by its own name, for its output's path and for whether it ends in `.py`. It may be spelled in any way, and may lead to a file in a folder that's left out. A link to a folder is refused, even if its name begins with a dot.
+- Two input folders can't both have a folder with one path, such as `lib`.
+- Below `--tables`, only the folders that lead to a table are made.
+- `--tables` may be `--out`, or either may lie inside the other. If one of them is also the copy of an original folder, it gets that folder's permissions.
+- Nothing is written through a link below `--out` or `--tables`. A link that's in the way gives exit 2 if it leads to an input or another output, and otherwise 3, except that one in a table's place is replaced if it stays inside that top folder.
+- An earlier output that's a hard link to an input counts as that input, and gives exit 2.
