@@ -1,12 +1,14 @@
 // The scripts that are shrunk together, and what they could see of each other.
 import ./python { Python, Script }
 
-// `name` is the file's, without its folders, and `mode` has its permissions.
+// `name` is its path on the post, such as signs/board.py, and `mode` has its permissions.
 pub type Original {
   pub readonly name: Text,
   pub readonly mode: Int,
   pub readonly source: List<u8>,
   pub readonly script: Script,
+  packages: List<Text>,  // the folders in its name
+  file_name: Text,
 }
 
 pub fn Original.read(name: Str, mode: Int, source: [u8]) -> Original {
@@ -14,7 +16,9 @@ pub fn Original.read(name: Str, mode: Int, source: [u8]) -> Original {
     result.name == name and result.mode == mode and result.source == source
   }
 
-  Original { name, mode, source, script: Python.read(source) }
+  var packages: List<Text> = name.split('/').map(part => "{part}")
+  file_name = packages.pop() else panic("a split has at least one part")
+  Original { name, mode, source, script: Python.read(source), packages, file_name }
 }
 
 // Any script may import or call any other, so these hold for all of them.
@@ -32,7 +36,7 @@ pub fn Run.of(originals: [Original]) -> Run {
   Run {
     outside_words: Set.of(originals.flat_map(original => original.script.outside_words)),
     globals_are_open: whole_modules.has("__main__") or originals.any(original => {
-      original.script.sees_any_global or is_among(original.name, whole_modules)
+      original.script.sees_any_global or is_held_by(original, whole_modules)
     }),
     variables_are_open: originals.any(original => revealing_line(original, originals) is not none),
     has_finalizer: originals.any(original => original.script.has_finalizer),
@@ -50,7 +54,8 @@ pub spec fn Run.allows_for(self, originals: [Original]) -> Bool {
       and (@globals_are_open or not original.script.sees_any_global)
       and (@has_finalizer or not original.script.has_finalizer)
       and every module in handed_around(originals) {
-        @globals_are_open or not may_be(module, original.name)
+        @globals_are_open
+          or not (may_be(module, original.file_name) or original.packages.has(module))
       }
   }
 }
@@ -93,12 +98,21 @@ pub fn revealing_line(original: Original, originals: [Original]) -> Size? {
 fn is_borrowed(tool: Str, lender: Original, originals: [Original]) -> Bool {
   is_imported = originals.any(other => {
     words = other.script.mentioned_words
-    other.name != lender.name and (is_among(lender.name, words) or words.has("__main__"))
+    other.name != lender.name and (is_among(lender.file_name, words) or words.has("__main__"))
   })
 
   is_imported and originals.any(other => {
-    other.script.mentioned_words.has(tool) or is_among(lender.name, other.script.whole_modules)
+    other.script.mentioned_words.has(tool) or is_held_by(lender, other.script.whole_modules)
   })
+}
+
+// Whoever has a package has the scripts below it, even if it has no __init__.py.
+fn is_held_by(original: Original, modules: Set<Text>) -> Bool {
+  claim every module in modules {
+    result or not (may_be(module, original.file_name) or original.packages.has(module))
+  }
+
+  is_among(original.file_name, modules) or original.packages.any(package => modules.has(package))
 }
 
 // A package is imported by the name of its folder, which could be anything on the post.

@@ -77,3 +77,41 @@ test "a tool that a script keeps in a variable or a class is open to the others"
   expect run_with(source).variables_are_open
   expect run_with("listing=globals") == Run { globals_are_open: true }
 }
+
+fn run_of(scripts: [(Str, Str)]) -> Run {
+  Run.of(scripts.map(((name, source)) => Original.read(name, 0o644, source)))
+}
+
+const lender = "from builtins import locals as peek"
+
+test "a tool is borrowed through dotted and relative imports, even by the lender's namesake" {
+  borrower = each(
+    "from signs.north.util import peek",
+    "from .north.util import peek",
+    "from .north import util\nutil.peek()",
+    "import signs.north.util\nsigns.north.util.peek()",
+    "import signs.north.util\nfind(signs.north)",
+    "for name in['signs.north.util']:load(name).peek()",
+    "for name in['.util']:load(name,'signs.north').peek()",
+  )
+
+  expect run_of([("signs/north/util.py", lender), ("signs/util.py", borrower)]).variables_are_open
+}
+
+test "one package may borrow another's tool" {
+  expect run_of([
+    ("signs/__init__.py", lender),
+    ("radio/__init__.py", "from signs import peek"),
+  ]).variables_are_open
+}
+
+test "a tool in a package that nobody borrows stops nothing" {
+  other = each("from signs.util import pace", "import signs\nx.peek", "open('util.txt').peek()")
+  expect run_of([("signs/util.py", lender), ("radio/util.py", other)]) == Run {}
+}
+
+test "a script in a package is handed around by its own name, or by any package above it" {
+  user = each("from .north import board;dir(board)", "import signs;f(signs)", "f(signs.north)")
+  expect run_of([("signs/north/board.py", ""), ("main.py", user)]).globals_are_open
+  expect run_of([("radio/link.py", ""), ("main.py", user)]) == Run {}
+}

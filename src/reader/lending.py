@@ -1,8 +1,11 @@
 """Lists what a script's imports offer other scripts, and the words with which it could take theirs."""
 import ast
+import re
 
 from reader.inspection import TOOLS, is_tool
 from reader.meanings import TOOL_MODULES, last_word
+
+DOTTED_NAME = re.compile(r"[\w.]*\.\w+")  # such as signs.board or .board
 
 
 def tool_names(meanings):
@@ -39,6 +42,8 @@ def mentioned_words(meanings):
                 paths.add(word)
             case ast.Constant(value=str(word)) if word.isidentifier() and word != "__main__":
                 paths.add(word)
+            case ast.Constant(value=str(path)) if DOTTED_NAME.fullmatch(path):
+                paths.add(last_word(path))
 
     # What comes straight from a tool's module isn't borrowed.
     split = (path.split(".") for path in paths)
