@@ -32,9 +32,10 @@ pub data Run {
 pub fn Run.of(originals: [Original]) -> Run {
   claim result.allows_for(originals)
 
+  words = originals.flat_map(original => original.script.outside_words)
   whole_modules = handed_around(originals)
   Run {
-    outside_words: Set.of(originals.flat_map(original => original.script.outside_words)),
+    outside_words: Set.of(words + private_submodules(originals)),
     globals_are_open: whole_modules.has("__main__") or originals.any(original => {
       original.script.sees_any_global or is_held_by(original, whole_modules)
     }),
@@ -58,6 +59,21 @@ pub spec fn Run.allows_for(self, originals: [Original]) -> Bool {
           or not (may_be(module, original.file_name) or original.packages.has(module))
       }
   }
+}
+
+// Importing signs._a sets the global _a in signs/__init__.py, even if the firmware imports it.
+fn private_submodules(originals: [Original]) -> List<Text> {
+  names = Set.of(originals.map(original => original.name))
+  var found = List<Text>()
+  for original in originals {
+    var folder = ""
+    for part in original.name.split('/') {
+      if names.has("{folder}__init__.py") { found.push(part.trim_suffix(".py")) }
+      folder.add("{part}/")
+    }
+  }
+
+  found.filter(module => module.starts_with("_") and not module.ends_with("__"))
 }
 
 // Returns the modules that are used whole, under any name that the run's imports give them.

@@ -115,3 +115,17 @@ test "a script in a package is handed around by its own name, or by any package 
   expect run_of([("signs/north/board.py", ""), ("main.py", user)]).globals_are_open
   expect run_of([("radio/link.py", ""), ("main.py", user)]) == Run {}
 }
+
+test "importing a private submodule sets a global in its package" {
+  source =
+    each("import signs._a", "import signs._a.b as c", "from signs._a import b", "from._a import b")
+  expect run_with(source).outside_words.has("_a")
+  expect run_with(each("import _a.b", "from _a import b")) == Run {}
+}
+
+test "a private submodule counts even if no script in the run imports it" {
+  submodule = each("signs/_a.py", "signs/_a/board.py")
+  expect run_of([("signs/__init__.py", ""), (submodule, "")])
+    == Run { outside_words: Set.of(["_a"]) }
+  expect run_of([("radio/__init__.py", ""), (submodule, "")]) == Run {}
+}

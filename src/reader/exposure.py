@@ -131,6 +131,10 @@ def outside_words(scopes, inspection):
                 has_double_star = True
             case ast.Attribute(attr=word) | ast.alias(name=word) if is_private(word):
                 words.add(word)
+            case ast.alias(name=path) | ast.ImportFrom(module=str(path), level=0):
+                words.update(filter(is_private, path.split(".")[1:]))  # Each becomes its package's global.
+            case ast.ImportFrom(module=str(path)):
+                words.update(filter(is_private, path.split(".")))
             case ast.Constant(value=str(text)):
                 # It may be a name, a dotted path, or code such as a doctest.
                 words.update(filter(is_private, re.findall(r"\w+", text)))
