@@ -31,6 +31,7 @@
 - A function inspects its variables if it calls `locals`, `eval`, `exec`, `vars()`, `dir()` or Python's debugger, or gets a frame. It keeps its own name, and its names and literals, as do the scopes inside it and the outer variables that it uses. It still loses its comments and spaces.
 - Any script in a run is taken to call any other, whether or not it imports it, since they may meet through the firmware.
 - If there's no telling whose variables are seen, as with another frame's `f_locals`, `inspect.signature`, `__closure__`, `peek = locals`, `load = import_module`, `vars(builtins)` or a tool that's imported in a class's body, every script in the run keeps its names and literals. The same goes if a tool may be borrowed, by the rule in README.md.
+- If one of a run's several scripts, or a folder above it, is named after `builtins`, `importlib`, `inspect`, `pdb` or `sys`, every tool that's lent counts as borrowed.
 - A run that succeeds prints a line on standard error for each script that stops all renaming, in the order of the report. It has the path as given and the first line that's a cause: where the expression begins, or for a borrowed tool, the lender's import.
 - If a script could list or set another's globals, no script in the run gains a global, and all private global functions count as public. That's so if it uses `eval`, `exec`, a debugger, a frame, `sys.modules` or `__globals__`, imports a name that it computes, passes `globals` around, or passes one of the run's scripts around whole, as in `dir(gate)`, under any name that the run's imports give it. An `__init__.py` is taken to be any module, and passing a package around passes every script below its folder.
 - Only the run's scripts are searched for inspection. Code outside it sees the short names.

@@ -9,7 +9,11 @@ pub type Original {
   pub readonly script: Script,
   packages: List<Text>,  // the folders in its name
   file_name: Text,
+  is_named_like_tools: Bool,  // as signs/inspect.py is
 }
+
+// The reader has the same list, as TOOL_MODULES.
+const tool_modules: List<Text> = ["builtins", "importlib", "inspect", "pdb", "sys"]
 
 pub fn Original.read(name: Str, mode: Int, source: [u8]) -> Original {
   claim if succeeds {
@@ -18,7 +22,16 @@ pub fn Original.read(name: Str, mode: Int, source: [u8]) -> Original {
 
   var packages: List<Text> = name.split('/').map(part => "{part}")
   file_name = packages.pop() else panic("a split has at least one part")
-  Original { name, mode, source, script: Python.read(source), packages, file_name }
+  is_named_like_tools = name.split('/').any(part => tool_modules.has(part.trim_suffix(".py")))
+  Original {
+    name,
+    mode,
+    source,
+    script: Python.read(source),
+    packages,
+    file_name,
+    is_named_like_tools,
+  }
 }
 
 // Any script may import or call any other, so these hold for all of them.
@@ -112,6 +125,9 @@ pub fn revealing_line(original: Original, originals: [Original]) -> Size? {
 // However many scripts an import passes through, one of them has to mention the lender, and one
 // has to take the tool by the lender's name for it. So the steps between needn't be followed.
 fn is_borrowed(tool: Str, lender: Original, originals: [Original]) -> Bool {
+  // The reader takes `from .inspect import peek` to be from Python's own module, and no mention.
+  if originals.size > 1 and originals.any(other => other.is_named_like_tools) { return true }
+
   is_imported = originals.any(other => {
     words = other.script.mentioned_words
     other.name != lender.name and (is_among(lender.file_name, words) or words.has("__main__"))

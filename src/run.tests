@@ -129,3 +129,16 @@ test "a private submodule counts even if no script in the run imports it" {
     == Run { outside_words: Set.of(["_a"]) }
   expect run_of([("radio/__init__.py", ""), (submodule, "")]) == Run {}
 }
+
+test "a tool is borrowed through a script that's named after a tool's module" {
+  name = each("kit/inspect.py", "kit/inspect/__init__.py")
+  user = each("from kit.inspect import peek", "from kit import inspect\ninspect.peek()")
+  expect run_of([(name, lender), ("main.py", user)]).variables_are_open
+  expect run_of([
+    ("base.py", lender),
+    (name, "from base import*"),
+    ("main.py", user),
+  ]).variables_are_open
+  expect run_of([(name, "peek=1"), ("main.py", user)]) == Run {}
+  expect run_of([(name, lender)]) == Run {}
+}
