@@ -2,7 +2,9 @@ stet 55 sha384:26ddffcae810c9e652173bd82c143449b901fbec22662ef3d37be99e9c436ea6b
 
 // All that this program may access. If its code needs more, stet check says what to add.
 limits src/main.stet
-  may read args
-  may edit $--out
+  // A link or a spelling may lead back into an input by way of any folder.
+  may read anything
+  may edit $--out, $--tables
+  only src/places may use system.any_path
 
 foreign src/python sandboxed

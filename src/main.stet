@@ -1,9 +1,11 @@
-// shrink SCRIPT... --out FOLDER
+// shrink SCRIPT... --out FOLDER [--tables FOLDER]
 import cli
 import file_details
 import glue
 import io
 import system
+import ./clashes { Clash, Tree, refuse_clashes }
+import ./places { Identity }
 import ./python { InvalidScript }
 import ./report { Output }
 import ./run { Original, Run, revealing_line }
@@ -12,25 +14,28 @@ import ./shrink { FailedCheck }
 // Shrinks Python scripts, and prints the bytes that each step saved.
 data Options {
   scripts: Scripts,
-  out: cli.File,  // where the shrunk scripts go, each with a table of its original names
+  out: cli.File,      // where the shrunk scripts go
+  tables: cli.File?,  // where their tables of original names go, if not beside them
 }
 
 type Scripts = List<cli.File> where it.size > 0
 
-Options is cli.Cli { scripts as "SCRIPT", out as "-o --out FOLDER" }
+Options is cli.Cli {
+  scripts as "SCRIPT", out as "-o --out FOLDER", tables as "--tables FOLDER"
+}
 
 // No file is written, removed or given permissions until its name has been compared with the
 // inputs.
 claim before io.save_private(path, _) {
-  any refuse_clashes(names, folder, _) returned _ { is_among(path, folder, names) }
+  any refuse_clashes(out, tables, _) returned _ { out.has(path) or tables.has(path) }
 }
 
 claim before io.remove(path, _) {
-  any refuse_clashes(names, folder, _) returned _ { is_among(path, folder, names) }
+  any refuse_clashes(out, tables, _) returned _ { out.has(path) or tables.has(path) }
 }
 
 claim before file_details.chmod(path, _) {
-  any refuse_clashes(names, folder, _) returned _ { is_among(path, folder, names) }
+  any refuse_clashes(out, tables, _) returned _ { out.has(path) or tables.has(path) }
 }
 
 // Each file begins as its owner's alone, and only `save` lets anyone else in.
@@ -44,15 +49,6 @@ claim never uses files except [
   file_details.chmod,
   io.File.sync,
 ]
-
-spec fn is_among(path: Path, folder: Path, names: [Text]) -> Bool {
-  any name in names { identical(path, path_in(folder, name)) }
-}
-
-fn path_in(folder: Path, name: Str) -> Path { "{folder}/{name}" }
-
-// An output would take the place of something that the user needs.
-type Clash = same_name(Text) | is_an_input(Text)
 
 fn file_name(script: cli.File) -> Text {
   (whole, last) = script.text().cut_last('/')
@@ -118,41 +114,39 @@ fn shrink_all(scripts: [cli.File]) -> List<Output>? {
   outputs
 }
 
-// Inputs are compared by identity, since a link or another spelling can lead to the same file.
-fn refuse_clashes(names: [Text], folder: Path, scripts: [cli.File]) {
-  var inputs = Set<(Int, Int)>(), seen = Set<Text>()
-  for script in scripts {
-    if io.stat(script.path()) is some(stat) { inputs.add((stat.device, stat.inode)) }
-  }
-
-  for name in names {
-    if seen.has(name) { fail Clash.same_name(name) }
-    seen.add(name)
-    if io.stat(path_in(folder, name)) is some(stat) and inputs.has((stat.device, stat.inode)) {
-      fail Clash.is_an_input(name)
-    }
-  }
+fn identities(scripts: [cli.File]) -> Set<Identity> {
+  Set.of(
+    scripts.filter_map(script => io.stat(script.path()).map(stat => (stat.device, stat.inode)))
+  )
 }
 
-fn save(outputs: [Output], folder: Path, scripts: [cli.File]) {
+fn save(outputs: [Output], options: Options) {
   // No output or table gets a permission for its group or others that its original lacks.
   claim before file_details.chmod(path, mode) {
-    any output in outputs {
-      is_among(path, folder, [output.name, table_name(output)])
-        and (mode & 0o077 & ~output.original_mode) == 0
+    any refuse_clashes(out, tables, _) returned _ {
+      any output in outputs {
+        (identical(path, out.path(output.name)) or identical(path, tables.path(table_name(output))))
+          and (mode & 0o077 & ~output.original_mode) == 0
+      }
     }
   }
 
-  // The folder comes first, because a path such as new/.. leads nowhere until it's made.
-  io.make_folders(folder)
-  names = outputs.map(output => output.name) + outputs.map(output => table_name(output))
-  refuse_clashes(names, folder, scripts)
+  out = Tree { option: "--out", top: options.out, files: outputs.map(output => output.name) }
+  tables = Tree {
+    option: if options.tables is none { "--out" } else { "--tables" },
+    top: options.tables else options.out,
+    files: outputs.map(output => table_name(output)),
+  }
+
+  refuse_clashes(out, tables, identities(options.scripts))
+  io.make_folders(out.top.path())
+  io.make_folders(tables.top.path())
   for output in outputs {
     // A run that's cut short may leave a script without a table, but not with another version's.
-    table_path = path_in(folder, table_name(output))
+    table_path = tables.path(table_name(output))
     io.remove(table_path)
     mode = (output.original_mode & 0o777) | 0o600
-    save_file(path_in(folder, output.name), output.shrunk.bytes, mode)
+    save_file(out.path(output.name), output.shrunk.bytes, mode)
     save_file(table_path, report.original_names(output.shrunk), mode & 0o666)
   }
 }
@@ -178,10 +172,11 @@ fn complain(message: Str) { Log.line("shrink: {system.unquoted_line(message)}") 
 fn main() -> u8 {
   options = cli.read<Options>("shrink") catch e { return cli.report(e) }
   outputs = shrink_all(options.scripts) else return 1
-  save(outputs, options.out.path(), options.scripts) catch e {
+  save(outputs, options) catch e {
     (code, message): (u8, Text) = match e {
       Clash(:same_name(name)) => (2, "two outputs would be named {name}")
-      Clash(:is_an_input(name)) => (2, "{name} would overwrite an input, so choose another --out")
+      Clash(:is_an_input(name, option)) =>
+        (2, "{name} would overwrite an input, so choose another {option}")
       io.Error(error) => (3, "{error.unquoted()}")
     }
 

@@ -387,3 +387,36 @@ test "a crash or a failing disk never leaves part of a file, or another version'
 fn saved_post() -> (Text?, Text?) {
   (read_file("small/post.py"), read_file("small/post.py.names.csv"))
 }
+
+test "with --tables, the tables go there" with scenarios {
+  with_scripts(() => {
+    (tables, saved) = each(
+      ("names", "names"),
+      ("small/../names/new", "names/new"),
+      ("small/names", "small/names"),
+      ("./small/", "small"),
+    )
+
+    set_mode("gate.py", 0o750)
+    expect run_command("gate.py posts/lake.py -o small --tables {tables}").exit_code == 0
+    expect read_file("small/gate.py") == "x=1"
+    expect read_file("{saved}/lake.py.names.csv") == "scope,line,name,original\n"
+    expect (read_file("small/lake.py.names.csv") is none) == (saved != "small")
+  })
+}
+
+test "a table takes the place of no input or output, and no output takes that of --tables"
+    with scenarios {
+  with_scripts(() => {
+    write_file("posts/gate.py.names.csv", "x = 1")
+    (options, problem) = each(
+      ("small/../posts", "gate.py.names.csv would overwrite an input, so choose another --tables"),
+      ("posts/../small", "two outputs would be named gate.py.names.csv"),
+      ("small/gate.py/names", "two outputs would be named gate.py"),
+    )
+
+    expect run_command("gate.py posts/gate.py.names.csv -o small --tables {options}")
+      == CommandResult { exit_code: 2, stderr: "shrink: {problem}\n" }
+    expect mode_of("small") is none
+  })
+}

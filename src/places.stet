@@ -1,0 +1,60 @@
+// Where a path leads, however it's spelled, and whether or not anything is there yet.
+import file_details
+import io
+import system
+
+const max_links = 40  // Linux follows no more than this in one path.
+
+// The names from the root down. None of them is a link, `.` or `..`.
+pub type Place { names: List<Text> }
+
+// A device and an inode, which stay the same by whatever name a file or a folder is reached.
+pub type Identity = (Int, Int)
+
+pub fn Place.of(path: Str) -> Place {
+  root = Place { names: [] }
+  if path.starts_with("/") { return root.follow(path) }
+
+  here = io.real_path(".")
+  _ = io.stat(system.any_path(here))  // If this is denied, no link from here on would be seen.
+  root.follow(here).follow(path)
+}
+
+// Takes each missing name for a folder, as it may be by the time that the path is used.
+pub fn Place.follow(self, path: Str) -> Place {
+  var place = copy self, pending = names_in(path).reversed(), links = 0
+  while pending.pop() is some(name) {
+    if name == ".." {
+      _ = place.names.pop()
+      continue
+    }
+
+    place.names.push(name)
+    if place.stat()?.kind != :link { continue }
+
+    links += 1
+    if links > max_links { fail io.error(place.path(), :invalid) }
+    target = system.decode_file_name(file_details.link_target(place.path()))
+    place.names.truncate(if target.starts_with("/") { 0 } else { place.names.size - 1 })
+    pending.append(names_in(target).reversed())
+  }
+
+  place
+}
+
+fn names_in(path: Str) -> List<Text> {
+  path.split('/').filter(name => name != "" and name != ".").map(name => "{name}")
+}
+
+pub fn Place.is_within(self, folder: Place) -> Bool {
+  @names.first_items(folder.names.size) == folder.names
+}
+
+pub fn Place.identity(self) -> Identity? { @stat().map(stat => (stat.device, stat.inode)) }
+
+// A folder that's closed to its owner hides what it holds, but can't be written through either.
+fn Place.stat(self) -> io.Stat? {
+  io.stat_no_follow(@path()) catch io.Error { reason: :not_folder | :denied, .. } { none }
+}
+
+fn Place.path(self) -> Path { system.any_path("/{@names.join("/")}") }
