@@ -1,39 +1,77 @@
 // Finds, before anything is written, what would take the place of something that the user needs.
 import cli
 import io
+import ./inputs { Folder, Inputs }
 import ./places { Identity, Place }
 
 // What's to be written below --out or --tables, by the paths there.
-pub data Tree { option: Text, top: cli.File, files: List<Text> }
+pub data Tree { option: Text, top: cli.File, folders: List<Folder>, files: List<Text> }
 
 pub fn Tree.path(self, name: Str) -> Path {
   @top.path().inside(name) else panic("each name is made of the names of real files")
 }
 
 pub spec fn Tree.has(self, path: Path) -> Bool {
-  any name in @files { identical(path, @path(name)) }
+  (any name in @files { identical(path, @path(name)) })
+    or any folder in @folders { identical(path, @path(folder.name)) }
 }
 
-pub type Clash = same_name(Text) | is_an_input(name: Text, option: Text)
+pub type Clash =
+  | same_name(Text)
+  | is_an_input(name: Text, option: Text)
+  | inside_an_input(path: Text, folder: Text)
 
-// Inputs are compared by identity, since a hard link leads to the same file too.
-pub fn refuse_clashes(out: Tree, tables: Tree, inputs: Set<Identity>) {
+// Inputs are compared by identity, since a hard link or a mount leads to the same thing too.
+type Survey {
+  input_files: Set<Identity>,
+  input_folders: Map<Identity, Text>,
+  tops: List<Place>,
+  written: Map<Place, Identity?> = Map(),  // each with its original, if it's a folder
+  stray: Path? = none,                     // the first path that a link leads out of its top folder
+}
+
+pub fn refuse_clashes(out: Tree, tables: Tree, found: Inputs) {
   trees = [out, tables]
-  tops = trees.map(tree => Place.of(tree.top.text()))
-  var seen = Set<Place>(), stray: Path? = none
-  for at, tree in trees {
-    for name in tree.files {
-      place = tops[at].follow(name)
-      if seen.has(place) or tops.any(top => top.is_within(place)) { fail Clash.same_name(name) }
-      seen.add(place)
-      if place.identity() is some(identity) and inputs.has(identity) {
-        fail Clash.is_an_input(name, tree.option)
-      }
-
-      if not place.is_within(tops[at]) { stray = stray else tree.path(name) }
-    }
+  var survey = Survey {
+    input_files: Set.of(found.files.map(file => file.identity)),
+    input_folders: Map.of(found.folders + found.tops, folder => (folder.identity, folder.shown)),
+    tops: trees.map(tree => Place.of(tree.top.text())),
   }
 
-  // No write may follow a link out of its top folder, but a clash is the better thing to report.
-  if stray is some(path) { fail io.error(path, :denied) }
+  for at, tree in trees {
+    top = copy survey.tops[at]
+    survey.refuse_inside_input(top, tree.top.path())
+    for folder in tree.folders { survey.add(tree, top, folder.name, folder.identity) }
+    for name in tree.files { survey.add(tree, top, name, none) }
+  }
+
+  // No write may follow such a link, but a clash is the better thing to report.
+  if survey.stray is some(path) { fail io.error(path, :denied) }
+}
+
+fn Survey.add(edit self, tree: Tree, top: Place, name: Str, original_folder: Identity?) {
+  place = top.follow(name)
+  @refuse_inside_input(place, tree.path(name))
+
+  // A folder's copy may hold tables as well as outputs, and may hold the other top folder.
+  is_file = original_folder is none
+  is_taken = @written.get(place) is some(earlier) and (is_file or earlier != original_folder)
+  if is_taken or (is_file and @tops.any(each => each.is_within(place))) {
+    fail Clash.same_name(name)
+  }
+
+  if place.identity() is some(identity) and @input_files.has(identity) {
+    fail Clash.is_an_input(name, tree.option)
+  }
+
+  if not place.is_within(top) { @stray = @stray else tree.path(name) }
+  @written[place] = original_folder
+}
+
+fn Survey.refuse_inside_input(self, place: Place, path: Path) {
+  for step in place.way_down() {
+    if step.identity() is some(identity) and @input_folders.get(identity) is some(folder) {
+      fail Clash.inside_an_input(path.display(), folder)
+    }
+  }
 }

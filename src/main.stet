@@ -1,30 +1,29 @@
-// shrink SCRIPT... --out FOLDER [--tables FOLDER]
+// shrink INPUT... --out FOLDER [--tables FOLDER]
 import cli
 import file_details
 import glue
 import io
 import system
 import ./clashes { Clash, Tree, refuse_clashes }
-import ./places { Identity }
-import ./python { InvalidScript }
+import ./inputs { Folder, Inputs }
 import ./report { Output }
 import ./run { Original, Run, revealing_line }
 import ./shrink { FailedCheck }
 
-// Shrinks Python scripts, and prints the bytes that each step saved.
+// Shrinks Python scripts, or whole folders of them, and prints the bytes that each step saved.
 data Options {
-  scripts: Scripts,
-  out: cli.File,      // where the shrunk scripts go
-  tables: cli.File?,  // where their tables of original names go, if not beside them
+  inputs: Paths,
+  out: cli.File,      // where the shrunk scripts and the folders' other files go
+  tables: cli.File?,  // where the tables of original names go, if not beside their scripts
 }
 
-type Scripts = List<cli.File> where it.size > 0
+type Paths = List<cli.File> where it.size > 0
 
 Options is cli.Cli {
-  scripts as "SCRIPT", out as "-o --out FOLDER", tables as "--tables FOLDER"
+  inputs as "INPUT", out as "-o --out FOLDER", tables as "--tables FOLDER"
 }
 
-// No file is written, removed or given permissions until its name has been compared with the
+// Nothing is written, removed or given permissions until its name has been compared with the
 // inputs.
 claim before io.save_private(path, _) {
   any refuse_clashes(out, tables, _) returned _ { out.has(path) or tables.has(path) }
@@ -38,132 +37,166 @@ claim before file_details.chmod(path, _) {
   any refuse_clashes(out, tables, _) returned _ { out.has(path) or tables.has(path) }
 }
 
-// Each file begins as its owner's alone, and only `save` lets anyone else in.
+claim before file_details.make_folder(path, _, _) {
+  any refuse_clashes(out, tables, _) returned _ { out.has(path) or tables.has(path) }
+}
+
+claim before io.make_folders(path, _) {
+  any refuse_clashes(out, tables, _) returned _ {
+    identical(path, out.top.path()) or identical(path, tables.top.path())
+  }
+}
+
+// Each script is shrunk in the knowledge of what all the others can do to it.
+claim before shrink.shrink(_, run) {
+  any inputs.read_all(_) returned found { run.allows_for(found.scripts) }
+}
+
+// Each file and each folder below the top ones begins as its owner's alone, and only `save` lets
+// anyone else in.
+claim before file_details.make_folder(_, mode, _) { mode == 0o700 }
 claim never uses file_details.chmod except [save]
 
 claim never uses files except [
   files.read,
   io.make_folders,
+  file_details.make_folder,
   io.save_private,
   io.remove,
   file_details.chmod,
   io.File.sync,
+  io.sync_parent,
 ]
 
-fn file_name(script: cli.File) -> Text {
-  (whole, last) = script.text().cut_last('/')
-  last else whole
-}
-
-// One handle gives both, so the permissions are those of the file that was read.
-fn read(script: cli.File) -> Original {
-  file = io.open(script.path())
-  Original.read(file_name(script), file_details.metadata_of(file).mode, file.read_all())
-}
-
-// Reports each script that can't be read, and returns none if there were any.
-fn read_all(scripts: [cli.File]) -> List<Original>? {
-  var originals = List<Original>()
-  for script in scripts {
-    original = read(script) catch e {
-      complain(match e {
-        io.Error(error) => "{error.unquoted()}"
-        InvalidScript { line: some(line), message } => "{script.text()}:{line}: {message}"
-        InvalidScript { line: none, message } => "{script.text()}: {message}"
-        glue.LibraryError(error) => "{script.text()}: Python couldn't read it: {error.message}"
-      })
-
-      continue
-    }
-
-    originals.push(original)
-  }
-
-  if originals.size == scripts.size { originals } else { none }
-}
-
 // Returns none once it has reported a failure.
-fn shrink_all(scripts: [cli.File]) -> List<Output>? {
-  // Each script is shrunk in the knowledge of what all the others can do to it.
-  claim before shrink.shrink(_, run) {
-    any read_all(_) returned some(originals) { run.allows_for(originals) }
-  }
-
-  originals = try read_all(scripts)
-  run = Run.of(originals)
+fn shrink_all(found: Inputs) -> List<Output>? {
+  run = Run.of(found.scripts)
   var outputs = List<Output>()
-  for at, script in scripts {
-    shrunk = shrink.shrink(originals[at], run) catch e {
+  for file in found.files {
+    outputs.push(output_for(file, found.scripts, run) catch e {
       problem = match e {
         FailedCheck { difference } => "a bug in the shrinker spoiled the output, as {difference}"
         glue.LibraryError(error) => "Python couldn't check the output: {error.message}"
       }
 
-      complain("{script.text()}: {problem}")
+      complain("{file.shown}: {problem}")
       return none
-    }
-
-    outputs.push(Output {
-      name: originals[at].name,
-      original_mode: originals[at].mode,
-      revealing_line: revealing_line(originals[at], originals),
-      shrunk,
     })
   }
 
   outputs
 }
 
-fn identities(scripts: [cli.File]) -> Set<Identity> {
-  Set.of(
-    scripts.filter_map(script => io.stat(script.path()).map(stat => (stat.device, stat.inode)))
-  )
+fn output_for(file: inputs.File, scripts: [Original], run: Run) -> Output {
+  match file.content {
+    :script(at) => Output {
+      name: scripts[at].name,
+      shown: file.shown,
+      is_script: true,
+      original_mode: scripts[at].mode,
+      revealing_line: revealing_line(scripts[at], scripts),
+      shrunk: shrink.shrink(scripts[at], run),
+    }
+    :other(name, mode, bytes) => Output {
+      name,
+      shown: file.shown,
+      is_script: false,
+      original_mode: mode,
+      revealing_line: none,
+      shrunk: shrink.unchanged(bytes),
+    }
+  }
 }
 
-fn save(outputs: [Output], options: Options) {
-  // No output or table gets a permission for its group or others that its original lacks.
+fn save(outputs: [Output], found: Inputs, options: Options) {
+  // No output, table or folder gets a permission for its group or others that its original lacks.
   claim before file_details.chmod(path, mode) {
     any refuse_clashes(out, tables, _) returned _ {
-      any output in outputs {
+      (any output in outputs {
         (identical(path, out.path(output.name)) or identical(path, tables.path(table_name(output))))
           and (mode & 0o077 & ~output.original_mode) == 0
-      }
+      })
+        or any folder in found.folders {
+          (identical(path, out.path(folder.name)) or identical(path, tables.path(folder.name)))
+            and (mode & 0o077 & ~folder.mode) == 0
+        }
     }
   }
 
-  out = Tree { option: "--out", top: options.out, files: outputs.map(output => output.name) }
+  out = Tree {
+    option: "--out",
+    top: options.out,
+    folders: found.folders,
+    files: outputs.map(output => output.name),
+  }
+
+  table_names =
+    outputs.filter_map(output => if output.is_script { table_name(output) } else { none })
   tables = Tree {
     option: if options.tables is none { "--out" } else { "--tables" },
     top: options.tables else options.out,
-    files: outputs.map(output => table_name(output)),
+    folders: folders_above(table_names, found.folders),
+    files: table_names,
   }
 
-  refuse_clashes(out, tables, identities(options.scripts))
+  refuse_clashes(out, tables, found)
   io.make_folders(out.top.path())
   io.make_folders(tables.top.path())
+
+  // Every folder has its permissions before it holds a file.
+  for folder in out.folders { save_folder(out.path(folder.name), folder) }
+  for folder in tables.folders { save_folder(tables.path(folder.name), folder) }
   for output in outputs {
     // A run that's cut short may leave a script without a table, but not with another version's.
     table_path = tables.path(table_name(output))
-    io.remove(table_path)
+    if output.is_script { io.remove(table_path) }
     mode = (output.original_mode & 0o777) | 0o600
     save_file(out.path(output.name), output.shrunk.bytes, mode)
-    save_file(table_path, report.original_names(output.shrunk), mode & 0o666)
+    if output.is_script {
+      save_file(table_path, report.original_names(output.shrunk), mode & 0o666)
+    }
   }
+}
+
+fn folders_above(files: [Text], folders: [Folder]) -> List<Folder> {
+  var names = Set<Text>()
+  for file in files {
+    var name = file[..]
+    while name.cut_last('/') is (parent, some(_)) {
+      names.add(parent)
+      name = parent
+    }
+  }
+
+  folders.filter(folder => names.has(folder.name))
+}
+
+fn save_folder(path: Path, original: Folder) {
+  file_details.make_folder(path, 0o700) catch io.Error { reason: :exists, .. } {
+    if io.stat_no_follow(path)?.kind != :folder { fail io.error(path, :not_folder) }
+    io.sync_parent(path)  // The run that made it may have been cut short.
+  }
+
+  set_permissions(path, (original.mode & 0o777) | 0o700)
 }
 
 // An ordinary save would begin with the umask's permissions, or with an earlier output's.
 fn save_file(path: Path, bytes: [u8], mode: Int) {
   io.save_private(path, bytes)
+  set_permissions(path, mode)
+}
+
+fn set_permissions(path: Path, mode: Int) {
   file_details.chmod(path, mode)
   io.open(path).sync()  // Or a power cut could undo the mode.
 }
 
 fn table_name(output: Output) -> Text { "{output.name}.names.csv" }
 
-fn explain_kept_names(outputs: [Output], scripts: [cli.File]) {
+fn explain_kept_names(outputs: [Output]) {
   cause = "can see any function's variables, so no names are shortened in this run"
-  for at, output in outputs {
-    if output.revealing_line is some(line) { complain("{scripts[at].text()}:{line}: {cause}") }
+  for output in outputs {
+    if output.revealing_line is some(line) { complain("{output.shown}:{line}: {cause}") }
   }
 }
 
@@ -171,12 +204,18 @@ fn complain(message: Str) { Log.line("shrink: {system.unquoted_line(message)}") 
 
 fn main() -> u8 {
   options = cli.read<Options>("shrink") catch e { return cli.report(e) }
-  outputs = shrink_all(options.scripts) else return 1
-  save(outputs, options) catch e {
+  found = inputs.read_all(options.inputs)
+  for problem in found.problems { complain(problem) }
+  if not found.problems.is_empty() { return 1 }
+
+  outputs = shrink_all(found) else return 1
+  save(outputs, found, options) catch e {
     (code, message): (u8, Text) = match e {
       Clash(:same_name(name)) => (2, "two outputs would be named {name}")
       Clash(:is_an_input(name, option)) =>
         (2, "{name} would overwrite an input, so choose another {option}")
+      Clash(:inside_an_input(path, folder)) =>
+        (2, "{path} would be written inside the input folder {folder}")
       io.Error(error) => (3, "{error.unquoted()}")
     }
 
@@ -188,6 +227,6 @@ fn main() -> u8 {
     return io.report(3, "shrink: the report was lost: {e}")
   }
 
-  explain_kept_names(outputs, options.scripts)
+  explain_kept_names(outputs)
   0
 }

@@ -420,3 +420,181 @@ test "a table takes the place of no input or output, and no output takes that of
     expect mode_of("small") is none
   })
 }
+
+fn with_files(files: [(Str, [u8])], scene: fn()) {
+  scenarios.run(main, autostart: false, files: files, scene)
+}
+
+// Lists all that's below a folder, with a slash after each folder's name.
+fn tree(folder: Path) -> List<Text> {
+  main_host().run_function(() => {
+    entries = io.walk(folder, _ => true) catch e { panic("{e}") }
+    entries
+      .map(entry => if entry.stat.kind == :folder { "{entry.name}/" } else { entry.name })
+      .sorted()
+  })
+}
+
+fn make_folder(path: Path) {
+  main_host().run_function(() => io.make_folders(path) catch e { panic("{e}") })
+}
+
+// Runs a command that has to leave the machine's files as they were, and returns its messages.
+fn refusal(exit_code: Int, command: Str) -> Text {
+  before = tree(".")
+  outcome = run_command(command)
+  expect outcome.exit_code == exit_code and outcome.stdout == "" and tree(".") == before
+  outcome.stderr
+}
+
+const post_folder: List<(Str, [u8])> = [
+  (
+    "post/main.py",
+    "from signs import board\nfrom radio import link\nprint(board.text(), link.ping())\n",
+  ),
+  ("post/radio/__init__.py", ""),
+  ("post/radio/link.py", "def ping():\n    answer = 'ok'\n    return answer\n"),
+  ("post/signs.txt", "# not a comment\nFalls   2.5 km\n"),
+  ("post/signs/__init__.py", "# The signs.\nfrom . import board\n"),
+  ("post/signs/board.py", "def text():\n    words = 'Falls'\n    return words\n"),
+  ("post/.post-id", "7\n"),
+  ("post/signs/__pycache__/old.py", "this isn't a script\n"),
+  ("post/.git/hooks/check.py", "nor is this one!\n"),
+]
+
+test "a folder is shrunk whole, and shrinking that again changes nothing" with scenarios {
+  with_files(post_folder, () => {
+    make_folder("post/logs/old")
+    stdout = """
+      script             before  comments  spacing  names  literals  after
+      .post-id                2         0        0      0         0      2
+      main.py                80         0        2      0         0     78
+      radio/__init__.py       0         0        0      0         0      0
+      radio/link.py          48         0       12     10         0     26
+      signs.txt              31         0        0      0         0     31
+      signs/__init__.py      33        12        4      0         0     17
+      signs/board.py         49         0       12      8         0     29
+      total                 243        12       30     18         0    183
+
+      """
+    expect run_command("post --out small --tables names") == CommandResult { stdout }
+    expect tree("small").join(" ")
+      == ".post-id logs/ logs/old/ main.py radio/ radio/__init__.py radio/link.py signs.txt "
+        + "signs/ signs/__init__.py signs/board.py"
+    expect tree("names").join(" ")
+      == "main.py.names.csv radio/ radio/__init__.py.names.csv radio/link.py.names.csv "
+        + "signs/ signs/__init__.py.names.csv signs/board.py.names.csv"
+    expect read_file("small/signs.txt") == read_file("post/signs.txt")
+    expect read_file("small/signs/board.py") == "def text():a='Falls';return a"
+    expect read_file("names/signs/board.py.names.csv")
+      == "scope,line,name,original\ntext,1,a,words\n"
+
+    again = """
+      script             before  comments  spacing  names  literals  after
+      .post-id                2         0        0      0         0      2
+      main.py                78         0        0      0         0     78
+      radio/__init__.py       0         0        0      0         0      0
+      radio/link.py          26         0        0      0         0     26
+      signs.txt              31         0        0      0         0     31
+      signs/__init__.py      17         0        0      0         0     17
+      signs/board.py         29         0        0      0         0     29
+      total                 183         0        0      0         0    183
+
+      """
+    expect run_command("small/ --out again") == CommandResult { stdout: again }
+    expect refusal(2, "post --out small --tables small/../post/names")
+      == "shrink: small/../post/names would be written inside the input folder post\n"
+  })
+}
+
+test "a tool is borrowed between scripts that share a file name" with scenarios {
+  borrower = """
+    from signs.util import peek
+    def sign():
+        trail = 'Falls'
+        return '\{trail}'.format(**peek())
+
+    """
+  files: [(Str, [u8])] = [
+    ("post/main.py", "from radio.util import sign\nprint(sign())\n"),
+    ("post/radio/util.py", borrower),
+    ("post/signs/util.py", "from builtins import locals as peek\n"),
+  ]
+
+  with_files(files, () => {
+    stdout = """
+      script         before  comments  spacing  names  literals  after
+      main.py            42         0        1      0         0     41
+      radio/util.py      98         0       13      0         0     85
+      signs/util.py      36         0        1      0         0     35
+      total             176         0       15      0         0    161
+
+      """
+    expect run_command("post --out small")
+      == CommandResult { stdout, stderr: blames("post/signs/util.py:1") }
+  })
+}
+
+test "scripts and folders mix, a #! line can mark a script, and an input may lie inside --out"
+    with scenarios {
+  files: [(Str, [u8])] = [
+    ("extra/tuning.py", "pace = 14\n"),
+    ("post/lib/walk.py", "def _minutes(distance):\n    total = distance * 14\n    return total\n"),
+    (
+      "post/start",
+      "#!/usr/bin/env python3\nfrom lib.walk import _minutes\nprint(_minutes(distance = 2))\n",
+    ),
+    ("post/stop", "#!/bin/sh\n# python is stopped here\necho   bye\n"),
+  ]
+
+  with_files(files, () => {
+    stdout = """
+      script       before  comments  spacing  names  literals  after
+      tuning.py        10         0        3      0         0      7
+      lib/walk.py      67         0       14      8         0     45
+      start            83         0        3      0         0     80
+      stop             46         0        0      0         0     46
+      total           206         0       20      8         0    178
+
+      """
+    write_file("stop.names.csv", "mine")
+    expect run_command("extra/tuning.py post --out .") == CommandResult { stdout }
+    expect read_file("start.names.csv") is not none and read_file("stop.names.csv") == "mine"
+  })
+}
+
+test "two outputs, tables or folders can't have one path" with scenarios {
+  with_files([("post/main.py", "pace = 14\n"), ("post/lib/a.txt", "")], () => {
+    (extra, arguments, name) = each(
+      ("post/main.py.names.csv", "post", "main.py.names.csv"),
+      ("post/main.py.names.csv/a", "post", "main.py.names.csv"),
+      ("more/lib/b.py", "post more", "lib"),
+      ("lib", "lib post", "lib"),
+      ("main.py", "post main.py", "main.py"),
+      ("post/names", "post --tables small/names", "names"),
+      ("post/lib/main.py.names.csv", "post --tables small/lib", "main.py.names.csv"),
+    )
+
+    write_file(extra, "notes = 1\n")
+    expect refusal(2, "{arguments} --out small") == "shrink: two outputs would be named {name}\n"
+  })
+}
+
+test "a bad script in a folder is named by the folder as given, with one slash" with scenarios {
+  with_files([("post/main.py", "pace = 14\n"), ("post/signs/bad.py", "pace = 14\ndef (\n")], () => {
+    expect refusal(1, "{each("post", "post/", "post//")} --out small")
+      == "shrink: post/signs/bad.py:2: invalid syntax\n"
+  })
+}
+
+test "each input folder has to have a script" with scenarios {
+  files: [(Str, [u8])] = [
+    ("post/main.py", "pace = 14\n"),
+    ("maps/falls.txt", "2.5 km\n"),
+    ("maps/.old/draw.py", "pace = 14\n"),
+  ]
+
+  with_files(files, () => {
+    expect refusal(1, "post maps --out small") == "shrink: maps: there's no script in this folder\n"
+  })
+}

@@ -50,6 +50,11 @@ pub fn Place.is_within(self, folder: Place) -> Bool {
   @names.first_items(folder.names.size) == folder.names
 }
 
+// Returns each place from the root to this one, with both ends.
+pub fn Place.way_down(self) -> List<Place> {
+  List.filled_by(@names.size + 1, depth => Place { names: @names[..depth] })
+}
+
 pub fn Place.identity(self) -> Identity? { @stat().map(stat => (stat.device, stat.inode)) }
 
 // A folder that's closed to its owner hides what it holds, but can't be written through either.

@@ -4,7 +4,9 @@ import unicode
 import ./shrink { Shrunk }
 
 pub data Output {
-  name: Text,
+  name: Text,   // its path below --out
+  shown: Text,  // how a message names its original
+  is_script: Bool,
   original_mode: Int,
   revealing_line: Size?,  // where its original stopped all renaming in the run
   shrunk: Shrunk,
@@ -30,7 +32,7 @@ fn Column.bytes(self, shrunk: Shrunk) -> Int {
   }
 }
 
-// Has a row for each script, with its size before and after, and the bytes that each step saved.
+// Has a row for each file, with its size before and after, and the bytes that each step saved.
 pub fn savings(outputs: [Output]) -> Text {
   var rows: List<List<Text>> = [row("script", column => column.name)]
   for output in outputs {

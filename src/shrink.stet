@@ -56,14 +56,7 @@ pub fn shrink(original: Original, run: Run) -> Shrunk {
   text = layout.write(rewritten(script, chosen_names, chosen_pools))
 
   // A script can grow by being converted to UTF-8, or by gaining the space in `1if`.
-  if text.size >= source.size {
-    return Shrunk {
-      original_size: source.size,
-      bytes: source,
-      savings: Savings {},
-      short_names: [],
-    }
-  }
+  if text.size >= source.size { return unchanged(source) }
 
   if Python.first_difference(source, text, run.outside_words) is some(difference) {
     fail FailedCheck { difference }
@@ -78,6 +71,12 @@ pub fn shrink(original: Original, run: Run) -> Shrunk {
 
   short_names = list_short_names(script, chosen_names, chosen_pools)
   Shrunk { original_size: source.size, bytes: text.into_bytes(), savings, short_names }
+}
+
+pub fn unchanged(bytes: [u8]) -> Shrunk {
+  claim result.bytes == bytes and result.original_size == bytes.size
+
+  Shrunk { original_size: bytes.size, bytes, savings: Savings {}, short_names: [] }
 }
 
 spec fn shrunk_text(script: Script, run: Run) -> Text {

@@ -1,0 +1,126 @@
+// Reads the scripts and folders that the command line names.
+import cli
+import file_details
+import glue
+import io
+import system
+import ./places { Identity }
+import ./python { InvalidScript }
+import ./run { Original }
+
+// In this module, `name` is a path below --out, and `shown` is how a message names the original.
+pub data File { shown: Text, identity: Identity, content: Content }
+
+pub type Content =
+  | script(Size)  // its position in `scripts`
+  | other(name: Text, mode: Int, bytes: List<u8>)
+
+pub data Folder { name: Text, shown: Text, identity: Identity, mode: Int }
+
+pub data Inputs {
+  files: List<File> = [],  // in the report's order
+  scripts: List<Original> = [],
+  tops: List<Folder> = [],     // the folders that are inputs themselves
+  folders: List<Folder> = [],  // those below them, each after the one that holds it
+  problems: List<Text> = [],   // a message for each thing that can't be taken
+}
+
+pub fn read_all(given: [cli.File]) -> Inputs {
+  var inputs = Inputs {}
+  for input in given {
+    inputs.add(input) catch e { inputs.problems.push(problem(input.text(), e)) }
+  }
+
+  inputs
+}
+
+fn Inputs.add(edit self, input: cli.File) {
+  if io.stat(input.path())?.kind == :folder { return @add_folder(input) }
+  @add_file(last_name(input.text()), input.text(), io.open(input.path()), _ => true)
+}
+
+fn Inputs.add_folder(edit self, top: cli.File) {
+  scripts_before = @scripts.size
+  problems_before = @problems.size
+  @tops.push(read_folder("", top.text(), top.path()))
+  entries = io.walk(
+    top.path(),
+    enter: name => not is_left_out(name),
+    on_failure: (name, error) => @problems.push(problem(shown_below(top, name), error)),
+  )
+
+  for entry in entries.sorted_by(entry => system.raw_name_bytes(entry.name)) {
+    shown = shown_below(top, entry.name)
+    @add_entry(entry, shown) catch e { @problems.push(problem(shown, e)) }
+  }
+
+  if @scripts.size == scripts_before and @problems.size == problems_before {
+    @problems.push("{top.text()}: there's no script in this folder")
+  }
+}
+
+fn Inputs.add_entry(edit self, entry: io.WalkEntry, shown: Str) {
+  match entry.stat.kind {
+    :folder if is_left_out(entry.name) => {}
+    :folder => @folders.push(read_folder(entry.name, shown, entry.path))
+    :file => {
+      file = file_details.open_regular_file(entry.path)
+      @add_file(entry.name, shown, file, bytes => is_script(entry.name, bytes))
+    }
+    else => @problems.push("{shown}: it's neither a file nor a folder")
+  }
+}
+
+// One handle gives both, so the permissions are those of the file that was read.
+fn Inputs.add_file(
+  edit self,
+  name: Str,
+  shown: Str,
+  file: io.File,
+  is_to_shrink: fn([u8]) -> Bool,
+) {
+  details = file_details.metadata_of(file)
+  bytes = file.read_all()
+  identity = (details.device, details.inode)
+  if not is_to_shrink(bytes) {
+    return @files.push(File { shown, identity, content: :other(name, details.mode, bytes) })
+  }
+
+  script = Original.read(name, details.mode, bytes) catch e {
+    return @problems.push(match e {
+      InvalidScript { line: some(line), message } => "{shown}:{line}: {message}"
+      InvalidScript { line: none, message } => "{shown}: {message}"
+      glue.LibraryError(error) => "{shown}: Python couldn't read it: {error.message}"
+    })
+  }
+
+  @files.push(File { shown, identity, content: :script(@scripts.size) })
+  @scripts.push(script)
+}
+
+fn read_folder(name: Str, shown: Str, path: Path) -> Folder {
+  details = file_details.metadata(path, follow: true) else fail io.error(path, :missing)
+  Folder { name, shown, identity: (details.device, details.inode), mode: details.mode }
+}
+
+fn is_script(name: Str, bytes: [u8]) -> Bool {
+  name.ends_with(".py") or (bytes.starts_with("#!") and bytes.cut('\n').0.contains("python"))
+}
+
+fn is_left_out(folder: Str) -> Bool {
+  name = last_name(folder)
+  name == "__pycache__" or name.starts_with(".")
+}
+
+fn last_name(path: Str) -> Str {
+  (whole, last) = path.cut_last('/')
+  last else whole
+}
+
+fn shown_below(top: cli.File, name: Str) -> Text {
+  var folder = top.text()
+  while folder.strip_suffix("/") is some(shorter) { folder = shorter }
+  "{folder}/{name}"
+}
+
+fn problem(shown: Str, error: io.Error) -> Text { io.Error { ..error, path: shown }.unquoted() }
