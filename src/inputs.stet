@@ -51,7 +51,7 @@ fn Inputs.add_folder(edit self, top: cli.File) {
 
   for entry in entries.sorted_by(entry => system.raw_name_bytes(entry.name)) {
     shown = shown_below(top, entry.name)
-    @add_entry(entry, shown) catch e { @problems.push(problem(shown, e)) }
+    @add_entry(top, entry, shown) catch e { @problems.push(problem(shown, e)) }
   }
 
   if @scripts.size == scripts_before and @problems.size == problems_before {
@@ -59,16 +59,23 @@ fn Inputs.add_folder(edit self, top: cli.File) {
   }
 }
 
-fn Inputs.add_entry(edit self, entry: io.WalkEntry, shown: Str) {
-  match entry.stat.kind {
-    :folder if is_left_out(entry.name) => {}
-    :folder => @folders.push(read_folder(entry.name, shown, entry.path))
-    :file => {
-      file = file_details.open_regular_file(entry.path)
-      @add_file(entry.name, shown, file, bytes => is_script(entry.name, bytes))
-    }
-    else => @problems.push("{shown}: it's neither a file nor a folder")
+fn Inputs.add_entry(edit self, top: cli.File, entry: io.WalkEntry, shown: Str) {
+  path = match entry.stat.kind {
+    :folder if is_left_out(entry.name) => return
+    :folder => return @folders.push(read_folder(entry.name, shown, entry.path))
+    :file => entry.path
+    :link => linked_file(shown, top.path())
+      else return @problems.push("{shown}: it's a link, and not to a file in {top.text()}")
+    else => return @problems.push("{shown}: it's neither a file nor a folder")
   }
+
+  file = file_details.open_regular_file(path)
+  @add_file(entry.name, shown, file, bytes => is_script(entry.name, bytes))
+}
+
+fn linked_file(link: Str, folder: Path) -> Path? {
+  path = try folder.inside(try places.target_within(link, folder))
+  if io.stat(path)?.kind == :file { path } else { none }
 }
 
 // One handle gives both, so the permissions are those of the file that was read.

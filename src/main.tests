@@ -1,6 +1,7 @@
 // These tests run the real main on a simulated machine.
 import file_details
 import io
+import system
 import server/scenarios { CommandResult, main_host, read_file, run_command, write_file }
 
 const gate = "x = 1  # one\n"
@@ -596,5 +597,84 @@ test "each input folder has to have a script" with scenarios {
 
   with_files(files, () => {
     expect refusal(1, "post maps --out small") == "shrink: maps: there's no script in this folder\n"
+  })
+}
+
+fn make_link(at: Path, target: Str) {
+  main_host().run_function(() => {
+    file_details.make_symlink(system.any_path(target), at) catch e { panic("{e}") }
+  })
+}
+
+const small_post: List<(Str, [u8])> = [
+  ("post/main.py", gate),
+  ("post/signs/board.py", gate),
+  ("post/.kept/board.py", gate),
+  ("poster/gate.py", gate),
+]
+
+test "a link to a file within its input counts as that file" with scenarios {
+  with_files(small_post, () => {
+    make_link("current", "post")
+    make_link("post/old.py", "signs/board.py")
+    make_link(
+      "post/signs/new.py",
+      each(
+        "board.py",
+        "../old.py",
+        "../../current/old.py",
+        "/here/post/old.py",
+        "../.kept/board.py",
+      ),
+    )
+    make_link("post/.kept/ignored", "nowhere")
+    set_mode("post/signs/board.py", 0o750)
+    set_mode("post/.kept/board.py", 0o750)
+    expect run_command("{each("post", "current")} -o small --tables names").exit_code == 0
+    expect tree("small").join(" ") == "main.py old.py signs/ signs/board.py signs/new.py"
+    expect read_file("small/signs/new.py") == "x=1" and mode_of("small/signs/new.py") == 0o750
+  })
+}
+
+test "any other link in a folder is refused" with scenarios {
+  with_files(small_post, () => {
+    make_link(
+      "post/.odd",
+      each("../poster/gate.py", "signs", ".", "gone.py", ".odd", "gone/../main.py", "main.py/"),
+    )
+    expect refusal(1, "post poster -o small")
+      == "shrink: post/.odd: it's a link, and not to a file in post\n"
+  })
+}
+
+test "everything in a folder that can't be read is named" with scenarios {
+  with_files(small_post, () => {
+    write_file("post/notes.txt", "")
+    main_host()
+      .run_function(() => file_details.make_pipe("post/pipe", 0o600) catch e { panic("{e}") })
+    set_mode("post/notes.txt", 0)
+    set_mode("post/signs", each(0, 0o400, 0o100))
+    set_mode("post/.kept", 0)
+    set_mode("poster", 0)
+    stderr = """
+      shrink: post/signs: access is denied
+      shrink: post/notes.txt: access is denied
+      shrink: post/pipe: it's neither a file nor a folder
+      shrink: poster: access is denied
+
+      """
+    expect run_command("post poster -o small") == CommandResult { exit_code: 1, stderr }
+    expect mode_of("small") is none
+  })
+}
+
+test "a folder's files come in the byte order of their paths" with scenarios {
+  with_files([], () => {
+    // The next to last is the byte 0x80, which isn't UTF-8, and so is shown as U+FFFD.
+    names = ["B.py", "a-b", "a.txt", "a/b/c", "a/z", "a0", "\u{10fe80}", "é"]
+    for name in names.reversed() { write_file("post/{name}", "") }
+    rows = run_command("post -o small").stdout.lines()
+    expect rows[1..rows.size - 1].map(row => copy row.cut(' ').0)
+      == names.map(name => name.replace("\u{10fe80}", "\u{fffd}"))
   })
 }

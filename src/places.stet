@@ -63,3 +63,16 @@ fn Place.stat(self) -> io.Stat? {
 }
 
 fn Place.path(self) -> Path { system.any_path("/{@names.join("/")}") }
+
+// Returns the path below the folder of what a link leads to, or none if that's elsewhere or
+// missing.
+pub fn target_within(link: Str, folder: Path) -> Text? {
+  target = io.real_path(system.any_path(link)) catch io.Error {
+    reason: :missing | :not_folder | :invalid,
+    ..,
+  } {
+    return none
+  }
+
+  try target.strip_prefix("{io.real_path(folder).trim_suffix("/")}/")
+}
