@@ -678,3 +678,132 @@ test "a folder's files come in the byte order of their paths" with scenarios {
       == names.map(name => name.replace("\u{10fe80}", "\u{fffd}"))
   })
 }
+
+test "nothing is written inside an input folder, by any spelling" with scenarios {
+  with_files(small_post, () => {
+    make_link("current", "post")
+    make_link("later", "small/../post/new")  // This leads nowhere until small is made.
+    inside = each(
+      "post",
+      "post/new/deeper",
+      "post/.kept",
+      "./post/signs/..",
+      "/here/post",
+      "current/new",
+      "small/../current/new",
+      "later",
+    )
+
+    options = each("-o {inside}", "-o small --tables {inside}")
+    expect refusal(2, "{each("post", "current/")} {options}").contains("inside the input folder")
+  })
+}
+
+test "nothing is written inside an input folder by another case of its name" with scenarios {
+  with_files(small_post, () => {
+    main_host().edit_disk(disk => { disk.ignores_case = true })
+    expect refusal(2, "post -o POST/new").contains("inside the input folder")
+  })
+}
+
+test "nothing is written inside an input folder by a link below --out or --tables" with scenarios {
+  with_files(small_post, () => {
+    for top in ["small", "names"] { make_folder("./{top}") }
+    at: Path = each("small/main.py", "small/signs", "names/main.py.names.csv", "names/signs")
+    make_link(at, each("../post", "../post/main.py", "../post/.kept", "../post/new"))
+    expect refusal(2, "post -o small --tables names")
+      == "shrink: {at.display()} would be written inside the input folder post\n"
+  })
+}
+
+test "nothing lands in an input folder that's inside --out" with scenarios {
+  with_files(small_post, () => {
+    (folder, arguments) = each(("post/post", "post"), ("poster/post", "post poster"))
+    write_file("{folder}/data.txt", "")
+    expect refusal(2, "{arguments} -o .")
+      == "shrink: ./post would be written inside the input folder post\n"
+  })
+}
+
+test "what's in a folder's place is left alone" with scenarios {
+  with_files(small_post, () => {
+    write_file("small/mine/notes", "mine")
+    match each("file", "link", "stray link") {
+      "file" => write_file("small/signs", "mine")
+      "link" => make_link("small/signs", "mine")
+      else => make_link("small/signs", "../poster")
+    }
+
+    set_mode("post/signs", 0o711)
+    before = mode_of("small/signs")
+    expect refusal(3, "post -o small").starts_with("shrink: small/signs: ")
+    expect mode_of("small/signs") == before
+  })
+}
+
+// Has the path, permissions and contents of all that's in a folder.
+fn snapshot(folder: Path) -> List<(Text, Int?, List<u8>?)> {
+  main_host().run_function(() => {
+    {
+      io
+        .walk(folder, _ => true)
+        .map(
+          entry => (
+            entry.name,
+            file_details.metadata(entry.path, follow: false)?.mode,
+            if entry.stat.kind == :file { some(io.read(entry.path)) } else { none },
+          )
+        )
+    } catch e {
+      panic("{e}")
+    }
+  })
+}
+
+test "no umask, earlier run, crash or failing disk changes a folder, or lets anyone new into its copy" (
+  original: Bits,
+  earlier: Bits?,
+  umask: Bits,
+) with scenarios {
+  with_files([("post/keys/key.py", "def f(): key = 7"), ("post/keys/key.bin", "7")], () => {
+    copies: List<Path> = ["small/keys", "names/keys"]
+    for top in ["small", "names"] { make_folder("./{top}") }
+    if earlier is some(mode) {
+      for folder in copies {
+        make_folder(folder)
+        set_mode(folder, mode)
+      }
+    }
+
+    set_mode("post/keys/key.bin", original | 0o400)
+    set_mode("post/keys", original | 0o3500)
+    main_host().edit_disk(disk => { disk.default_umask = umask })
+    before = snapshot("post")
+
+    command = "post -o small --tables names"
+    var exit_code = -1
+    simulate(() => { exit_code = run_command(command).exit_code })
+    expect snapshot("post") == before
+    for folder in copies {
+      if mode_of(folder) is some(mode) and (mode & 0o077 & ~original) != 0 {
+        expect mode == earlier
+        set_mode(folder, 0o700)
+        expect tree(folder).is_empty()
+        set_mode(folder, mode)
+      }
+    }
+
+    if exit_code != 0 { expect run_command(command).exit_code == 0 }
+    for folder in copies { expect mode_of(folder) == (original | 0o700) }
+    expect mode_of("small/keys/key.bin") == (original | 0o600)
+    expect read_file("small/keys/key.bin") == "7"
+      and read_file("small/keys/key.py") == "def f():a=7"
+    expect snapshot("post") == before
+  })
+}
+
+test "two runs at once both save the whole folder" with scenarios {
+  with_files(small_post, () => {
+    scenarios.check_concurrent("post -o small", "post -o small --tables names")
+  })
+}
