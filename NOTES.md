@@ -58,5 +58,5 @@
 - Two input folders can't both have a folder with one path, such as `lib`.
 - Below `--tables`, only the folders that lead to a table are made.
 - `--tables` may be `--out`, or either may lie inside the other. If one of them is also the copy of an original folder, it gets that folder's permissions.
-- Nothing is written through a link below `--out` or `--tables`. A link that's in the way gives exit 2 if it leads to an input or another output, and otherwise 3, except that one in a table's place is replaced if it stays inside that top folder.
+- Nothing is written through a link below `--out` or `--tables`. A link that's in the way gives exit 2 if it leads into an input folder, to another output, or to an input within the same top folder. Any other gives 3, except that one in a table's place is replaced if it stays within that top folder.
 - An earlier output that's a hard link to an input counts as that input, and gives exit 2.

@@ -60,11 +60,12 @@ fn Survey.add(edit self, tree: Tree, top: Place, name: Str, original_folder: Ide
     fail Clash.same_name(name)
   }
 
-  if place.identity() is some(identity) and @input_files.has(identity) {
+  if not place.is_within(top) {
+    @stray = @stray else tree.path(name)
+  } else if place.identity() is some(identity) and @input_files.has(identity) {
     fail Clash.is_an_input(name, tree.option)
   }
 
-  if not place.is_within(top) { @stray = @stray else tree.path(name) }
   @written[place] = original_folder
 }
 
