@@ -31,3 +31,15 @@ for name, text in SCRIPTS.items():
     print(f"{name} took {time.monotonic() - start:.1f} s")
     assert ("small" / script).stat().st_size < script.stat().st_size
     assert output_of("small" / script) == output_of(script)
+
+# A post with many packages, a deep one and a large map.
+post = Path("post")
+for folder in [f"trail{n}" for n in range(150)] + ["deep/" * 100]:
+    (post / folder).mkdir(parents=True)
+    (post / folder / "__init__.py").write_text("def minutes():\n    distance = 3\n    return distance\n")
+(post / "map.bin").write_bytes(os.urandom(50_000_000))
+start = time.monotonic()
+subprocess.run([os.environ["PROGRAM"], post, "--out", "small"], check=True, stdout=subprocess.DEVNULL)
+print(f"the post took {time.monotonic() - start:.1f} s")
+assert Path("small/map.bin").read_bytes() == (post / "map.bin").read_bytes()
+assert len(list(Path("small").rglob("__init__.py"))) == 151
