@@ -88,6 +88,10 @@ fn shrink_all(found: Inputs) -> List<Output>? {
 }
 
 fn output_for(file: inputs.File, scripts: [Original], run: Run) -> Output {
+  claim if succeeds and file.content is :other(name, _, bytes) {
+    result.name == name and result.shrunk.bytes == bytes and not result.is_script
+  }
+
   match file.content {
     :script(at) => Output {
       name: scripts[at].name,
@@ -109,6 +113,17 @@ fn output_for(file: inputs.File, scripts: [Original], run: Run) -> Output {
 }
 
 fn save(outputs: [Output], found: Inputs, options: Options) {
+  // Each output is saved at its own path, with the bytes that the report counts.
+  claim if succeeds {
+    every output in outputs {
+      any io.save_private(path, bytes) returned _ {
+        bytes == output.shrunk.bytes
+          and options.out.path().inside(output.name) is some(own)
+          and identical(path, own)
+      }
+    }
+  }
+
   // No output, table or folder gets a permission for its group or others that its original lacks.
   claim before file_details.chmod(path, mode) {
     any refuse_clashes(out, tables, _) returned _ {
