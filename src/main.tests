@@ -760,6 +760,20 @@ fn snapshot(folder: Path) -> List<(Text, Int?, List<u8>?)> {
   })
 }
 
+// The folder's mode may shut out even its owner, so it's lifted for a moment.
+fn is_empty(folder: Path, mode: Int) -> Bool {
+  main_host().run_function(() => {
+    {
+      file_details.chmod(folder, 0o700)
+      names = io.list_names(folder)
+      file_details.chmod(folder, mode)
+      names.is_empty()
+    } catch e {
+      panic("{e}")
+    }
+  })
+}
+
 test "no umask, earlier run, crash or failing disk changes a folder, or lets anyone new into its copy" (
   original: Bits,
   earlier: Bits?,
@@ -786,10 +800,7 @@ test "no umask, earlier run, crash or failing disk changes a folder, or lets any
     expect snapshot("post") == before
     for folder in copies {
       if mode_of(folder) is some(mode) and (mode & 0o077 & ~original) != 0 {
-        expect mode == earlier
-        set_mode(folder, 0o700)
-        expect tree(folder).is_empty()
-        set_mode(folder, mode)
+        expect mode == earlier and is_empty(folder, mode)
       }
     }
 
