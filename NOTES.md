@@ -1,7 +1,7 @@
 # Notes
 
 ## Open questions about the spec
-- Should a folder's group be copied? "Nobody whom the original folder shut out may get in" is read as being about the nine permissions, as it is for files. So a 750 folder is open to the group that new folders get in `--out`, which may not be the original's.
+- Should `--drop-docstrings` also drop a docstring that a script reads, as in `print(__doc__)`? The ticket makes no exception, but the script would then print None or crash, against rule 1. So such docstrings stay, by the rules under **Docstrings**.
 
 ## Rules that must always hold
 1. A shrunk script does what the original did, and so does a shrunk folder.
@@ -15,6 +15,7 @@
 9. Nobody whom an original folder shut out may get into its copy while that holds this run's files.
 10. After a run that succeeds, every file that's taken is at its own path below `--out`, and the report's last row gives exactly their total bytes.
 11. A run that's refused, with exit 1 or 2, leaves nothing written, not even a folder.
+12. The program looks outside the paths that I give it only to learn where a path leads.
 
 ## Other rules
 **Names**
@@ -44,16 +45,26 @@
 - No global is added to any script in a run that has code which Python may call as it exits: a `__del__`, an import of `weakref`, or a generator or `async` function with a `try` or a `with`.
 - A literal stays where it is in a docstring, an f-string, a `case` pattern, an annotation that's kept as text, or the body of a class with bases or a metaclass. In a set display, only strings are named.
 
+**Docstrings**
+- Docstrings aren't comments, so they stay unless `--drop-docstrings` is given. The rest of these rules are for that option.
+- Names and literals are chosen as if the dropped docstrings had never been there, so a word in one keeps no name. A string that followed one stays, and Python takes it for the docstring.
+- A function that inspects its variables loses its docstring, as it does its comments.
+- A script keeps its own docstring if it reads `__doc__`, calls `globals()`, or calls `locals()` or `vars()` at its top level. So does a class that reads `__doc__` or calls `locals()`, `vars()` or `dir()` in its body.
+- `walk.__doc__`, `vars(walk)` or `walk.__dict__` keeps just walk's docstring, if walk is an undecorated function or class of that script, which is never set again or passed around, and which no other script in the run mentions.
+- Any other read keeps every docstring in the run: another `.__doc__`, `vars` or `__dict__` of any other function or class or of something imported, `__doc__` in an import, a pattern or a string, `getdoc`, Python's `help`, or an import of `cmd`, `doctest`, `pydoc` or `unittest`. A run that succeeds prints a line on standard error for each such script, with the first line that's a cause.
+- Taking one entry, as in `globals()[name]`, isn't a read, and neither is setting `__doc__`.
+- Only the run's scripts are searched for reads. One that's made by the firmware or another library, by a computed name, or by listing the attributes of a variable such as `cls`, finds no docstring.
+
 **Output**
-- Docstrings aren't comments, so they stay.
 - A `#!` line stays. The output is UTF-8 with LF line endings and no final newline.
 - The report counts a change of encoding or line endings under spacing. A step's saving can be negative, as when Latin-1 becomes UTF-8.
-- A script that wouldn't get shorter is copied as it is, comments and all.
+- A script that wouldn't get shorter is copied as it is, with its comments and docstrings.
 - The table gives a private name as Python stores it, so `__pace` inside the class `Post` is `_Post__pace`.
 - An output replaces any earlier one. A run that's cut short may leave a script without its table, but never with another version's. It may also leave a file or an empty folder that only its owner can use.
 - A table that an earlier run put somewhere else, such as beside its script before `--tables` was used, is left alone like any other file.
 
 **Folders**
+- A folder's group isn't copied, just as a file's isn't. Only the nine permissions count, in rules 8 and 9 too.
 - A link in an input folder goes by its own name, for its output's path and for whether it ends in `.py`. It may be spelled in any way, and may lead to a file in a folder that's left out. A link to a folder is refused, even if its name begins with a dot.
 - Two input folders can't both have a folder with one path, such as `lib`.
 - Below `--tables`, only the folders that lead to a table are made.
