@@ -1,11 +1,11 @@
 import ./python { InvalidScript, Python }
 
-fn compact(source: [u8]) -> Text { write(Python.read(source).statements) }
+fn compact(source: [u8]) -> Text { write(Python.read(source, []).statements) }
 
 test "comments go, but not a #! line, a docstring or a # in a string" {
   source = "#!/bin/python\n# Hello\n'Doc'\nx = [  # one\n  '#1',\n]\n"
   expect compact(source) == "#!/bin/python\n'Doc';x=['#1',]"
-  expect Python.read(source).comment_bytes == 12
+  expect Python.read(source, []).comment_bytes == 12
   expect compact("") == "" and compact("# only this") == ""
 }
 
@@ -87,5 +87,39 @@ test "a script is decoded as Python does it, whatever its head and its line endi
 
   text = "{head}x = '''$\n$''' # $\ng(encoding=usual)\n".replace("\n", each("\n", "\r\n", "\r"))
   source = text.bytes.replace("$", encoded)
-  expect Python.first_difference(source, compact(source), Set()) is none
+  expect Python.first_difference(source, compact(source), Set(), []) is none
+}
+
+// Has the check confirm the text too.
+fn without_docstrings(source: Str, lines: [Size]) -> Text {
+  text = write(Python.read(source, lines).statements)
+  expect Python.first_difference(source, text, Set(), lines) is none
+  text
+}
+
+test "a docstring goes however it's written, along with what set it apart" {
+  docstring = each("'Doc'", "''", "u'Doc'", `r"""\d"""`, "'''é\n'''", "(\n'Do'  # one\n'c'\n)")
+  expect without_docstrings("{docstring}{each(";", "\n", ";\n")}x = 1", [1]) == "x=1"
+  expect without_docstrings("def f():\n {docstring}\n if x: g()", [2]) == "def f():\n if x:g()"
+  expect without_docstrings("class C: {docstring}; x = 1", [1]) == "class C:x=1"
+}
+
+test "a class or a function that's left empty gets a 0, and a script gets nothing" {
+  expect without_docstrings("class C:\n async def f(): ('Doc')", [2])
+    == "class C:\n async def f():0"
+  expect without_docstrings("if x:\n class C: 'Doc'\nelse: g()", [2])
+    == "if x:\n class C:0\nelse:g()"
+  expect without_docstrings("'Doc'\n", [1]) == ""
+  expect without_docstrings("#!py\n'Doc'\n", [2]) == "#!py"
+}
+
+test "only a docstring is dropped, and only on the lines that are given" {
+  source = each("f'Doc'", "'D'f'oc'", "b'Doc'", "'Doc',", "'Doc'.x", "x;'Doc'", "if x:'Doc'")
+  expect without_docstrings(source, [1]) == source
+  expect without_docstrings("'One';'Two'\ndef f():'Three'", [1]) == "'Two'\ndef f():'Three'"
+}
+
+test "the reader and the check agree on a docstring's line" {
+  source = "f'''\n'''\n\u{c}\ndef f():\n 'Doc'".replace("\n", each("\n", "\r\n", "\r"))
+  expect without_docstrings(source, [5]) == "f'''\n'''\ndef f():0"
 }

@@ -4,7 +4,7 @@ import ./rewrite { rewritten }
 
 // Also checks that the pools save exactly what they were weighed at, and that each of them pays.
 fn with_pools(source: Str) -> Text {
-  script = Python.read(source)
+  script = Python.read(source, [])
   given = rename.choose_names(script, Run {})
   statements = rewritten(script, given, [])
   pools = choose_pools(script, given, Run {})
@@ -15,7 +15,7 @@ fn with_pools(source: Str) -> Text {
     expect layout.write(rewritten(script, given, others)).size > text.size
   }
 
-  expect Python.first_difference(source, text, Set()) is none
+  expect Python.first_difference(source, text, Set(), []) is none
   text
 }
 

@@ -26,8 +26,10 @@ if sys.version_info[:2] != (3, 11):
 warnings.simplefilter("ignore")
 
 
-def read(raw):
+def read(raw, dropped):
     source = Source(valid_text(raw))
+    if dropped:
+        source.drop_docstrings(set(dropped))
     scopes = Scopes(source.tree, source.parsed_text)
     inspection = Inspection(scopes)
     exposures = Exposures(source, scopes, inspection)
@@ -78,8 +80,8 @@ def read(raw):
     )
 
 
-def first_difference(original, shrunk, words):
-    return checker.first_difference(original, shrunk.encode(), words)
+def first_difference(original, shrunk, words, dropped):
+    return checker.first_difference(original, shrunk.encode(), words, set(dropped))
 
 
 def count_namesakes(scopes):

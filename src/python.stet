@@ -78,12 +78,14 @@ pub data Script {
 pub data InvalidScript { line: Size?, message: Text }
 
 pub port Python {
-  read(source: [u8]) readonly -> Script fails InvalidScript | glue.LibraryError
+  // Describes the script as if it had never had the docstrings that begin on the lines in
+  // `dropped`, but with the original's line numbers. No two docstrings can begin on one line.
+  read(source: [u8], dropped: [Size]) readonly -> Script fails InvalidScript | glue.LibraryError
 
   // Compiles both, and describes the first difference other than the names of local variables and
   // of pooled literals. Those count too if a keyword could pass them, or their function is
   // inspected. The original has to be one that `read` accepts, and the words are those of the whole
-  // run.
-  first_difference(original: [u8], shrunk: Str, outside_words: Set<Text>) readonly -> Text?
-    fails glue.LibraryError
+  // run. The docstrings on the lines in `dropped` have to be gone, and no others.
+  first_difference(original: [u8], shrunk: Str, outside_words: Set<Text>, dropped: [Size]) readonly
+    -> Text? fails glue.LibraryError
 }

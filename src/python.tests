@@ -1,11 +1,11 @@
 // Lists each variable as its home's position, its name, and the scopes that mention it.
 fn variables_in(source: Str) -> Text {
-  variables = Python.read(source).variables
+  variables = Python.read(source, []).variables
   variables.map(each => "{each.home}.{each.spelling}{each.mentioned_in}").join(" ")
 }
 
 test "scopes are listed after their parents" {
-  expect Python.read("class Post:\n def go(self):\n  return [0 for _ in ()]").scopes == [
+  expect Python.read("class Post:\n def go(self):\n  return [0 for _ in ()]", []).scopes == [
     Scope { kind: :module(0), name: "<module>", line: 1, parent: none },
     Scope { kind: :class, name: "Post", line: 1, parent: 0 },
     Scope { kind: :function(2), name: "go", line: 2, parent: 1 },
@@ -47,7 +47,7 @@ test "a tree may be deeper than Python's stack" {
 
 // Returns the names of the scopes that are inspected, when f evaluates the expression.
 fn inspected(expression: Str, setup: Str = "") -> Text {
-  scopes = Python.read("{setup}\ndef f(x): return {expression}\ndef g(y): pass").scopes
+  scopes = Python.read("{setup}\ndef f(x): return {expression}\ndef g(y): pass", []).scopes
   scopes.filter(scope => scope.is_inspected).map(scope => scope.name).join(" ")
 }
 
@@ -87,17 +87,19 @@ test "the first line that can see any function's variables is found" {
   // The reader flattens an f-string's lines, and visits a function's defaults before its
   // decorators.
   source = "import inspect\r\nf\"\"\"\r\n\"\"\"\r\n{cause}\r\nx.__closure__"
-  expect Python.read(source).sees_any_variable_at == 4
-  expect Python.read("@g(eval)\ndef f(x=locals): pass").sees_any_variable_at == 1
+  expect Python.read(source, []).sees_any_variable_at == 4
+  expect Python.read("@g(eval)\ndef f(x=locals): pass", []).sees_any_variable_at == 1
 }
 
 test "code that can list or set any global is found" {
   source = each("globals()", "dir()", "from m import *", "def f(): eval('x')", "f.__globals__")
-  expect Python.read(source).globals_are_open
-  expect not Python.read("def f(x): return locals(), dir(x)").globals_are_open
+  expect Python.read(source, []).globals_are_open
+  expect not Python.read("def f(x): return locals(), dir(x)", []).globals_are_open
 }
 
-fn difference(source: Str, shrunk: Str) -> Text? { Python.first_difference(source, shrunk, Set()) }
+fn difference(source: Str, shrunk: Str) -> Text? {
+  Python.first_difference(source, shrunk, Set(), [])
+}
 
 const original = "def f():\n one = two = 1\n return lambda: one + far.x"
 
@@ -123,7 +125,7 @@ test "the check rejects any other change" {
 
 // Returns the spellings of each repeated literal.
 fn literals_in(source: Str) -> List<Text> {
-  script = Python.read(source)
+  script = Python.read(source, [])
   script.literals.map(literal => {
     literal.uses
       .map(use => script.statements[use.place.statement].tokens[use.place.token])
@@ -151,7 +153,7 @@ test "a literal isn't offered where a name would mean something else" {
 
 test "a definition goes after a #! line, a docstring and future imports" {
   source = "#!py\n'Doc'\nfrom __future__ import division\n@d\nasync def f(): 'Doc'; pass"
-  expect Python.read(source).scopes.map(scope => scope.kind) == [:module(3), :function(6)]
+  expect Python.read(source, []).scopes.map(scope => scope.kind) == [:module(3), :function(6)]
 }
 
 test "the check accepts a pool only if it's private, has the same value and captures nothing" {
@@ -213,7 +215,12 @@ test "the check copes with a deep tree, many variables, and a local that's named
 
 // Each $ in the template is `name` in the original, and `a` in the output.
 fn after_renaming(name: Str, template: Str, outside_words: Set<Text> = Set()) -> Text? {
-  Python.first_difference(template.replace("$", name), template.replace("$", "a"), outside_words)
+  Python.first_difference(
+    template.replace("$", name),
+    template.replace("$", "a"),
+    outside_words,
+    [],
+  )
 }
 
 test "the check accepts a new name for a parameter that no keyword can pass" {
@@ -309,4 +316,28 @@ test "the check accepts a new name that no inspector sees" {
   )
 
   expect after_renaming("km", template) is none
+}
+
+test "a dropped docstring leaves no facts behind, and moves no line" {
+  script = Python.read("'''_walk\n'''\ndef f():\n '__del__'\n pass", [1, 4])
+  expect script.outside_words.is_empty() and not script.has_finalizer
+  expect script.scopes.map(scope => (scope.kind, scope.line))
+    == [(:module(0), 1), (:function(1), 3)]
+}
+
+test "the check accepts the loss of just the docstrings that were to go" {
+  source = "'One';'Two';g(9)\ndef f():'Three'\nclass C:'Four'"
+  right = "'Two';_a=9;g(_a)\ndef f():0\nclass C:'Four'"
+  expect Python.first_difference(source, right, Set(), [1, 2]) is none
+
+  wrong = each(
+    "'One';'Two';g(9)\ndef f():0\nclass C:'Four'",
+    "'One';g(9)\ndef f():0\nclass C:'Four'",
+    "g(9)\ndef f():0\nclass C:'Four'",
+    "'Two';g(9)\ndef f():'Three'\nclass C:'Four'",
+    "'Two';g(9)\ndef f():pass\nclass C:'Four'",
+    "'Two';g(9)\ndef f():0\nclass C:0",
+  )
+
+  expect Python.first_difference(source, wrong, Set(), [1, 2]) is not none
 }

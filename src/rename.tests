@@ -4,10 +4,10 @@ import ./rewrite { rewritten }
 
 // Also expects the check to accept the result.
 fn short(source: Str) -> Text {
-  script = Python.read(source)
+  script = Python.read(source, [])
   outside_words = Set.of(script.outside_words)
   text = layout.write(rewritten(script, choose_names(script, Run { outside_words }), []))
-  expect Python.first_difference(source, text, outside_words) is none
+  expect Python.first_difference(source, text, outside_words, []) is none
   text
 }
 

@@ -27,7 +27,7 @@ pub fn Original.read(name: Str, mode: Int, source: [u8]) -> Original {
     name,
     mode,
     source,
-    script: Python.read(source),
+    script: Python.read(source, []),
     packages,
     file_name,
     is_named_like_tools,

@@ -39,7 +39,7 @@ pub fn shrink(original: Original, run: Run) -> Shrunk {
   // Any output but the original itself has passed the check.
   claim if succeeds {
     result.bytes == original.source
-      or any Python.first_difference(before, after, words) returned none {
+      or any Python.first_difference(before, after, words, _) returned none {
         before == original.source
           and after.bytes == result.bytes
           and identical(words, run.outside_words)
@@ -58,7 +58,7 @@ pub fn shrink(original: Original, run: Run) -> Shrunk {
   // A script can grow by being converted to UTF-8, or by gaining the space in `1if`.
   if text.size >= source.size { return unchanged(source) }
 
-  if Python.first_difference(source, text, run.outside_words) is some(difference) {
+  if Python.first_difference(source, text, run.outside_words, []) is some(difference) {
     fail FailedCheck { difference }
   }
 

@@ -7,13 +7,15 @@ import ast
 from checker.compiled import compile_scopes, match_variables
 from checker.inspectors import check_left_alone
 from checker.keywords import Keywords
-from checker.trees import Different, align
+from checker.trees import Different, align, remove_docstrings
 
 
-def first_difference(original, shrunk, outside_words):
-    """Takes the bytes of both. Returns None if there's no difference."""
+def first_difference(original, shrunk, outside_words, dropped):
+    """Takes the bytes of both, and the lines of the docstrings that are to go. Returns None if there's no difference."""
     try:
         before, after = ast.parse(original), ast.parse(shrunk)
+        if dropped:
+            remove_docstrings(before, dropped)
         nodes = align(before, after)
         old_scopes, new_scopes = compile_scopes(before, nodes), compile_scopes(after, nodes)
         new_names = match_variables(old_scopes, new_scopes)

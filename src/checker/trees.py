@@ -30,6 +30,15 @@ def differs_at(line):
     return Different(f"it differs at line {line}")
 
 
+def remove_docstrings(tree, lines):
+    """Removes those that begin on these lines. A class or a function that had nothing else gets a 0."""
+    for node in ast.walk(tree):
+        if isinstance(node, (ast.Module, ast.ClassDef, *FUNCTIONS)):
+            match node.body:
+                case [ast.Expr(value=ast.Constant(value=str()), lineno=line), *rest] if line in lines:
+                    node.body = rest if rest or node is tree else [ast.Expr(ast.Constant(0), lineno=line)]
+
+
 def align(before, after):
     """Gives both trees one shape and the same positions, and returns the original's nodes.
 

@@ -2,6 +2,7 @@
 import ast
 
 from reader.scopes import is_future_import
+from reader.source import has_docstring
 
 
 def poolable_literals(scopes):
@@ -27,7 +28,7 @@ def poolable_literals(scopes):
 def preamble_size(owner):
     """Counts the statements that have to stay first in a module or a function."""
     body = owner.body
-    size = int(bool(body) and isinstance(body[0], ast.Expr) and is_string(body[0].value))
+    size = int(has_docstring(owner))
     while size < len(body) and is_future_import(body[size]):
         size += 1
     return size

@@ -10,6 +10,7 @@ from typing import NamedTuple
 ENCODING_DECLARATION = re.compile(r"(coding[:=][ \t]*)[-\w.]+", re.ASCII)
 EMPTY_STRING = re.compile(r"""[A-Za-z]*(""|'')""")
 F_STRING_START = re.compile(r"""r?fr?["']""", re.IGNORECASE)
+DOCUMENTED = (ast.Module, ast.ClassDef, ast.FunctionDef, ast.AsyncFunctionDef)
 
 
 class Token(NamedTuple):
@@ -78,6 +79,23 @@ class Source:
             index += 1
         return self.tokens[index + steps]
 
+    def drop_docstrings(self, lines):
+        """Takes them out of the tree and the statements. Whatever is left keeps its position."""
+        gone = set()
+        for owner in filter(has_docstring, ast.walk(self.tree)):
+            docstring = owner.body[0]
+            if self.line(docstring) not in lines:
+                continue
+            index = self.statement_index(docstring)
+            if len(owner.body) > 1 or owner is self.tree:
+                del owner.body[0]
+                gone.add(index)
+            else:
+                docstring.value = ast.copy_location(ast.Constant(0), docstring)
+                zero = Token(tokenize.NUMBER, *self.span(docstring), "0")
+                self.statements[index] = self.statements[index]._replace(tokens=[zero])
+        self.statements = [each for index, each in enumerate(self.statements) if index not in gone]
+
     def split(self, tokens):
         depths = self.simple_statement_depths()
         groups = [[]]
@@ -118,6 +136,10 @@ class Source:
 
     def is_elif(self, node):
         return isinstance(node, ast.If) and self.data.startswith(b"elif", self.start(node))
+
+
+def has_docstring(node):
+    return isinstance(node, DOCUMENTED) and ast.get_docstring(node, clean=False) is not None
 
 
 def line_starts(data):
