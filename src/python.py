@@ -6,6 +6,7 @@ from collections import Counter
 from itertools import chain
 
 import checker
+from reader.docstrings import Docstrings
 from reader.exposure import Exposures, outside_words
 from reader.finalizers import has_finalizer
 from reader.inspection import Inspection
@@ -15,7 +16,8 @@ from reader.places import cut, span_of
 from reader.scopes import FUNCTIONS, Scopes
 from reader.source import Source, decode
 from stet import (
-    Alias, Exposure, InvalidScript, Literal, LiteralUse, Place, Scope, ScopeKind, Script, Statement, Tool, Variable
+    Alias, DocstringRead, DocstringUse, Exposure, InvalidScript, Literal, LiteralUse, Place, Scope, ScopeKind, Script,
+    Statement, Tool, Variable
 )
 
 # Tokens and symbol tables both differ in 3.12, and the reader follows 3.11's.
@@ -77,6 +79,16 @@ def read(raw, dropped):
         sees_any_variable_at=min(map(source.line, inspection.revealing), default=None),
         has_finalizer=has_finalizer(scopes),
         comment_bytes=source.comment_bytes,
+    )
+
+
+def docstring_use(raw):
+    source = Source(decode(raw))
+    scopes = Scopes(source.tree, source.parsed_text)
+    docstrings = Docstrings(scopes, Inspection(scopes))
+    return DocstringUse(
+        unread=[source.line(node) for node in docstrings.unread()],
+        reads=[DocstringRead(source.line(node), name) for node, name in docstrings.reads],
     )
 
 

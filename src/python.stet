@@ -75,12 +75,24 @@ pub data Script {
   comment_bytes: Size,  // the size of the comments, which the statements leave out
 }
 
+// `walk.__doc__` reads through the name walk, if that can only be the script's own function or
+// class. A read with no name may be of any docstring, in any script.
+pub data DocstringRead { line: Size, through: Text? }
+
+pub data DocstringUse {
+  unread: List<Size>,  // the lines of the docstrings that the script isn't known to read
+  reads: List<DocstringRead>,
+}
+
 pub data InvalidScript { line: Size?, message: Text }
 
 pub port Python {
   // Describes the script as if it had never had the docstrings that begin on the lines in
   // `dropped`, but with the original's line numbers. No two docstrings can begin on one line.
   read(source: [u8], dropped: [Size]) readonly -> Script fails InvalidScript | glue.LibraryError
+
+  // The script has to be one that `read` accepts.
+  docstring_use(source: [u8]) readonly -> DocstringUse fails glue.LibraryError
 
   // Compiles both, and describes the first difference other than the names of local variables and
   // of pooled literals. Those count too if a keyword could pass them, or their function is

@@ -341,3 +341,83 @@ test "the check accepts the loss of just the docstrings that were to go" {
 
   expect Python.first_difference(source, wrong, Set(), [1, 2]) is not none
 }
+
+// Returns whose docstrings are read, or "any", in a script that has this line.
+fn docstrings_read_by(code: Str) -> Text {
+  owners = ["script", "walk", "rest", "Gate"]
+  use = Python.docstring_use("'1'\ndef walk():'2'\ndef rest():'3'\nclass Gate:'4'\n{code}")
+  if use.reads.any(read => read.through is none) { return "any" }
+  owners.filter(owner => not use.unread.any(line => owners.get(line - 1) == owner)).join(" ")
+}
+
+test "a script that reads its own docstring is found" {
+  code = each(
+    "print(__doc__)",
+    "def f():return f'\{__doc__}'",
+    "__doc__+='!'",
+    "def f():g(**globals())",
+    "g({each("vars", "locals")}())",
+  )
+
+  expect docstrings_read_by(code) == "script"
+}
+
+test "a class that reads or lists its own docstring is found" {
+  source = "class Gate:\n '1'\n x={each("__doc__", "dir()", "locals()", "vars()")}\n def m():'2'"
+  expect Python.docstring_use(source) == DocstringUse { unread: [4], reads: [] }
+}
+
+test "a read through a function's or a class's own name is of that docstring alone" {
+  expect docstrings_read_by("walk();g(walk.__name__,lambda:walk.__doc__)") == "walk"
+  expect docstrings_read_by("walk.__doc__+='!';g(Gate,Gate.__doc__)") == "walk Gate"
+  expect docstrings_read_by(each("g(vars(Gate))", "Gate.__dict__.items()")) == "Gate"
+  expect Python.docstring_use("def f():'1'\ndef f():'2'\nf.__doc__")
+    == DocstringUse { unread: [], reads: [DocstringRead { line: 3, through: "f" }] }
+}
+
+test "where there's no telling whose docstring is read, it may be any" {
+  code = each(
+    "def show(walk):g(walk.__doc__)",
+    "Gate().__doc__",
+    "walk=rest;walk.__doc__",
+    "update_wrapper(walk,rest);walk.__doc__",
+    "@wraps(rest)\ndef go():pass\ngo.__doc__",
+    "from signs import*\nwalk.__doc__",
+    "class C:\n x=walk.__doc__\n def walk():pass",
+    "import signs;{each("signs.__doc__", "g(vars(signs))", "g(signs.__dict__)")}",
+    "import inspect;inspect.getmembers(inspect)",
+    "from signs import __doc__ as text",
+    "match walk:\n case object(__doc__=text):pass",
+    "getattr(walk,'__doc__')",
+    "globals()['__doc__']",
+    "'\{0.__doc__}'.format(walk)",
+    "eval('walk.__doc__')",
+    "x.getdoc(walk)",
+    "from inspect import {each("getdoc as text", "*\ngetdoc(walk)")}",
+    "help(walk)",
+    "help(walk)\ndef help():pass",
+    "import builtins;builtins.help(walk)",
+    "from builtins import help as explain",
+    "import {each("cmd", "doctest as d", "pydoc", "unittest.case")}",
+    "from cmd import {each("Cmd", "*")}",
+    "__import__('doctest').testmod()",
+  )
+
+  expect docstrings_read_by(code) == "any"
+}
+
+test "what only looks like a read of a docstring isn't one" {
+  code = each(
+    "walk.__doc__=__doc__='New'",
+    "'Not __doc__'",
+    "globals()[x];vars(Gate)[x];Gate.__dict__[x];dir();dir(Gate)",
+    "def f(self):g(locals(),dir(),vars(self),self.__dict__,eval(x))",
+    "def help():pass\nhelp()",
+    "from signs import help,cmd;help();cmd.run()",
+    "from .cmd import run",
+    "g(x.help,help=1)",
+    "from inspect import*;signature(walk)",
+  )
+
+  expect docstrings_read_by(code) == ""
+}

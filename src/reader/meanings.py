@@ -113,7 +113,10 @@ class Meanings:
         One that's being called may be either. Otherwise it's the script's own, as after `dir = "north"`,
         unless it's read in the same scope before it's set.
         """
-        if variable not in self.first_set or self.scopes.call_of(node):
+        return self.is_set_by_now(node, variable) and not self.scopes.call_of(node)
+
+    def is_set_by_now(self, node, variable):
+        if variable not in self.first_set:
             return False
         is_early = (node.lineno, node.col_offset) < self.first_set[variable]
         return not (is_early and self.scopes.scope_of[node] is variable.home)
