@@ -6,7 +6,7 @@ import io
 import system
 import ./places { Identity }
 import ./python { InvalidScript }
-import ./run { Original }
+import ./run { Original, reading_line }
 
 // In this module, `name` is a path below --out, and `shown` is how a message names the original.
 pub data File { shown: Text, identity: Identity, content: Content }
@@ -18,6 +18,7 @@ pub type Content =
 pub data Folder { name: Text, shown: Text, identity: Identity, mode: Int }
 
 pub data Inputs {
+  drops_docstrings: Bool,
   files: List<File> = [],  // in the report's order
   scripts: List<Original> = [],
   tops: List<Folder> = [],     // the folders that are inputs themselves
@@ -25,13 +26,24 @@ pub data Inputs {
   problems: List<Text> = [],   // a message for each thing that can't be taken
 }
 
-pub fn read_all(given: [cli.File]) -> Inputs {
-  var inputs = Inputs {}
+pub fn read_all(given: [cli.File], drops_docstrings: Bool) -> Inputs {
+  var inputs = Inputs { drops_docstrings }
   for input in given {
     inputs.add(input) catch e { inputs.problems.push(problem(input.text(), e)) }
   }
 
+  if drops_docstrings and inputs.problems.is_empty() { inputs.drop_docstrings() }
   inputs
+}
+
+fn Inputs.drop_docstrings(edit self) {
+  if @scripts.any(script => reading_line(script, @scripts) is not none) { return }
+  for file in @files {
+    :script(at) = file.content else continue
+    if reading_problem(file.shown, () => @scripts[at].drop_docstrings()) is some(message) {
+      @problems.push(message)
+    }
+  }
 }
 
 fn Inputs.add(edit self, input: cli.File) {
@@ -93,16 +105,13 @@ fn Inputs.add_file(
     return @files.push(File { shown, identity, content: :other(name, details.mode, bytes) })
   }
 
-  script = Original.read(name, details.mode, bytes) catch e {
-    return @problems.push(match e {
-      InvalidScript { line: some(line), message } => "{shown}:{line}: {message}"
-      InvalidScript { line: none, message } => "{shown}: {message}"
-      glue.LibraryError(error) => "{shown}: Python couldn't read it: {error.message}"
-    })
-  }
+  at = @scripts.size
+  failure = reading_problem(shown, () => {
+    @scripts.push(Original.read(name, details.mode, bytes, @drops_docstrings))
+  })
 
-  @files.push(File { shown, identity, content: :script(@scripts.size) })
-  @scripts.push(script)
+  if failure is some(message) { return @problems.push(message) }
+  @files.push(File { shown, identity, content: :script(at) })
 }
 
 fn read_folder(name: Str, shown: Str, path: Path) -> Folder {
@@ -128,6 +137,19 @@ fn shown_below(top: cli.File, name: Str) -> Text {
   var folder = top.text()
   while folder.strip_suffix("/") is some(shorter) { folder = shorter }
   "{folder}/{name}"
+}
+
+// Has Python read a script, and returns the message if it can't.
+fn reading_problem(shown: Str, read_script: fn() fails InvalidScript | glue.LibraryError) -> Text? {
+  read_script() catch e {
+    return match e {
+      InvalidScript { line: some(line), message } => "{shown}:{line}: {message}"
+      InvalidScript { line: none, message } => "{shown}: {message}"
+      glue.LibraryError(error) => "{shown}: Python couldn't read it: {error.message}"
+    }
+  }
+
+  none
 }
 
 fn problem(shown: Str, error: io.Error) -> Text { io.Error { ..error, path: shown }.unquoted() }

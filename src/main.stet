@@ -1,4 +1,4 @@
-// shrink INPUT... --out FOLDER [--tables FOLDER]
+// shrink INPUT... --out FOLDER [--tables FOLDER] [--drop-docstrings]
 import cli
 import file_details
 import glue
@@ -13,8 +13,9 @@ import ./shrink { FailedCheck }
 // Shrinks Python scripts, or whole folders of them, and prints the bytes that each step saved.
 data Options {
   inputs: Paths,
-  out: cli.File,      // where the shrunk scripts and the folders' other files go
-  tables: cli.File?,  // where the tables of original names go, if not beside their scripts
+  out: cli.File,          // where the shrunk scripts and the folders' other files go
+  tables: cli.File?,      // where the tables of original names go, if not beside their scripts
+  drop_docstrings: Bool,  // remove docstrings, except those that the scripts read
 }
 
 type Paths = List<cli.File> where it.size > 0
@@ -49,7 +50,7 @@ claim before io.make_folders(path, _) {
 
 // Each script is shrunk in the knowledge of what all the others can do to it.
 claim before shrink.shrink(_, run) {
-  any inputs.read_all(_) returned found { run.allows_for(found.scripts) }
+  any inputs.read_all(_, _) returned found { run.allows_for(found.scripts) }
 }
 
 // Each file and each folder below the top ones begins as its owner's alone, and only `save` lets
@@ -219,7 +220,7 @@ fn complain(message: Str) { Log.line("shrink: {system.unquoted_line(message)}") 
 
 fn main() -> u8 {
   options = cli.read<Options>("shrink") catch e { return cli.report(e) }
-  found = inputs.read_all(options.inputs)
+  found = inputs.read_all(options.inputs, options.drop_docstrings)
   for problem in found.problems { complain(problem) }
   if not found.problems.is_empty() { return 1 }
 
@@ -238,7 +239,7 @@ fn main() -> u8 {
     return code
   }
 
-  io.write_stdout(report.savings(outputs)) catch e {
+  io.write_stdout(report.savings(outputs, options.drop_docstrings)) catch e {
     return io.report(3, "shrink: the report was lost: {e}")
   }
 

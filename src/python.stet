@@ -80,8 +80,8 @@ pub data Script {
 pub data DocstringRead { line: Size, through: Text? }
 
 pub data DocstringUse {
-  unread: List<Size>,  // the lines of the docstrings that the script isn't known to read
-  reads: List<DocstringRead>,
+  unread: List<Size> = [],  // the lines of the docstrings that the script isn't known to read
+  reads: List<DocstringRead> = [],
 }
 
 pub data InvalidScript { line: Size?, message: Text }

@@ -16,6 +16,7 @@ table Column {
   before
   comments
   spacing
+  docstrings
   names
   literals
   after
@@ -26,6 +27,7 @@ fn Column.bytes(self, shrunk: Shrunk) -> Int {
     :before => shrunk.original_size
     :comments => shrunk.savings.comments
     :spacing => shrunk.savings.spacing
+    :docstrings => shrunk.savings.docstrings
     :names => shrunk.savings.names
     :literals => shrunk.savings.literals
     :after => shrunk.bytes.size
@@ -33,23 +35,26 @@ fn Column.bytes(self, shrunk: Shrunk) -> Int {
 }
 
 // Has a row for each file, with its size before and after, and the bytes that each step saved.
-pub fn savings(outputs: [Output]) -> Text {
-  var rows: List<List<Text>> = [row("script", column => column.name)]
+pub fn savings(outputs: [Output], drops_docstrings: Bool) -> Text {
+  columns = Column.all.filter(column => drops_docstrings or column != :docstrings)
+  var rows: List<List<Text>> = [row("script", columns, column => column.name)]
   for output in outputs {
-    rows.push(row(output.name, column => "{column.bytes(output.shrunk)}"))
+    rows.push(row(output.name, columns, column => "{column.bytes(output.shrunk)}"))
   }
 
   if outputs.size > 1 {
-    rows.push(row("total", column => "{outputs.sum(output => column.bytes(output.shrunk))}"))
+    rows.push(
+      row("total", columns, column => "{outputs.sum(output => column.bytes(output.shrunk))}")
+    )
   }
 
-  alignments = [unicode.Align.left] + Column.all.map(_ => unicode.Align.right)
+  alignments = [unicode.Align.left] + columns.map(_ => unicode.Align.right)
   unicode.format_table(rows, alignments)
 }
 
-fn row(label: Str, cell: fn(Column) -> Text) -> List<Text> {
+fn row(label: Str, columns: [Column], cell: fn(Column) -> Text) -> List<Text> {
   var cells: List<Text> = [label]
-  for column in Column.all { cells.push(cell(column)) }
+  for column in columns { cells.push(cell(column)) }
   cells
 }
 

@@ -1,13 +1,17 @@
 // The scripts that are shrunk together, and what they could see of each other.
-import ./python { Python, Script }
+import ./layout
+import ./python { DocstringUse, Python, Script }
 
 // `name` is its path on the post, such as signs/board.py, and `mode` has its permissions.
 pub type Original {
   pub readonly name: Text,
   pub readonly mode: Int,
   pub readonly source: List<u8>,
-  pub readonly script: Script,
-  packages: List<Text>,  // the folders in its name
+  pub readonly script: Script,            // without the docstrings that have been dropped
+  pub readonly dropped: List<Size> = [],  // the lines where those began
+  pub readonly docstring_bytes: Int = 0,  // how much shorter that made its text
+  docstring_use: DocstringUse,            // empty unless they're to be dropped
+  packages: List<Text>,                   // the folders in its name
   file_name: Text,
   is_named_like_tools: Bool,  // as signs/inspect.py is
 }
@@ -15,7 +19,12 @@ pub type Original {
 // The reader has the same list, as TOOL_MODULES.
 const tool_modules: List<Text> = ["builtins", "importlib", "inspect", "pdb", "sys"]
 
-pub fn Original.read(name: Str, mode: Int, source: [u8]) -> Original {
+pub fn Original.read(
+  name: Str,
+  mode: Int,
+  source: [u8],
+  drops_docstrings: Bool = false,
+) -> Original {
   claim if succeeds {
     result.name == name and result.mode == mode and result.source == source
   }
@@ -28,10 +37,33 @@ pub fn Original.read(name: Str, mode: Int, source: [u8]) -> Original {
     mode,
     source,
     script: Python.read(source, []),
+    docstring_use: if drops_docstrings { Python.docstring_use(source) } else { DocstringUse {} },
     packages,
     file_name,
     is_named_like_tools,
   }
+}
+
+// Drops the docstrings that the script doesn't read itself.
+pub fn Original.drop_docstrings(edit self) {
+  claim @name == old @name and @mode == old @mode and @source == old @source
+
+  if @docstring_use.unread.is_empty() { return }
+  script = Python.read(@source, @docstring_use.unread)
+  @docstring_bytes += layout.write(@script.statements).size - layout.write(script.statements).size
+  @dropped = @docstring_use.unread
+  @script = script
+}
+
+// Returns the first line at which a script could read any docstring in its run. Another script that
+// mentions a function or a class could put something else in its place.
+pub fn reading_line(original: Original, originals: [Original]) -> Size? {
+  unknown = original.docstring_use.reads.filter(read => {
+    name = read.through else return true
+    originals.any(other => other.name != original.name and other.script.mentioned_words.has(name))
+  })
+
+  unknown.map(read => read.line).min()
 }
 
 // Any script may import or call any other, so these hold for all of them.

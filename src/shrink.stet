@@ -8,7 +8,13 @@ import ./rewrite { rewritten }
 import ./run { Original, Run }
 import ./scopes
 
-pub data Savings { comments: Int = 0, spacing: Int = 0, names: Int = 0, literals: Int = 0 }
+pub data Savings {
+  comments: Int = 0,
+  spacing: Int = 0,
+  docstrings: Int = 0,
+  names: Int = 0,
+  literals: Int = 0,
+}
 
 // A short name, and the variable or the literal that it stands for. `line` is where its scope
 // begins in the original.
@@ -22,7 +28,11 @@ pub type Shrunk {
 }
   // The output is never longer than the input, and the savings add up to the difference.
   claim @bytes.size <= @original_size
-  claim @savings.comments + @savings.spacing + @savings.names + @savings.literals
+  claim @savings.comments
+      + @savings.spacing
+      + @savings.docstrings
+      + @savings.names
+      + @savings.literals
     == @original_size - @bytes.size
 
 // This is a bug in the shrinker, and not in the script.
@@ -39,14 +49,15 @@ pub fn shrink(original: Original, run: Run) -> Shrunk {
   // Any output but the original itself has passed the check.
   claim if succeeds {
     result.bytes == original.source
-      or any Python.first_difference(before, after, words, _) returned none {
+      or any Python.first_difference(before, after, words, dropped) returned none {
         before == original.source
           and after.bytes == result.bytes
           and identical(words, run.outside_words)
+          and dropped == original.dropped
       }
   }
 
-  Original { source, script, .. } = original
+  Original { source, script, dropped, docstring_bytes, .. } = original
   compact = layout.write(script.statements)
 
   chosen_names = rename.choose_names(script, run)
@@ -58,13 +69,14 @@ pub fn shrink(original: Original, run: Run) -> Shrunk {
   // A script can grow by being converted to UTF-8, or by gaining the space in `1if`.
   if text.size >= source.size { return unchanged(source) }
 
-  if Python.first_difference(source, text, run.outside_words, []) is some(difference) {
+  if Python.first_difference(source, text, run.outside_words, dropped) is some(difference) {
     fail FailedCheck { difference }
   }
 
   savings = Savings {
     comments: script.comment_bytes,
-    spacing: source.size - script.comment_bytes - compact.size,
+    spacing: source.size - script.comment_bytes - (compact.size + docstring_bytes),
+    docstrings: docstring_bytes,
     names: compact.size - renamed.size,
     literals: renamed.size - text.size,
   }
