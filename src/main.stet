@@ -7,7 +7,7 @@ import system
 import ./clashes { Clash, Tree, refuse_clashes }
 import ./inputs { Folder, Inputs }
 import ./report { Output }
-import ./run { Original, Run, revealing_line }
+import ./run { Original, Run, reading_line, revealing_line }
 import ./shrink { FailedCheck }
 
 // Shrinks Python scripts, or whole folders of them, and prints the bytes that each step saved.
@@ -100,6 +100,7 @@ fn output_for(file: inputs.File, scripts: [Original], run: Run) -> Output {
       is_script: true,
       original_mode: scripts[at].mode,
       revealing_line: revealing_line(scripts[at], scripts),
+      reading_line: reading_line(scripts[at], scripts),
       shrunk: shrink.shrink(scripts[at], run),
     }
     :other(name, mode, bytes) => Output {
@@ -108,6 +109,7 @@ fn output_for(file: inputs.File, scripts: [Original], run: Run) -> Output {
       is_script: false,
       original_mode: mode,
       revealing_line: none,
+      reading_line: none,
       shrunk: shrink.unchanged(bytes),
     }
   }
@@ -216,6 +218,13 @@ fn explain_kept_names(outputs: [Output]) {
   }
 }
 
+fn explain_kept_docstrings(outputs: [Output]) {
+  cause = "could read any docstring, so none is dropped in this run"
+  for output in outputs {
+    if output.reading_line is some(line) { complain("{output.shown}:{line}: {cause}") }
+  }
+}
+
 fn complain(message: Str) { Log.line("shrink: {system.unquoted_line(message)}") }
 
 fn main() -> u8 {
@@ -244,5 +253,6 @@ fn main() -> u8 {
   }
 
   explain_kept_names(outputs)
+  explain_kept_docstrings(outputs)
   0
 }

@@ -992,6 +992,18 @@ test "every docstring stays if a script could read any of them" with scenarios {
   })
 }
 
+test "each script that keeps all docstrings is named, but only if they were to be dropped"
+    with scenarios {
+  with_scripts(() => {
+    write_file("posts/menu.py", "def walk(): 'Go'\nwalk.__doc__\n@g(help)\ndef f(x=help): pass")
+    write_file("shell.py", "import cmd")
+    cause = "could read any docstring, so none is dropped in this run"
+    expect run_command("shell.py gate.py posts -o small --drop-docstrings").stderr
+      == "shrink: shell.py:1: {cause}\nshrink: posts/menu.py:3: {cause}\n"
+    expect run_command("shell.py gate.py posts -o small").stderr == ""
+  })
+}
+
 test "--drop-docstrings is in the help, and takes no value" with scenarios {
   with_scripts(() => {
     expect run_command("--help").stdout.contains("--drop-docstrings  remove docstrings")

@@ -9,6 +9,7 @@ pub data Output {
   is_script: Bool,
   original_mode: Int,
   revealing_line: Size?,  // where its original stopped all renaming in the run
+  reading_line: Size?,    // where it stopped docstrings from being dropped
   shrunk: Shrunk,
 }
 
