@@ -107,21 +107,34 @@ def indented(lines):
     return ["    " + line for line in lines]
 
 
+def behavior(source):
+    """Returns what a script logs, what its closures return afterward, and its public names."""
+    events, closures = [], []
+    namespace = {"log": lambda value: events.append(repr(value)), "later": closures.append, "Preset": Preset}
+    exec(source, namespace)
+    for closure in closures:
+        try:
+            events.append(repr(closure()))
+        except NameError as error:
+            events.append(type(error))
+    return events, [name for name in namespace if not name.startswith("_")]
+
+
 def seeds(usual_count):
     """An argument sets how many there are."""
     return range(int(sys.argv[1]) if len(sys.argv) > 1 else usual_count)
 
 
-def shrink(scripts, folder):
+def shrink(scripts, folder, *options):
     """Returns the numbers in the report's last row."""
-    command = [os.environ["PROGRAM"], *scripts, "--out", folder]
+    command = [os.environ["PROGRAM"], *scripts, "--out", folder, *options]
     report = subprocess.run(command, check=True, stdout=subprocess.PIPE, text=True).stdout
     return [int(number) for number in report.splitlines()[-1].split()[1:]]
 
 
-def shrink_unrelated(scripts, folder):
+def shrink_unrelated(scripts, folder, *options):
     """Gives those with an eval their own run, or no script would get a global name for a literal."""
     with_eval = [script for script in scripts if "eval(" in script.read_text()]
     if with_eval:
-        shrink(with_eval, folder)
-    return shrink([script for script in scripts if script not in with_eval], folder)
+        shrink(with_eval, folder, *options)
+    return shrink([script for script in scripts if script not in with_eval], folder, *options)

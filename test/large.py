@@ -32,6 +32,15 @@ for name, text in SCRIPTS.items():
     assert ("small" / script).stat().st_size < script.stat().st_size
     assert output_of("small" / script) == output_of(script)
 
+# Half of these docstrings are read, and so have to stay.
+script = Path("documented.py")
+script.write_text(lines("def f{n}():\n  'Kept {n}'\nclass C{n}:\n  'Dropped {n}'\nprint(f{n}.__doc__)", 3000))
+start = time.monotonic()
+subprocess.run([os.environ["PROGRAM"], script, "--out", "small", "--drop-docstrings"], check=True)
+print(f"the docstrings took {time.monotonic() - start:.1f} s")
+assert "Dropped" not in ("small" / script).read_text()
+assert output_of("small" / script) == output_of(script)
+
 # A post with many packages, a deep one and a large map.
 post = Path("post")
 for folder in [f"trail{n}" for n in range(150)] + ["deep/" * 100]:

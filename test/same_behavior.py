@@ -2,20 +2,7 @@
 """Runs random scripts before and after the built program shrinks them, and compares what they do."""
 from pathlib import Path
 
-from drawn import Preset, Writer, seeds, shrink_unrelated
-
-
-def behavior(source):
-    """Returns what a script logs, what its closures return afterward, and its public names."""
-    events, closures = [], []
-    namespace = {"log": lambda value: events.append(repr(value)), "later": closures.append, "Preset": Preset}
-    exec(source, namespace)
-    for closure in closures:
-        try:
-            events.append(repr(closure()))
-        except NameError as error:
-            events.append(type(error))
-    return events, [name for name in namespace if not name.startswith("_")]
+from drawn import Writer, behavior, seeds, shrink_unrelated
 
 
 def main():
