@@ -356,7 +356,7 @@ test "a script that reads its own docstring is found" {
     "def f():return f'\{__doc__}'",
     "__doc__+='!'",
     "def f():g(**globals())",
-    "g({each("vars", "locals")}())",
+    "g({each("vars", "locals", "dir")}())",
   )
 
   expect docstrings_read_by(code) == "script"
@@ -410,7 +410,7 @@ test "what only looks like a read of a docstring isn't one" {
   code = each(
     "walk.__doc__=__doc__='New'",
     "'Not __doc__'",
-    "globals()[x];vars(Gate)[x];Gate.__dict__[x];dir();dir(Gate)",
+    "globals()[x];vars(Gate)[x];Gate.__dict__[x];dir(Gate)",
     "def f(self):g(locals(),dir(),vars(self),self.__dict__,eval(x))",
     "def help():pass\nhelp()",
     "from signs import help,cmd;help();cmd.run()",

@@ -75,7 +75,7 @@ def check_same_behavior(texts):
 def main():
     draw, texts = random.Random(0), [Writer(seed).script() for seed in seeds(60)]
 
-    # In a class's body, dir() shows whether there's a docstring, so that one stays.
+    # Outside a function, dir() shows whether there's a docstring, so that one stays.
     check_as_if_never_there([documented(draw, text) for text in texts if "dir()" not in text])
     check_same_behavior([documented(draw, with_reads(draw, text))[0] for text in texts])
 

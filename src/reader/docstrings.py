@@ -3,7 +3,7 @@ import ast
 import re
 from functools import cache
 
-from reader.inspection import has_argument
+from reader.inspection import SEES_ONLY_CALLER, has_argument
 from reader.scopes import FUNCTIONS, is_read
 from reader.source import has_docstring
 
@@ -12,7 +12,6 @@ READING_MODULES = {"cmd", "doctest", "pydoc", "unittest"}
 READING_WORD = re.compile(r"\b(__doc__|getdoc)\b")
 
 LISTS_AN_OBJECT = {"builtins.vars", "inspect.getmembers"}
-LISTS_ITS_CALLER = {"builtins.vars", "builtins.locals"}
 
 
 class Docstrings:
@@ -49,8 +48,8 @@ class Docstrings:
                 self.note_listing(call, call.args[0])
         elif "builtins.globals" in called:
             self.read_owners.add(self.scopes.module.node)
-        # A script has the name __doc__ in any case, but a class's body only if it has a docstring.
-        elif not scope.is_function and (called & LISTS_ITS_CALLER or (scope.is_class and "builtins.dir" in called)):
+        # Even dir() can tell, since a class, or a script that's run by exec, has no __doc__ otherwise.
+        elif called & SEES_ONLY_CALLER and not scope.is_function:
             self.read_owners.add(scope.node)
 
     def note_listing(self, node, owner):
