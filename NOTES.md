@@ -50,7 +50,7 @@
 - Names and literals are chosen as if the dropped docstrings had never been there, so a word in one keeps no name. A string that followed one stays, and Python takes it for the docstring.
 - A function that inspects its variables loses its docstring, as it does its comments.
 - A script keeps its own docstring if it reads `__doc__`, calls `globals()`, or calls `locals()`, `vars()` or `dir()` at its top level. So does a class that reads `__doc__` or calls one of those three in its body.
-- `x.__doc__` reads x's docstring, and so do `vars(x)`, `x.__dict__` and `inspect.getmembers(x)` if x is the name of a class or is imported. That keeps just x's docstring if x is the script's own undecorated function or class, and nothing could replace it: it's never set otherwise, the script can't set any global, no other script in the run mentions it, and a function isn't passed around.
+- `x.__doc__` reads x's docstring, and so do `vars(x)`, `x.__dict__` and `inspect.getmembers(x)` if x is the name of a class or is imported. That keeps just x's docstring if x is the script's own undecorated function or class, and nothing could replace it: it's never set otherwise, the script can't set any global, no other script in the run mentions it, and a function isn't passed around. A builtin, as in `len.__doc__`, keeps none.
 - Any other such read keeps every docstring in the run. So does `__doc__` in an import, a pattern or a string, `getdoc`, Python's `help`, or an import of `cmd`, `doctest`, `pydoc` or `unittest`. A run that succeeds prints a line on standard error for each such script, with the first line that's a cause.
 - Taking one entry, as in `globals()[name]`, isn't a read, and neither is setting `__doc__`.
 - Only the run's scripts are searched for reads. One that's made by the firmware or another library, by a computed name, or by listing attributes in another way, as in `vars(cls)`, finds no docstring.

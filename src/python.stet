@@ -75,8 +75,8 @@ pub data Script {
   comment_bytes: Size,  // the size of the comments, which the statements leave out
 }
 
-// `walk.__doc__` reads through the name walk, if that can only be the script's own function or
-// class. A read with no name may be of any docstring, in any script.
+// `walk.__doc__` reads through the name walk, if that can only be a builtin, or the script's own
+// function or class. A read with no name may be of any docstring, in any script.
 pub data DocstringRead { line: Size, through: Text? }
 
 pub data DocstringUse {

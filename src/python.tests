@@ -379,6 +379,7 @@ test "where there's no telling whose docstring is read, it may be any" {
   code = each(
     "def show(walk):g(walk.__doc__)",
     "Gate().__doc__",
+    "{each("supplied", "__class__", "len=rest;len")}.__doc__",
     "walk=rest;walk.__doc__",
     "update_wrapper(walk,rest);walk.__doc__",
     "@wraps(rest)\ndef go():pass\ngo.__doc__",
@@ -410,6 +411,7 @@ test "what only looks like a read of a docstring isn't one" {
   code = each(
     "walk.__doc__=__doc__='New'",
     "'Not __doc__'",
+    "g(len.__doc__,vars(int),type.__dict__)",
     "globals()[x];vars(Gate)[x];Gate.__dict__[x];dir(Gate)",
     "def f(self):g(locals(),dir(),vars(self),self.__dict__,eval(x))",
     "def help():pass\nhelp()",

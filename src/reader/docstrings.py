@@ -1,5 +1,6 @@
 """Finds the code that can read a docstring, and so would do something else without it."""
 import ast
+import builtins
 import re
 from functools import cache
 
@@ -59,16 +60,18 @@ class Docstrings:
             self.note_read(node, owner)
 
     def note_read(self, node, owner):
-        definitions = isinstance(owner, ast.Name) and self.definitions(self.scopes.variable_of(owner))
+        definitions = self.definitions(self.scopes.variable_of(owner)) if isinstance(owner, ast.Name) else None
         self.read_owners.update(definitions or ())
-        self.reads.append((node, owner.id if definitions else None))
+        self.reads.append((node, None if definitions is None else owner.id))
 
     def definitions(self, variable):
-        """Returns the functions and classes that a variable may hold, or None if there's no telling."""
+        """Returns the script's functions and classes that a variable may hold, or None if there's no telling."""
         if variable.home.is_class or (variable.home is self.scopes.module and self.inspection.globals_are_open):
             return None
         nodes = [mention.node for mention in self.scopes.mentions[variable]]
         setters = [node for node in nodes if not is_read(node)]
+        if not setters:
+            return [] if hasattr(builtins, variable.name) and not variable.name.startswith("_") else None
         if not all(isinstance(node, (ast.ClassDef, *FUNCTIONS)) and not node.decorator_list for node in setters):
             return None
 
