@@ -27,6 +27,8 @@ pub data Inputs {
 }
 
 pub fn read_all(given: [cli.File], drops_docstrings: Bool) -> Inputs {
+  claim if not drops_docstrings { Original.drop_docstrings never called }
+
   var inputs = Inputs { drops_docstrings }
   for input in given {
     inputs.add(input) catch e { inputs.problems.push(problem(input.text(), e)) }
@@ -37,6 +39,10 @@ pub fn read_all(given: [cli.File], drops_docstrings: Bool) -> Inputs {
 }
 
 fn Inputs.drop_docstrings(edit self) {
+  claim if (old @scripts).any(script => script.reads_any_docstring()) {
+    Original.drop_docstrings never called
+  }
+
   if @scripts.any(script => reading_line(script, @scripts) is not none) { return }
   for file in @files {
     :script(at) = file.content else continue

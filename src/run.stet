@@ -26,7 +26,10 @@ pub fn Original.read(
   drops_docstrings: Bool = false,
 ) -> Original {
   claim if succeeds {
-    result.name == name and result.mode == mode and result.source == source
+    result.name == name
+      and result.mode == mode
+      and result.source == source
+      and result.dropped.is_empty()
   }
 
   var packages: List<Text> = name.split('/').map(part => "{part}")
@@ -47,6 +50,7 @@ pub fn Original.read(
 // Drops the docstrings that the script doesn't read itself.
 pub fn Original.drop_docstrings(edit self) {
   claim @name == old @name and @mode == old @mode and @source == old @source
+  claim @dropped == old @dropped or @dropped == old @docstring_use.unread
 
   if @docstring_use.unread.is_empty() { return }
   script = Python.read(@source, @docstring_use.unread)
@@ -55,9 +59,15 @@ pub fn Original.drop_docstrings(edit self) {
   @script = script
 }
 
+pub spec fn Original.reads_any_docstring(self) -> Bool {
+  any read in @docstring_use.reads { read.through is none }
+}
+
 // Returns the first line at which a script could read any docstring in its run. Another script that
 // mentions a function or a class could put something else in its place.
 pub fn reading_line(original: Original, originals: [Original]) -> Size? {
+  claim if original.reads_any_docstring() { result is not none }
+
   unknown = original.docstring_use.reads.filter(read => {
     name = read.through else return true
     originals.any(other => other.name != original.name and other.script.mentioned_words.has(name))
