@@ -101,3 +101,104 @@ Each was seen, and gives no warning unless that's said. README.md or NOTES.md al
 - **Two warnings can become one.** Two calls of `warnings.warn("low battery")` on neighboring lines end up on one line, and Python shows just the first.
 - **A script that reads its own comments,** through `open(__file__)`, finds none.
 - **A module with a Latin-1 byte in a comment, and no declared encoding, is refused** with exit 1 and a message. Python won't run it as a main script, but does import it.
+
+## 2027-01-08, second review, of commit cedd16f
+The code is as it was in the review above, so that one's bugs are still open. This one looked elsewhere.
+
+**Tried, with no fault found**
+- 60 runs over an earlier output, each sent SIGKILL, SIGTERM or SIGINT while it saved. In the 31 that were cut short, no original changed, no output was partial or too open, and no table was another version's. A rerun always left just the right files.
+- 14 installed packages, such as yaml, jinja2 and docutils, each shrunk as one folder with `--tables`, with and without `--drop-docstrings`. A short job for each printed the same as before, and every report added up and matched the files.
+- Empty, repeated and odd arguments, names and links that aren't UTF-8, names of 255 bytes, and settings such as `PYTHONOPTIMIZE` and `PYTHONPATH`.
+- Scripts with a 4 MB string, 20,000 f-strings, 20,000 repeated literals or 8,000 methods, each in 11 seconds or less.
+
+Not tried: another user's view of the outputs, a full disk, or MicroPython.
+
+### Bugs, worst first
+Each breaks rule 1 in NOTES.md. As above, the files are in post, the command is `tmp/main post --out small`, and it exits with 0 and no warning. The right answer is what `python3 main.py` does in post.
+
+**1. A script that's started through a link imports the wrong modules, or none.** Python looks for a script's modules beside the file that the link leads to. README.md accepts such a link, and calls the result ready to copy onto the post.
+
+```python
+# main.py is a link to v2/start.py
+
+# v2/start.py
+import signs
+print(signs.TEXT)
+
+# v2/signs.py
+TEXT = "closed"
+
+# signs.py
+TEXT = "open"
+```
+
+The original prints `closed`, and the shrunk folder prints `open`. With no signs.py at the top, it stops with `ModuleNotFoundError`. A linked script that finds its data by `Path(__file__).resolve().parent` stops with `FileNotFoundError`.
+
+**2. An ordinary script crashes on Python 3.12 and 3.13 once it's shrunk.** README.md asks for 3.11's syntax, which this has, but doesn't say that a post has to run 3.11.
+
+```python
+def board(stops):
+    pace = 14
+    def show():
+        print([stop.title() for stop in stops])
+        print([len(stop) * pace for stop in stops])
+    show()
+board(["falls", "ridge"])
+```
+
+The original prints `['Falls', 'Ridge']` and `[70, 70]` on 3.11.7, 3.12.1 and 3.13.0. In the shrunk script, `pace` and the first `stop` are both `a`. It's right on 3.11.7, but on the other two it stops after the first line with `UnboundLocalError: cannot access local variable 'a'`. That may be Python's own fault, but only the shrunk script meets it.
+
+**3. A function that's patched in from another script returns the wrong script's text.** Rule 2 is broken too, since one script's `_a` captures the other's.
+
+```python
+# main.py
+import gate
+def status(): return "closed for the season"
+NOTICE = "closed for the season"
+gate.status.__code__ = status.__code__
+print(gate.status())
+
+# gate.py
+def status(): return "open to all walkers"
+NOTICE = "open to all walkers"
+```
+
+The original prints `closed for the season`, and the shrunk folder prints `open to all walkers`. Running such a function by `types.FunctionType(status.__code__, {})`, or sending its `inspect.getsource` to `python3 -c`, gives `NameError: name '_a' is not defined`.
+
+**4. A fallback for a name hides what the script does with the real thing.** With `--drop-docstrings`, this loses a docstring that it reads. README.md says that `help(x)` keeps them all.
+
+```python
+import sys
+def walk():
+    "Walks to the falls."
+if sys.flags.no_site:
+    def help(thing): print(thing.__name__)
+help(walk)
+```
+
+The original's help has `Walks to the falls.`, and the shrunk script's doesn't. Likewise, with no option, a script that's listed whole gains a global, which NOTES.md rules out:
+
+```python
+# main.py
+signs = None
+from lib import *
+print([name for name in vars(signs) if not name.startswith("__")])
+
+# lib.py
+import signs
+
+# signs.py
+FALLS = "closed for the season"
+RIDGE = "closed for the season"
+```
+
+The original prints `['FALLS', 'RIDGE']`, and the shrunk folder prints `['_a', 'FALLS', 'RIDGE']`. Without `signs = None`, it's right.
+
+### For the owner to decide
+Each was seen, and gives no warning unless that's said.
+- **Naming a literal can make a script much slower,** which may matter on solar power. A function returns one item of a tuple of 2,005 numbers, six of which are `1000`. Once that's named, 200,000 calls take 2.5 seconds, where they took 0.015.
+- **Naming a format string can change what's printed.** Take `queue = ["Falls", "Ridge"]`, and then `print("waiting: %s, now showing: %s" % (queue, queue.pop()))` twice. On Python 3.11 the original first shows the queue as `['Falls', 'Ridge']`, and the shrunk script shows `['Falls']`. Python may not promise the first, but NOTES.md doesn't list this among the things that may change.
+- **A `.py` file that's read as data stops being data.** If stops.py is just a dict with a repeated string, it gains `_a=…;`, and `ast.literal_eval(open("stops.py").read())` raises SyntaxError.
+- **A copied file can use a private function's keywords, and isn't searched.** A launcher with no `.py`, and with `#!/usr/bin/env pypy3` or no `#!` line, gets TypeError from `gate._walk(pace=2)`. A JSON file for `logging.config` with `"()": "fmt._make", "prefix": "gate"` fails too.
+- **A zipapp stops its whole folder from being shrunk.** tool.pyz, from `python3 -m zipapp -p "/usr/bin/env python3"`, counts as a script by its first line. The run exits with 1 and a message about UTF-8. Should it be copied?
+- **Time grows with the square of the number of scripts,** if each has private attributes of its own. With ten apiece, 1,000 scripts take 6 seconds, 3,000 take 36, and 6,000 take 133. Those 6,000 are 1.3 MB, for which README.md suggests about 9 seconds.
