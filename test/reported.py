@@ -1,0 +1,39 @@
+#!/usr/bin/env python3
+"""Runs the posts from the owner's tickets on each Python, before and after they're shrunk."""
+from pathlib import Path
+
+from drawn import shrink
+from posts import printed_by, write_post
+
+
+def check(title, expected, **scripts):
+    post, small = Path(title, "post"), Path(title, "small")
+    write_post(post, {f"{name}.py": text for name, text in scripts.items()})
+    shrink([post], small)
+    for folder in [post, small]:
+        printed = printed_by(folder)
+        assert set(printed) == {expected}, f"{folder} printed {printed}"
+
+
+check("an outer variable beside a comprehension", "['Falls', 'Ridge']\n[70, 70]\n", main="""\
+def board(stops):
+    pace = 14
+    def show():
+        print([stop.title() for stop in stops])
+        print([len(stop) * pace for stop in stops])
+    show()
+board(["falls", "ridge"])
+""")
+
+check("a global and a closure beside comprehensions", "(['Falls'], [70])\n(['Ridge'], 12)\n", main="""\
+a = 14
+def times(stops):
+    return [stop.title() for stop in stops], [len(stop) * a for stop in stops]
+print(times(["falls"]))
+def board(stops):
+    pace = 12
+    def show():
+        return [stop.title() for stop in stops], (lambda: pace)()
+    return show()
+print(board(["ridge"]))
+""")
