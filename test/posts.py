@@ -5,6 +5,8 @@ import sys
 from functools import cache
 from pathlib import Path
 
+from drawn import behavior
+
 VERSIONS = ["3.11", "3.12", "3.13"]
 
 
@@ -32,3 +34,31 @@ def write_post(folder, files):
 def printed_by(folder):
     """Returns what its main.py prints on each Python."""
     return [subprocess.check_output([python, "-B", "main.py"], cwd=folder, text=True) for python in pythons()]
+
+
+def compare_on_each_python(scripts, folder):
+    """Runs scripts like those in drawn.py, and their shrunk copies in the folder."""
+    for python in pythons():
+        command = [python, "-B", __file__]
+        before = subprocess.check_output([*command, *scripts]).splitlines()
+        after = subprocess.check_output([*command, *(folder / script for script in scripts)]).splitlines()
+        wrong = [script for script, old, new in zip(scripts, before, after, strict=True) if old != new]
+        if wrong:
+            script = min(wrong, key=os.path.getsize)
+            sys.exit(f"{len(wrong)} differ on {python}:\n{script.read_text()}\n\n{(folder / script).read_text()}")
+
+
+def print_behavior(script):
+    """Gives it a process of its own, since a few originals crash Python 3.13."""
+    if os.fork() == 0:
+        print(behavior(Path(script).read_bytes()), flush=True)
+        os._exit(0)
+    code = os.waitstatus_to_exitcode(os.wait()[1])
+    assert code <= 0, script
+    if code < 0:
+        print(f"signal {-code}", flush=True)
+
+
+if __name__ == "__main__":
+    for script in sys.argv[1:]:
+        print_behavior(script)

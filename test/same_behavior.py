@@ -1,8 +1,9 @@
 #!/usr/bin/env python3
-"""Runs random scripts before and after the built program shrinks them, and compares what they do."""
+"""Runs random scripts before and after the built program shrinks them, and compares them on each Python."""
 from pathlib import Path
 
-from drawn import Writer, behavior, seeds, shrink_unrelated
+from drawn import Writer, seeds, shrink_unrelated
+from posts import compare_on_each_python
 
 
 def main():
@@ -16,7 +17,7 @@ def main():
     for script in scripts:
         before, after = script.read_bytes(), ("small" / script).read_bytes()
         assert len(after) < len(before), script
-        assert behavior(after) == behavior(before), f"{script}:\n{before.decode()}\n{after.decode()}"
+    compare_on_each_python(scripts, "small")
 
 
 main()

@@ -1,0 +1,87 @@
+#!/usr/bin/env python3
+"""Runs random scripts that are full of comprehensions on each Python, before and after they're shrunk.
+
+Some share a name in a way that 3.12 or 3.13 gets wrong. Those too have to do what they did.
+"""
+import random
+from pathlib import Path
+
+from drawn import indented, seeds, shrink
+from posts import compare_on_each_python
+
+# Each ? is an expression, each $ sets a name, and each ~ uses one.
+EXPRESSIONS = [
+    *["(?, ?)", "[? for $ in [?]]"] * 4,
+    "{1: ? for $ in [?]}",
+    "{repr(?) for $ in [?] for $ in [?]}",
+    "list(? for $ in [?])",
+    "(lambda: ?)()",
+    "later(lambda: ?)",
+    "[($ := ?) for $ in [1]]",
+]
+STATEMENTS = [*["log(?)"] * 6, *["$ = ?"] * 3, "del ~"]
+BLOCKS = [
+    *[("def walk():", "pass", "walk()")] * 3,
+    ("def walk(a, b):", "pass", "walk(?, ?)"),
+    ("def walk($, /):", "pass", "walk(?)"),
+    ("def walk():", "global $", "walk()"),
+    ("def walk():", "nonlocal ~", "walk()"),
+    ("class Post:", "pass", "log([each for each in vars(Post) if '__' not in each])"),
+]
+# Only from 3.12 on can a comprehension call super().
+METHOD = "class Sign(str):\n  def show($, /): return [(super().upper(), ?) for $ in [?]]\nlog(Sign('fir').show())"
+SHARED_NAMES = ["a", "b", "_a", "stop"]
+
+
+class Writer:
+    def __init__(self, seed):
+        self.random = random.Random(seed)
+        self.sharing = self.random.choice([0, 0.2, 0.7])
+
+    def fill(self, template, depth):
+        parts = {"?": lambda: self.expression(depth), "$": self.new_name, "~": lambda: self.random.choice(self.names)}
+        return "".join(parts[char]() if char in parts else char for char in template)
+
+    def new_name(self):
+        is_shared = self.random.random() < self.sharing
+        self.names.append(self.random.choice(SHARED_NAMES) if is_shared else f"km{self.random.randrange(1000)}")
+        return self.names[-1]
+
+    def expression(self, depth):
+        if depth == 0 or self.random.random() < 0.3:
+            return self.random.choice([*self.names[-5:], "'juniper trail'", str(self.random.randrange(100))])
+        template, known = self.random.choice(EXPRESSIONS), len(self.names)
+        text = self.fill("".join(self.new_name() if char == "$" else char for char in template), depth - 1)
+        del self.names[known:]
+        return text
+
+    def block(self, depth):
+        return [line for _ in range(self.random.randint(1, 3)) for line in self.statement(depth)]
+
+    def statement(self, depth):
+        if depth > 0 and self.random.random() < 0.5:
+            (head, first, after), known = self.random.choice(BLOCKS), len(self.names)
+            lines = [self.fill(head, 0), *indented([self.fill(first, 0), *self.block(depth - 1)])]
+            del self.names[known:]
+            lines.append(self.fill(after, 0))
+        else:
+            lines = self.fill(self.random.choice([*STATEMENTS, METHOD]), self.random.randint(0, 3)).split("\n")
+        return ["try:", *indented(lines), "except (NameError, TypeError) as error: log(type(error))"]
+
+    def script(self):
+        while True:
+            self.names = ["a"]
+            text = "\n".join([self.random.choice(["a = 1", "def start(): global a; a = 1\nstart()"]), *self.block(3)])
+            try:
+                compile(text, "script", "exec")
+                return text
+            except SyntaxError:  # `nonlocal` and := can't go everywhere.
+                continue
+
+
+scripts = [Path(f"{seed}.py") for seed in seeds(1500)]
+for seed, script in enumerate(scripts):
+    script.write_text(Writer(seed).script())
+*_, names, literals, _ = shrink(scripts, "small")
+assert names > 0 and literals > 0, "a step did nothing"
+compare_on_each_python(scripts, "small")
