@@ -1,10 +1,10 @@
 # Notes
 
 ## Open questions about the spec
-- Should `--drop-docstrings` also drop a docstring that a script reads, as in `print(__doc__)`? The ticket makes no exception, but the script would then print None or crash, against rule 1. So such docstrings stay, by the rules under **Docstrings**.
+None.
 
 ## Rules that must always hold
-1. A shrunk script does what the original did, and so does a shrunk folder.
+1. A shrunk script does what the original did, and so does a shrunk folder, on each of Python 3.11, 3.12 and 3.13.
 2. No shortened name captures another.
 3. Public names, and parameters that are passed by keyword, keep their spelling.
 4. A function that inspects its own variables is left alone, whichever of the run's scripts its tool came through.
@@ -25,6 +25,8 @@
 - A method's `self` or `cls` is renamed, unless the method has a `**` parameter or a script in the run could pass that keyword: it has the word as a keyword or a string, has `self=` inside a string, or has a `**` argument and inspects a function with that variable. Positional-only, `*` and `**` parameters are renamed too. An annotation keeps any of these, unless every call is in sight as above.
 - A decorator keeps all of a function's parameters, unless it's `classmethod`, `property` or a property's setter, getter or deleter.
 - A local name is kept where the script could read it back: a class, an import with no `as`, anything in `f"{x=}"` or in the body of a class with bases or a metaclass, and a function that's decorated, passed around, `async`, a generator, or has a function, class or generator expression inside. So is a local named `super`, or after something that a class sets by itself, such as `__class__`, and a name such as `__km` that `:=` sets inside a class.
+- From 3.12 on, Python compiles a list, set or dict comprehension into the scope around it, and can mix up its variable with a namesake. So such a variable is never given the name of a global or an outer variable that's used anywhere inside that scope, or of a first parameter that `super()` reads there.
+- If the original has two namesakes that Python may mix up, every variable of that name in the script keeps it. So a script that goes wrong on 3.12 still does.
 - Local functions' names are shortened, even though logs show them. Tracebacks, logs and Python's own error messages have the short names and the new line numbers.
 - What Python doesn't promise may change: the order of a set, whether two equal tuples are one object, and the order in which a function's variables are freed.
 

@@ -1010,3 +1010,34 @@ test "--drop-docstrings is in the help, and takes no value" with scenarios {
     _ = refusal(2, "gate.py -o small --drop-docstrings={each("yes", "true", "")}")
   })
 }
+
+test "keeping comprehensions' variables apart from outer ones costs no savings" with scenarios {
+  with_scripts(() => {
+    outer = """
+      def board(stops):
+          pace = 14
+          def show():
+              print([stop.title() for stop in stops])
+              print([len(stop) * pace for stop in stops])
+          show()
+      board(["falls", "ridge"])
+
+      """
+    expect rows_for([("main.py", outer)]) == ["main.py 185 0 33 24 0 128"]
+
+    global = """
+      a = 14
+      def times(stops):
+          return [stop.title() for stop in stops], [len(stop) * a for stop in stops]
+      print(times(["falls"]))
+      def board(stops):
+          pace = 12
+          def show():
+              return [stop.title() for stop in stops], (lambda: pace)()
+          return show()
+      print(board(["ridge"]))
+
+      """
+    expect rows_for([("main.py", global)]) == ["main.py 284 0 37 24 0 223"]
+  })
+}

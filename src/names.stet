@@ -1,7 +1,7 @@
 // Hands out short names, and reuses each one wherever the scopes allow.
 //
 // Python finds a variable by looking outward from the scope that mentions it, as far as the
-// variable's home. The scopes on those paths are its *reach*. Two variables can have one name so
+// variable's home. The sites on those paths are its *reach*. Two variables can have one name so
 // long as their reaches don't meet.
 
 const first_letters = "abcdefghijklmnopqrstuvwxyzABCDEFGHIJKLMNOPQRSTUVWXYZ"
@@ -14,17 +14,29 @@ const keywords: Set<Text> = Set.of([
   "yield",
 ])
 
-// A variable that needs a name. It may have to keep its spelling.
-pub data Request { spelling: Text, is_kept: Bool, uses: Size, reach: List<Size> }
+// From 3.12 on, Python compiles a comprehension into the scope around it. There it can mix up the
+// comprehension's variable with a namesake that enters from outside, as a global or a closure's
+// does.
+pub type Site = scope(Size) | entering(Size) | inlined_in(Size)
 
-// For a scope and a prefix, how many of the first names can't be given there. The search for a free
+// Two reaches meet if one has a site, and the other has its rival.
+pub table rival(site: Site) -> Site {
+  :scope(id)      => :scope(id)
+  :entering(id)   => :inlined_in(id)
+  :inlined_in(id) => :entering(id)
+}
+
+// A variable that needs a name. It may have to keep its spelling.
+pub data Request { spelling: Text, is_kept: Bool, uses: Size, reach: List<Site> }
+
+// For a site and a prefix, how many of the first names can't be given there. The search for a free
 // name starts after them, or its time would grow with the square of a scope's names.
-type UsedRanks = Map<(Size, Text), Size>
+type UsedRanks = Map<(Site, Text), Size>
 
 pub type Names {
   pub readonly variables: List<Request>,
   pub readonly given: List<Text>,  // the name of each variable
-  taken: Set<(Size, Text)>,        // each scope, with each name that reaches it
+  taken: Set<(Site, Text)>,        // each site, with each name that reaches it
   used_ranks: UsedRanks,
 }
   claim @given.size == @variables.size
@@ -42,19 +54,19 @@ pub type Names {
     }
   }
 
-pub spec fn are_apart(reach: [Size], other: [Size]) -> Bool {
-  every scope in reach { not other.has(scope) }
+pub spec fn are_apart(reach: [Site], other: [Site]) -> Bool {
+  every site in reach { not other.has(rival(site)) }
 }
 
-spec fn occupies(taken: Set<(Size, Text)>, name: Text, reach: [Size]) -> Bool {
-  every scope in reach { taken.has((scope, name)) }
+spec fn occupies(taken: Set<(Site, Text)>, name: Text, reach: [Site]) -> Bool {
+  every site in reach { taken.has((site, name)) }
 }
 
 // Gives the shortest names to the busiest variables. Of two that tie, the earlier goes first.
 pub fn Names.assign(take variables: List<Request>) -> Names {
   claim result.variables == old variables
 
-  var given = variables.map(variable => variable.spelling), taken = Set<(Size, Text)>()
+  var given = variables.map(variable => variable.spelling), taken = Set<(Site, Text)>()
   for at, variable in variables {
     invariant every id in 0..at {
       if variables[id].is_kept { occupies(taken, given[id], variables[id].reach) }
@@ -93,27 +105,27 @@ pub fn Names.assign(take variables: List<Request>) -> Names {
 }
 
 // Keeps a name from being given to any later variable that reaches the scope.
-pub fn Names.reserve(edit self, scope: Size, name: Str) { @taken.add((scope, name)) }
+pub fn Names.reserve(edit self, scope: Size, name: Str) { @taken.add((:scope(scope), name)) }
 
-pub spec fn Names.is_taken(self, scope: Size, name: Text) -> Bool { @taken.has((scope, name)) }
+pub spec fn Names.is_taken(self, site: Site, name: Text) -> Bool { @taken.has((site, name)) }
 
-pub spec fn Names.is_free(self, name: Text, reach: [Size]) -> Bool {
-  every scope in reach { not @is_taken(scope, name) }
+pub spec fn Names.is_free(self, name: Text, reach: [Site]) -> Bool {
+  every site in reach { not @is_taken(rival(site), name) }
 }
 
-pub fn Names.shortest_free(self, prefix: Str, reach: [Size]) -> Text {
+pub fn Names.shortest_free(self, prefix: Str, reach: [Site]) -> Text {
   claim result.starts_with(prefix) and @is_free(result, reach)
 
   first_free(@taken, @used_ranks, prefix, reach)
 }
 
 // Adds a variable that the original doesn't have.
-pub fn Names.add(edit self, prefix: Str, name: Text, take reach: List<Size>) {
+pub fn Names.add(edit self, prefix: Str, name: Text, take reach: List<Site>) {
   proved require @is_free(name, reach)
   claim @given == old @given + [name]
   claim @variables
     == old @variables + [Request { spelling: name, is_kept: false, uses: 0, reach: old reach }]
-  claim every entry: (Size, Text) {
+  claim every entry: (Site, Text) {
     if (old self).is_taken(entry.0, entry.1) { @is_taken(entry.0, entry.1) }
   }
 
@@ -129,31 +141,31 @@ fn busiest_first(variables: [Request]) -> List<Int> {
   List.filled_by(variables.size, id => id).sorted_by(id => -variables[id].uses)
 }
 
-fn occupy(edit taken: Set<(Size, Text)>, name: Text, reach: [Size]) {
+fn occupy(edit taken: Set<(Site, Text)>, name: Text, reach: [Site]) {
   claim occupies(taken, name, reach)
-  claim every entry: (Size, Text) {
+  claim every entry: (Site, Text) {
     if (old taken).has(entry) { taken.has(entry) }
   }
 
-  for scope in reach { taken.add((scope, name)) }
+  for site in reach { taken.add((site, name)) }
 }
 
-fn count_used(edit used_ranks: UsedRanks, taken: Set<(Size, Text)>, prefix: Str, reach: [Size]) {
-  for scope in reach {
-    edit used = used_ranks.get_or_insert((scope, prefix), 0)
-    while not can_give(taken, "{prefix}{name_at(used)}", [scope]) { used += 1 }
+fn count_used(edit used_ranks: UsedRanks, taken: Set<(Site, Text)>, prefix: Str, reach: [Site]) {
+  for site in reach {
+    edit used = used_ranks.get_or_insert((site, prefix), 0)
+    while not can_give(taken, "{prefix}{name_at(used)}", [site]) { used += 1 }
   }
 }
 
-fn can_give(taken: Set<(Size, Text)>, name: Text, reach: [Size]) -> Bool {
-  reach.all(scope => not taken.has((scope, name))) and not keywords.has(name)
+fn can_give(taken: Set<(Site, Text)>, name: Text, reach: [Site]) -> Bool {
+  reach.all(site => not taken.has((rival(site), name))) and not keywords.has(name)
 }
 
-fn first_free(taken: Set<(Size, Text)>, used_ranks: UsedRanks, prefix: Str, reach: [Size]) -> Text {
+fn first_free(taken: Set<(Site, Text)>, used_ranks: UsedRanks, prefix: Str, reach: [Site]) -> Text {
   claim result.starts_with(prefix)
-  claim every scope in reach { not taken.has((scope, result)) }
+  claim every site in reach { not taken.has((rival(site), result)) }
 
-  var rank: Int = reach.map(scope => used_ranks.get((scope, prefix)) else 0).max() else 0
+  var rank: Int = reach.map(site => used_ranks.get((site, prefix)) else 0).max() else 0
   loop {
     name = "{prefix}{name_at(rank)}"
     if can_give(taken, name, reach) { return name }

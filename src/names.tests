@@ -1,9 +1,11 @@
-fn local(uses: Size, take reach: List<Size>) -> Request {
-  Request { spelling: "original", is_kept: false, uses, reach }
+fn sites(scopes: [Size]) -> List<Site> { scopes.map(scope => Site.scope(scope)) }
+
+fn local(uses: Size, scopes: [Size]) -> Request {
+  Request { spelling: "original", is_kept: false, uses, reach: sites(scopes) }
 }
 
-fn kept(spelling: Str, take reach: List<Size>) -> Request {
-  Request { spelling, is_kept: true, uses: 1, reach }
+fn kept(spelling: Str, scopes: [Size]) -> Request {
+  Request { spelling, is_kept: true, uses: 1, reach: sites(scopes) }
 }
 
 test "the busiest goes first, and a tie goes to the earlier" {
@@ -34,7 +36,7 @@ test "a name is passed over only for a neighbor that's kept or at least as busy"
     spelling: if sample.kept_letter is some(at) { "abcd"[at..at + 1] } else { "original" },
     is_kept: sample.kept_letter is not none,
     uses: sample.uses,
-    reach: sample.reach.map(scope => Size(scope)),
+    reach: sample.reach.map(scope => Site.scope(scope)),
   })
 
   given = Names.assign(variables).given

@@ -2,7 +2,7 @@
 part proofs/pools
 
 import ./layout
-import ./names { Names }
+import ./names { Names, Site, are_apart }
 import ./python { LiteralUse, Script, Statement, Token }
 import ./rename
 import ./run { Run }
@@ -35,7 +35,7 @@ type Planner {
   claim every at, pool in @pools {
     knows_pool(@names, @script, @script.variables.size + at, pool)
   }
-  claim every word in @run.outside_words { @names.is_taken(module_scope, word) }
+  claim every word in @run.outside_words { @names.is_taken(:scope(module_scope), word) }
   claim every pool in @pools { is_private(pool, @run) }
   claim every pool in @pools { is_out_of_sight(@script, @run, pool.home, pool.uses) }
   claim every pool in @pools { stands_for_a_literal(@script, pool) }
@@ -64,6 +64,13 @@ pub fn choose_pools(script: Script, take names: Names, run: Run) -> List<Pool> {
     }
   }
 
+  // No pool enters a scope where Python 3.12 has put a comprehension's variable of its name.
+  claim every pool in result {
+    every id, variable in script.variables {
+      if (old names).given[id] == pool.name { not is_inlined_on_way(script, variable.home, pool) }
+    }
+  }
+
   // No pool captures another's name.
   claim every at, pool in result {
     every other_at, other in result {
@@ -82,6 +89,7 @@ pub fn choose_pools(script: Script, take names: Names, run: Run) -> List<Pool> {
     for pool in planner.best_pools(uses) { planner.add(pool.home, pool.uses) }
   }
 
+  proof pools_are_apart(planner)
   planner.pools
 }
 
@@ -160,14 +168,14 @@ fn prefix(home: Size) -> Str {
   if home == module_scope { "_" } else { "" }
 }
 
-fn Planner.reach(self, home: Size, uses: [LiteralUse]) -> List<Size> {
+fn Planner.reach(self, home: Size, uses: [LiteralUse]) -> List<Site> {
   scopes.reach(@script.scopes, home, uses.map(use => use.scope))
 }
 
 fn body_start(script: Script, home: Size) -> Size {
   match script.scopes[home].kind {
     :module(start) | :function(start) => start
-    :class | :expression => panic("a pool's home is the module or a function")
+    :class | :expression | :comprehension => panic("a pool's home is the module or a function")
   }
 }
 
@@ -198,6 +206,15 @@ spec fn is_private(pool: Pool, run: Run) -> Bool {
 spec fn hides(script: Script, scope: Size, pool: Pool) -> Bool {
   scope == pool.home or any use in pool.uses {
     scopes.looks_through(script.scopes, use.scope, pool.home, scope)
+  }
+}
+
+spec fn is_inlined_on_way(script: Script, scope: Size, pool: Pool) -> Bool {
+  any use in pool.uses {
+    any host: Size {
+      scopes.enters(script.scopes, use.scope, pool.home, host)
+        and scopes.is_inlined_in(script.scopes, scope, host)
+    }
   }
 }
 

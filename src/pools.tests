@@ -48,7 +48,7 @@ test "functions share a global, unless their own names save more" {
 
 test "a pool's name captures nothing, and isn't captured" {
   expect with_pools("def f():g(a,['pine'for item in'pine'],'pine')")
-    == "def f():b='pine';g(a,[b for a in b],b)"
+    == "def f():c='pine';g(a,[c for b in c],c)"
   expect with_pools("_a=1\nclass C:_b='juniper','juniper'") == "_c='juniper';_a=1\nclass C:_b=_c,_c"
 }
 

@@ -9,6 +9,7 @@ import checker
 from reader.docstrings import Docstrings
 from reader.exposure import Exposures, outside_words
 from reader.finalizers import has_finalizer
+from reader.inlining import Inlining
 from reader.inspection import Inspection
 from reader.lending import mentioned_words, new_names, tool_names
 from reader.literals import poolable_literals, preamble_size
@@ -34,7 +35,8 @@ def read(raw, dropped):
         source.drop_docstrings(set(dropped))
     scopes = Scopes(source.tree, source.parsed_text)
     inspection = Inspection(scopes)
-    exposures = Exposures(source, scopes, inspection)
+    inlining = Inlining(scopes)
+    exposures = Exposures(source, scopes, inspection, inlining.mixed_up_names())
 
     exposure = {variable: exposures.of(variable) for variable in scopes.mentions}
     spans = {
@@ -62,11 +64,11 @@ def read(raw, dropped):
             Variable(
                 spelling=variable.name,
                 home=variable.home.index,
-                mentioned_in=sorted({each.scope.index for each in mentions}),
+                mentioned_in=sorted(scope.index for scope in inlining.scopes_using(variable)),
                 exposure=exposure[variable],
                 places=[Place(*places[span]) for span in spans[variable]],
             )
-            for variable, mentions in scopes.mentions.items()
+            for variable in scopes.mentions
         ],
         literals=[Literal([describe_use(node) for node in nodes]) for nodes in literals],
         globals_are_open=inspection.globals_are_open,
@@ -117,7 +119,8 @@ def describe_scope(scope, source, namesakes_before, is_inspected):
     elif scope.is_class:
         kind, name = ScopeKind.class_, node.name
     else:
-        kind, name = ScopeKind.expression, f"<{scope.table.get_name()}>"
+        kind = ScopeKind.comprehension if scope.is_inlined else ScopeKind.expression
+        name = f"<{scope.table.get_name()}>"
     return Scope(kind, name, source.line(node), scope.parent.index, namesakes_before, is_inspected)
 
 

@@ -10,10 +10,11 @@ pub type Token = Text where it.size > 0
 // a block, a decorator or a `#!` line.
 pub data Statement { depth: Size, is_simple: Bool, tokens: List<Token> }
 
-// An expression is a lambda or a comprehension, which has local variables but no statements.
+// An expression is a lambda or a generator expression, and a comprehension makes a list, a set or a
+// dict. Both have local variables but no statements.
 // The number is the statement before which a definition can go: the body's first, unless that's a
 // docstring or a `__future__` import.
-pub type ScopeKind = module(Size) | class | function(Size) | expression
+pub type ScopeKind = module(Size) | class | function(Size) | expression | comprehension
 
 pub data Scope {
   kind: ScopeKind,

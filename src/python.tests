@@ -9,7 +9,7 @@ test "scopes are listed after their parents" {
     Scope { kind: :module(0), name: "<module>", line: 1, parent: none },
     Scope { kind: :class, name: "Post", line: 1, parent: 0 },
     Scope { kind: :function(2), name: "go", line: 2, parent: 1 },
-    Scope { kind: :expression, name: "<listcomp>", line: 3, parent: 2 },
+    Scope { kind: :comprehension, name: "<listcomp>", line: 3, parent: 2 },
   ]
 }
 

@@ -30,6 +30,22 @@ pub fn choose_names(script: Script, run: Run) -> Names {
     }
   }
 
+  // Nor does it enter a scope where Python 3.12 has put a comprehension's variable of that name.
+  claim every id, variable in script.variables {
+    every other_id, other in script.variables {
+      every start in variable.mentioned_in {
+        every host: Size {
+          if other_id != id
+              and result.given[other_id] == result.given[id]
+              and scopes.enters(script.scopes, start, variable.home, host)
+              and scopes.is_inlined_in(script.scopes, other.home, host) {
+            result.given[id] == variable.spelling and result.given[other_id] == other.spelling
+          }
+        }
+      }
+    }
+  }
+
   Names.assign(script.variables.map(variable => request(script, variable, run)))
 }
 
@@ -53,12 +69,12 @@ spec fn must_keep(script: Script, variable: Variable, run: Run) -> Bool {
 }
 
 fn request(script: Script, variable: Variable, run: Run) -> Request {
-  reach = scopes.reach(script.scopes, variable.home, variable.mentioned_in)
-  is_local = script.scopes[variable.home].kind is :function(_) | :expression
+  passed = scopes.looked_through(script.scopes, variable.home, variable.mentioned_in)
+  is_local = script.scopes[variable.home].kind is :function(_) | :expression | :comprehension
 
   // locals() also shows the outer variables that a function uses, or passes on to an inner one.
   is_inspected =
-    run.variables_are_open or reach.any(scope => scopes.is_left_alone(script.scopes, scope))
+    run.variables_are_open or passed.any(scope => scopes.is_left_alone(script.scopes, scope))
   is_visible = match variable.exposure {
     :hidden => false
     :visible => true
@@ -67,5 +83,6 @@ fn request(script: Script, variable: Variable, run: Run) -> Request {
   }
 
   is_kept = not is_local or is_inspected or is_visible
+  reach = scopes.reach(script.scopes, variable.home, variable.mentioned_in)
   Request { spelling: variable.spelling, is_kept, uses: variable.places.size, reach }
 }

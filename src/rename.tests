@@ -30,6 +30,26 @@ test "a short name doesn't capture a global or an outer variable" {
   expect short("def f():here=ª") == "def f():b=ª"  // Python reads ª as a.
 }
 
+test "a comprehension's variable isn't named after one that enters the scope around it" {
+  expect short("def f():[one for one in x],[a for _ in x]")
+    == "def f():[b for b in x],[a for b in x]"
+  expect short("def f():km=1;lambda:([one for one in x],lambda:km)")
+    == "def f():a=1;lambda:([b for b in x],lambda:a)"
+  expect short("class C:\n def m(self):[super().m()for item in x]")
+    == "class C:\n def m(a):[super().m()for b in x]"
+}
+
+test "comprehensions share names with each other, and with their function's own variables" {
+  expect short("def f():km=[one for one in x],\{two for two in x};lambda:(km,(k for k in x))")
+    == "def f():a=[a for a in x],\{a for a in x};lambda:(a,(a for a in x))"
+}
+
+test "a name that Python 3.12 may already mix up is kept, and no other" {
+  expect is_unchanged("def f():[km for km in x],[km for a in x]")
+  expect short("def f():[km for km in km]") == "def f():[a for a in km]"
+  expect short("[id for id in x]\ndef f():id(x)") == "[a for a in x]\ndef f():id(x)"
+}
+
 test "every way of binding a name is renamed" {
   source = """
     def f():

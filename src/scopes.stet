@@ -1,4 +1,5 @@
 // What a script's scopes allow: which are left alone, and which of them a variable reaches.
+import ./names { Site }
 import ./python { Scope, Scopes }
 
 // Says whether `inner` is `outer`, or is written somewhere inside it.
@@ -34,18 +35,62 @@ pub spec fn looks_through(scopes: [Scope], start: Size, home: Size, scope: Size)
     and looks_through(scopes, parent, home, scope)
 }
 
-// Says whether `reach` has a variable's home, and each scope on the way there from a mention.
-pub spec fn covers(scopes: [Scope], reach: [Size], home: Size, mentioned_in: [Size]) -> Bool {
-  reach.has(home) and every start in mentioned_in {
-    every scope: Size {
-      if looks_through(scopes, start, home, scope) { reach.has(scope) }
+// Says whether a variable that's mentioned in `start` comes into `scope` from outside. A global
+// is outside even the module's own code.
+pub spec fn enters(scopes: [Scope], start: Size, home: Size, scope: Size) -> Bool {
+  looks_through(scopes, start, home, scope) and (scope != home or home == 0)
+}
+
+// Says whether `inner` is a comprehension that Python 3.12 compiles as a part of `host`.
+pub spec fn is_inlined_in(scopes: [Scope], inner: Size, host: Size) -> Bool {
+  decreases inner
+
+  if inner >= scopes.size or scopes[inner].kind is not :comprehension { return false }
+  scopes[inner].parent is some(parent)
+    and parent < inner
+    and (parent == host or is_inlined_in(scopes, parent, host))
+}
+
+// Says whether `reach` has each site at which a variable could be taken for another.
+pub spec fn covers(scopes: [Scope], reach: [Site], home: Size, mentioned_in: [Size]) -> Bool {
+  reach.has(:scope(home))
+    and (every host: Size {
+      if is_inlined_in(scopes, home, host) { reach.has(:inlined_in(host)) }
+    })
+    and every start in mentioned_in {
+      every scope: Size {
+        (if looks_through(scopes, start, home, scope) { reach.has(:scope(scope)) })
+          and if enters(scopes, start, home, scope) { reach.has(:entering(scope)) }
+      }
     }
+}
+
+pub fn reach(scopes: Scopes, home: Size, mentioned_in: [Size]) -> List<Site> {
+  claim covers(scopes, result, home, mentioned_in)
+
+  passed = looked_through(scopes, home, mentioned_in)
+  entered = passed.filter(scope => scope != home or home == 0)
+  passed.map(scope => Site.scope(scope))
+    + entered.map(scope => Site.entering(scope))
+    + hosts(scopes, home).map(host => Site.inlined_in(host))
+}
+
+fn hosts(scopes: Scopes, id: Size) -> List<Size> {
+  claim every host: Size {
+    if is_inlined_in(scopes, id, host) { result.has(host) }
   }
+
+  Scope { kind: :comprehension, parent: some(parent), .. } = scopes[id] else return []
+  hosts(scopes, parent) + [parent]
 }
 
 // Returns a variable's home, and each scope that Python looks through on its way there.
-pub fn reach(scopes: [Scope], home: Size, mentioned_in: [Size]) -> List<Size> {
-  claim covers(scopes, result, home, mentioned_in)
+pub fn looked_through(scopes: [Scope], home: Size, mentioned_in: [Size]) -> List<Size> {
+  claim result.has(home) and every start in mentioned_in {
+    every scope: Size {
+      if looks_through(scopes, start, home, scope) { result.has(scope) }
+    }
+  }
 
   var reached = Set.of([home])
   for at, start in mentioned_in {

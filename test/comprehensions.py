@@ -66,7 +66,7 @@ class Writer:
             lines.append(self.fill(after, 0))
         else:
             lines = self.fill(self.random.choice([*STATEMENTS, METHOD]), self.random.randint(0, 3)).split("\n")
-        return ["try:", *indented(lines), "except (NameError, TypeError) as error: log(type(error))"]
+        return ["try:", *indented(lines), "except Exception as error: log(type(error))"]
 
     def script(self):
         while True:

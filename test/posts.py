@@ -1,5 +1,6 @@
 """Writes posts, and runs them on each Python that a real one may have."""
 import os
+import re
 import subprocess
 import sys
 from functools import cache
@@ -49,9 +50,9 @@ def compare_on_each_python(scripts, folder):
 
 
 def print_behavior(script):
-    """Gives it a process of its own, since a few originals crash Python 3.13."""
+    """Gives it a process of its own, since a few originals crash Python 3.13. A few log a cell, with its address."""
     if os.fork() == 0:
-        print(behavior(Path(script).read_bytes()), flush=True)
+        print(re.sub(r" at 0x\w+", "", str(behavior(Path(script).read_bytes()))), flush=True)
         os._exit(0)
     code = os.waitstatus_to_exitcode(os.wait()[1])
     assert code <= 0, script

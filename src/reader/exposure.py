@@ -18,7 +18,7 @@ NAMED_AFTER_FUNCTION = (ast.Yield, ast.YieldFrom, ast.GeneratorExp, ast.Lambda, 
 
 
 class Exposures:
-    def __init__(self, source, scopes, inspection):
+    def __init__(self, source, scopes, inspection, mixed_up_names):
         self.scopes = scopes
         self.inspectors = {scope.node for scope in inspection.inspecting}  # A frame has its function's name.
         self.calls = cache(self.calls)  # Every parameter of a function asks for them.
@@ -38,7 +38,7 @@ class Exposures:
         }
 
         # Python 3.11 lets := set a comprehension's own variable, but only if it has a name like __km.
-        self.special_names = CLASS_MACHINERY | {
+        self.special_names = CLASS_MACHINERY | mixed_up_names | {
             scope.mangled(node.target.id)
             for node, scope in scopes.scope_of.items()
             if isinstance(node, ast.NamedExpr) and scope.mangled(node.target.id) != node.target.id

@@ -17,6 +17,8 @@ class Scope:
         self.index, self.node, self.table, self.parent = index, node, table, parent
         self.is_class = isinstance(node, ast.ClassDef)
         self.is_function = parent is not None and not self.is_class
+        self.is_inlined = isinstance(node, (ast.ListComp, ast.SetComp, ast.DictComp))
+        self.frame = parent.frame if self.is_inlined else self  # the scope that runs it, from Python 3.12 on
         self.class_name = node.name if self.is_class else parent and parent.class_name
         self.symbols = {symbol.get_name(): symbol for symbol in table.get_symbols()} if parent else {}
         self.unvisited_tables = iter(table.get_children())
