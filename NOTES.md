@@ -27,13 +27,13 @@ None.
 - A local name is kept where the script could read it back: a class, an import with no `as`, anything in `f"{x=}"` or in the body of a class with bases or a metaclass, and a function that's decorated, passed around, `async`, a generator, or has a function, class or generator expression inside. So is a local named `super`, or after something that a class sets by itself, such as `__class__`, and a name such as `__km` that `:=` sets inside a class.
 - From 3.12 on, Python compiles a list, set or dict comprehension into the scope around it, and can mix up its variable with a namesake. So such a variable is never given the name of a global or an outer variable that's used anywhere inside that scope, or of a first parameter that `super()` reads there.
 - If the original has two namesakes that Python may mix up, every variable of that name in the script keeps it. So a script that goes wrong on 3.12 still does.
-- Local functions' names are shortened, even though logs show them. Tracebacks, logs and Python's own error messages have the short names and the new line numbers.
+- Local functions' names are shortened, even though logs show them. Tracebacks, logs and Python's own error messages have the short names and the new line numbers. On 3.13, a class's `__firstlineno__` changes too, and so does its `__static_attributes__` unless a script in the run names that.
 - What Python doesn't promise may change: the order of a set, whether two equal tuples are one object, and the order in which a function's variables are freed.
 
 **Inspection**
 - A function inspects its variables if it calls `locals`, `eval`, `exec`, `vars()`, `dir()` or Python's debugger, or gets a frame. It keeps its own name, and its names and literals, as do the scopes inside it and the outer variables that it uses. It still loses its comments and spaces.
 - Any script in a run is taken to call any other, whether or not it imports it, since they may meet through the firmware.
-- If there's no telling whose variables are seen, as with another frame's `f_locals`, `inspect.signature`, `__closure__`, `peek = locals`, `load = import_module`, `vars(builtins)` or a tool that's imported in a class's body, every script in the run keeps its names and literals. The same goes if a tool may be borrowed, by the rule in README.md.
+- If there's no telling whose variables are seen, as with another frame's `f_locals`, `inspect.signature`, `__closure__`, `__static_attributes__`, `peek = locals`, `load = import_module`, `vars(builtins)` or a tool that's imported in a class's body, every script in the run keeps its names and literals. The same goes if a tool may be borrowed, by the rule in README.md.
 - If one of a run's several scripts, or a folder above it, is named after `builtins`, `importlib`, `inspect`, `pdb` or `sys`, every tool that's lent counts as borrowed.
 - A run that succeeds prints a line on standard error for each script that stops all renaming, in the order of the report. It has the path as given and the first line that's a cause: where the expression begins, or for a borrowed tool, the lender's import.
 - If a script could list or set another's globals, no script in the run gains a global, and all private global functions count as public. That's so if it uses `eval`, `exec`, a debugger, a frame, `sys.modules` or `__globals__`, imports a name that it computes, passes `globals` around, or passes one of the run's scripts around whole, as in `dir(gate)`, under any name that the run's imports give it. An `__init__.py` is taken to be any module, and passing a package around passes every script below its folder.

@@ -1,5 +1,5 @@
 #!/usr/bin/env python3
-"""Runs the posts from the owner's tickets on each Python, before and after they're shrunk."""
+"""Runs posts that once went wrong on each Python, before and after they're shrunk."""
 from pathlib import Path
 
 from drawn import shrink
@@ -36,4 +36,10 @@ def board(stops):
         return [stop.title() for stop in stops], (lambda: pace)()
     return show()
 print(board(["ridge"]))
+""")
+
+check("a list of the attributes that are set through self", "('km',)\n", main="""\
+class Post:
+    def __init__(self): self.km = 3
+print(getattr(Post, "__static_attributes__", ("km",)))
 """)

@@ -19,8 +19,8 @@ SEES_CALLER_AND_GLOBALS = {
     "sys.breakpointhook",
 }
 
-# These can show the variables of any function at all.
-REVEALING_ATTRIBUTES = {"f_locals", "co_varnames", "co_cellvars", "co_freevars", "__closure__"}
+# These can show the variables of any function at all. In 3.13, __static_attributes__ shows which are named self.
+REVEALING_ATTRIBUTES = {"f_locals", "co_varnames", "co_cellvars", "co_freevars", "__closure__", "__static_attributes__"}
 REVEALING_FUNCTIONS = {
     "inspect.Signature",
     "inspect.getargvalues",
