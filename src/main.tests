@@ -638,6 +638,23 @@ test "a link to a file within its input counts as that file" with scenarios {
   })
 }
 
+fn strays(link: Str) -> Text {
+  "shrink: {link}: it's a link to a file in another folder, and one of the two is a script\n"
+}
+
+test "a script that's started through a link in another folder is refused" with scenarios {
+  files: [(Str, [u8])] = [
+    ("post/signs.py", "TEXT = 'open'\n"),
+    ("post/v2/signs.py", "TEXT = 'closed'\n"),
+    ("post/v2/start.py", "import signs\nprint(signs.TEXT)\n"),
+  ]
+
+  with_files(files, () => {
+    make_link("post/main.py", "v2/start.py")
+    expect refusal(1, "post --out small") == strays("post/main.py")
+  })
+}
+
 test "any other link in a folder is refused" with scenarios {
   with_files(small_post, () => {
     make_link(
