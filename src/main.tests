@@ -655,6 +655,31 @@ test "a script that's started through a link in another folder is refused" with 
   })
 }
 
+test "a link to a file is refused just if they're in two folders, and either is a script"
+    with scenarios {
+  (here, there) = each(
+    ("a/", "a/"),
+    ("", ""),
+    ("", "a/"),
+    ("a/", ""),
+    ("a/", "ab/"),
+    ("a/", "a/.kept/"),
+    ("a/c/", "b/c/"),
+  )
+  (link, file) = ("{here}{each("start", "start.py")}", "{there}{each("go", "go.py")}")
+  text = each("x=1", "#!/usr/bin/python3\nx=1")
+  with_files([("post/main.py", gate), ("post/{file}", text)], () => {
+    make_folder(system.any_path("post/{here}"))
+    make_link(system.any_path("post/{link}"), "/here/post/{file}")
+    if here != there and (link.ends_with(".py") or file.ends_with(".py") or text != "x=1") {
+      expect refusal(1, "post -o small") == strays("post/{link}")
+    } else {
+      expect run_command("post -o small").exit_code == 0
+      expect read_file("small/{link}") == text
+    }
+  })
+}
+
 test "any other link in a folder is refused" with scenarios {
   with_files(small_post, () => {
     make_link(
