@@ -67,7 +67,7 @@ None.
 
 **Folders**
 - A folder's group isn't copied, just as a file's isn't. Only the nine permissions count, in rules 8 and 9 too.
-- A link in an input folder goes by its own name, for its output's path and for whether it ends in `.py`. It may be spelled in any way, and may lead to a file in a folder that's left out. A link to a folder is refused, even if its name begins with a dot.
+- A link in an input folder goes by its own name, for its output's path and for whether it ends in `.py`. It may be spelled in any way, and only the file at the end of a chain of links counts. Unless one of them is a script, that may be in a folder that's left out. A link to a folder is refused, even if its name begins with a dot.
 - Two input folders can't both have a folder with one path, such as `lib`.
 - Below `--tables`, only the folders that lead to a table are made.
 - `--tables` may be `--out`, or either may lie inside the other. If one of them is also the copy of an original folder, it gets that folder's permissions.

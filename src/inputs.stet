@@ -78,22 +78,33 @@ fn Inputs.add_folder(edit self, top: cli.File) {
 }
 
 fn Inputs.add_entry(edit self, top: cli.File, entry: io.WalkEntry, shown: Str) {
-  path = match entry.stat.kind {
+  (real_name, path): (Text, Path) = match entry.stat.kind {
     :folder if is_left_out(entry.name) => return
     :folder => return @folders.push(read_folder(entry.name, shown, entry.path))
-    :file => entry.path
+    :file => (entry.name, entry.path)
     :link => linked_file(shown, top.path())
       else return @problems.push("{shown}: it's a link, and not to a file in {top.text()}")
     else => return @problems.push("{shown}: it's neither a file nor a folder")
+  }
+
+  // Python looks for a script's modules beside the real file, and the copy wouldn't be there.
+  if folder_of(real_name) != folder_of(entry.name) {
+    bytes = file_details.open_regular_file(path).read_all()
+    if is_script(entry.name, bytes) or is_script(real_name, bytes) {
+      reason = "it's a link to a file in another folder, and one of the two is a script"
+      return @problems.push("{shown}: {reason}")
+    }
   }
 
   file = file_details.open_regular_file(path)
   @add_file(entry.name, shown, file, bytes => is_script(entry.name, bytes))
 }
 
-fn linked_file(link: Str, folder: Path) -> Path? {
-  path = try folder.inside(try places.target_within(link, folder))
-  if io.stat(path)?.kind == :file { path } else { none }
+// Returns the file's name below the folder, and its path.
+fn linked_file(link: Str, folder: Path) -> (Text, Path)? {
+  name = try places.target_within(link, folder)
+  path = try folder.inside(name)
+  if io.stat(path)?.kind == :file { (name, path) } else { none }
 }
 
 // One handle gives both, so the permissions are those of the file that was read.
@@ -138,6 +149,8 @@ fn last_name(path: Str) -> Str {
   (whole, last) = path.cut_last('/')
   last else whole
 }
+
+fn folder_of(name: Str) -> Str { name.trim_suffix(last_name(name)) }
 
 fn shown_below(top: cli.File, name: Str) -> Text {
   var folder = top.text()

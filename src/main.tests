@@ -617,24 +617,18 @@ const small_post: List<(Str, [u8])> = [
 
 test "a link to a file within its input counts as that file" with scenarios {
   with_files(small_post, () => {
+    for path in ["post/signs/board", "post/.kept/board"] { write_file(path, gate) }
     make_link("current", "post")
-    make_link("post/old.py", "signs/board.py")
-    make_link(
-      "post/signs/new.py",
-      each(
-        "board.py",
-        "../old.py",
-        "../../current/old.py",
-        "/here/post/old.py",
-        "../.kept/board.py",
-      ),
-    )
+    make_link("post/old", "signs/board")
+    target = each("board", "../old", "../../current/old", "/here/post/old", "../.kept/board")
+    (name, text) = if target.contains(".kept") { ("new", gate) } else { ("new.py", "x=1") }
+    make_link("post/signs/{name}", target)
     make_link("post/.kept/ignored", "nowhere")
-    set_mode("post/signs/board.py", 0o750)
-    set_mode("post/.kept/board.py", 0o750)
+    set_mode("post/signs/board", 0o750)
+    set_mode("post/.kept/board", 0o750)
     expect run_command("{each("post", "current")} -o small --tables names").exit_code == 0
-    expect tree("small").join(" ") == "main.py old.py signs/ signs/board.py signs/new.py"
-    expect read_file("small/signs/new.py") == "x=1" and mode_of("small/signs/new.py") == 0o750
+    expect tree("small").join(" ") == "main.py old signs/ signs/board signs/board.py signs/{name}"
+    expect read_file("small/signs/{name}") == text and mode_of("small/signs/{name}") == 0o750
   })
 }
 
