@@ -43,3 +43,27 @@ class Post:
     def __init__(self): self.km = 3
 print(getattr(Post, "__static_attributes__", ("km",)))
 """)
+
+check("a log that's closed as Python exits", "opened (north gate)\nclosed (north gate)\n", main="""\
+import sys, log
+sys.excepthook = lambda *error: log.out.write("crash")
+log.out.write("opened")
+""", log="""\
+import io
+class Log(io.TextIOBase):
+    lines = []
+    def write(self, text): self.lines.append(text + " (north gate)")
+    def close(self): print(*self.lines, "closed" + " (north gate)", sep="\\n")
+out = Log()
+""")
+
+check("a shelf that's saved as Python exits", "visitor count saved\n", main="""\
+import sys, visits
+sys.excepthook = lambda *error: visits.book.sync()
+""", base="from shelve import Shelf as Store\n", visits="""\
+from base import Store
+class Book(Store):
+    def sync(self): print("visitor count saved")
+NOTE = "visitor count saved"
+book = Book({})
+""")
