@@ -1,11 +1,10 @@
 #!/usr/bin/env python3
 """Runs scripts whose last words are printed while Python is clearing their globals."""
-import subprocess
-import sys
 from itertools import product
 from pathlib import Path
 
 from drawn import shrink
+from posts import printed_by
 
 # The hook keeps the other modules alive to the end, so Python clears their globals one by one.
 MAIN = "import sys, lamp, words\nlamp.off_too = words.off\nsys.excepthook = lambda *error: None\n"
@@ -21,16 +20,38 @@ FINALIZERS = [
     "def shine():\n try: yield from [1]\n except GeneratorExit: ?\nlamp = shine()\nnext(lamp)",
     "class On:\n __enter__ = list\n def __exit__(*error): ?\ndef shine():\n with On(): yield\nlamp = shine()\nnext(lamp)",
     "import asyncio\nasync def shine():\n try: await asyncio.sleep(0)\n finally: ?\nlamp = shine()\nlamp.send(None)",
+    "import io\nlamp = type('Lamp', (io.IOBase,), {'close': lambda self: ?})()",
+    "import io\ndef make(base):\n class Lamp(base):\n  def close(self): ?\n return Lamp()\nlamp = make(io.RawIOBase)",
+]
+
+# Each is a way to get a class that has a finalizer, after the line that it needs.
+BASES = [
+    ("import io", "io.TextIOBase"),
+    ("from io import *", "BytesIO"),
+    ("import io; Base = io.RawIOBase", "Base"),
+    ("import io; name = 'IOBase'", "getattr(io, name)"),
+    ("", "__import__('io').IOBase"),
+    ("import configparser", "configparser.io.IOBase"),
+    ("import io", "io.StringIO.__base__"),
+    ("import sys", "type(sys.stdout)"),
+    ("file = open(__file__); Base = file.__class__", "Base"),
+    ("class Kit: from shelve import Shelf as Base", "Kit.Base"),
+    ("from kit import Store", "Store"),
+    ("from screen import Screen", "Screen"),
+    ("import kit", "kit.streams.IOBase"),
+    ("Store = object\nfrom kit import *", "Store"),
+]
+LENDERS = {
+    "kit": "import io as streams\nfrom shelve import Shelf as Store\n",
+    "screen": "import sys\nScreen = type(sys.stdout)\n",
+}
+FINALIZERS += [
+    f"{line}\nclass Lamp({base}):\n def __init__(self): pass\n def close(self): ?\nlamp = Lamp()" for line, base in BASES
 ]
 
 # The words are in the finalizer's own script, or in another that's cleared before it.
 WORDS = "def on(): print('the lamp is off')\ndef off(): print('the lamp is off')\n"
 CALLS = ["off()", "off_too()"]
-
-
-def output_of(folder):
-    return subprocess.run([sys.executable, "-B", "main.py"], cwd=folder, check=True, capture_output=True).stdout
-
 
 for number, (finalizer, call) in enumerate(product(FINALIZERS, CALLS)):
     folder = Path(f"{number}")
@@ -38,6 +59,9 @@ for number, (finalizer, call) in enumerate(product(FINALIZERS, CALLS)):
     (folder / "main.py").write_text(MAIN)
     (folder / "words.py").write_text(WORDS)
     (folder / "lamp.py").write_text("lamp = None  # so that it's cleared first\n" + WORDS + finalizer.replace("?", call))
+    for name, text in LENDERS.items():
+        if name in finalizer:
+            (folder / f"{name}.py").write_text(text)
     shrink(list(folder.iterdir()), folder / "small")
-    before, after = output_of(folder), output_of(folder / "small")
-    assert before == after == b"the lamp is off\n", f"{finalizer!r} with {call} printed {after}"
+    before, after = printed_by(folder), printed_by(folder / "small")
+    assert {*before, *after} == {"the lamp is off\n"}, f"{finalizer!r} with {call} printed {after}"
