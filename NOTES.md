@@ -45,6 +45,7 @@ None.
 - Each script has its own globals on a post, so two scripts may each gain an `_a`.
 - No global is added to a script that could list or set any global, as with `globals()`, `eval`, `sys.modules` or `import *`.
 - No global is added to any script in a run that has code which Python may call as it exits: a `__del__`, an import of `weakref`, or a generator or `async` function with a `try` or a `with`.
+- So too if a class may inherit a finalizer from the standard library, under any name that the run's imports give the base. That's so if such a class or its package is a base, or is passed on, as in `Base = io.IOBase`. Calling it, or using it in `isinstance`, `issubclass` or an annotation, doesn't count. A base that's taken from an object, as in `type(sys.stdout)`, does.
 - A literal stays where it is in a docstring, an f-string, a `case` pattern, an annotation that's kept as text, or the body of a class with bases or a metaclass. In a set display, only strings are named.
 
 **Docstrings**

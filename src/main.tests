@@ -1077,3 +1077,91 @@ test "keeping comprehensions' variables apart from outer ones costs no savings" 
     expect rows_for([("main.py", global)]) == ["main.py 284 0 37 24 0 223"]
   })
 }
+
+test "a script that inherits a finalizer gains no global" with scenarios {
+  main_py = """
+    import sys, log
+    sys.excepthook = lambda *error: log.out.write("crash")
+    log.out.write("opened")
+
+    """
+  log_py = """
+    import io
+    class Log(io.TextIOBase):
+        lines = []
+        def write(self, text): self.lines.append(text + " (north gate)")
+        def close(self): print(*self.lines, "closed" + " (north gate)", sep="\\n")
+    out = Log()
+
+    """
+  stdout = """
+    script   before  comments  spacing  names  literals  after
+    log.py      210         0       23     12         0    175
+    main.py      95         0        6      4         0     85
+    total       305         0       29     16         0    260
+
+    """
+  with_files([("post/main.py", main_py), ("post/log.py", log_py)], () => {
+    expect run_command("post --out small") == CommandResult { stdout }
+  })
+}
+
+test "a finalizer counts if its class comes through another script" with scenarios {
+  main_py = """
+    import sys, visits
+    sys.excepthook = lambda *error: visits.book.sync()
+
+    """
+  base_py = """
+    from shelve import Shelf as Store
+
+    """
+  visits_py = """
+    from base import Store
+    class Book(Store):
+        def sync(self): print("visitor count saved")
+    NOTE = "visitor count saved"
+    book = Book(\{})
+
+    """
+  stdout = """
+    script     before  comments  spacing  names  literals  after
+    base.py        34         0        1      0         0     33
+    main.py        70         0        6      4         0     60
+    visits.py     136         0        9      3         0    124
+    total         240         0       16      7         0    217
+
+    """
+  with_files(
+    [("post/main.py", main_py), ("post/base.py", base_py), ("post/visits.py", visits_py)],
+    () => {
+      expect run_command("post --out small") == CommandResult { stdout }
+    },
+  )
+}
+
+test "inheriting from an ordinary class costs no savings" with scenarios {
+  main_py = """
+    import signs
+    print(signs.FALLS, signs.Closed(signs.RIDGE))
+
+    """
+  signs_py = """
+    class Closed(Exception): pass
+    FALLS = "closed for the season"
+    RIDGE = "closed for the season"
+    def _on_start(pace): return pace * 2
+    _on_start(1)
+
+    """
+  stdout = """
+    script    before  comments  spacing  names  literals  after
+    main.py       59         0        2      0         0     57
+    signs.py     144         0        9      6        15    114
+    total        203         0       11      6        15    171
+
+    """
+  with_files([("post/main.py", main_py), ("post/signs.py", signs_py)], () => {
+    expect run_command("post --out small") == CommandResult { stdout }
+  })
+}

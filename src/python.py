@@ -8,10 +8,11 @@ from itertools import chain
 import checker
 from reader.docstrings import Docstrings
 from reader.exposure import Exposures, outside_words
-from reader.finalizers import has_finalizer
+from reader.finalizers import Inheritance, finalizing_classes, has_finalizer
 from reader.inlining import Inlining
 from reader.inspection import Inspection
 from reader.lending import mentioned_words, new_names, tool_names
+from reader.library import imported_packages
 from reader.literals import poolable_literals, preamble_size
 from reader.places import cut, span_of
 from reader.scopes import FUNCTIONS, Scopes
@@ -35,6 +36,8 @@ def read(raw, dropped):
         source.drop_docstrings(set(dropped))
     scopes = Scopes(source.tree, source.parsed_text)
     inspection = Inspection(scopes)
+    inheritance = Inheritance(scopes, inspection.meanings)
+    packages = imported_packages(inspection.meanings)
     inlining = Inlining(scopes)
     exposures = Exposures(source, scopes, inspection, inlining.mixed_up_names())
 
@@ -79,7 +82,9 @@ def read(raw, dropped):
         mentioned_words=mentioned_words(inspection.meanings),
         sees_any_global=inspection.sees_any_global,
         sees_any_variable_at=min(map(source.line, inspection.revealing), default=None),
-        has_finalizer=has_finalizer(scopes),
+        has_finalizer=has_finalizer(scopes) or inheritance.has_unknown_base(),
+        finalizing_classes=finalizing_classes(packages),
+        possible_bases=inheritance.possible_bases(),
         comment_bytes=source.comment_bytes,
     )
 

@@ -73,6 +73,8 @@ pub data Script {
   sees_any_global: Bool,  // any script's, as with eval() or sys.modules
   sees_any_variable_at: Size?,  // the first line that can, in any script, as with f_back.f_locals
   has_finalizer: Bool,  // code such as a __del__, which may run while Python clears the globals
+  finalizing_classes: Set<Text>,  // such as Shelf, if it imports anything from shelve
+  possible_bases: Set<Text>,  // such as Shelf in `class Book(Shelf)` or `Base = lib.Shelf`
   comment_bytes: Size,  // the size of the comments, which the statements leave out
 }
 

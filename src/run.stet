@@ -89,13 +89,17 @@ pub fn Run.of(originals: [Original]) -> Run {
 
   words = originals.flat_map(original => original.script.outside_words)
   whole_modules = handed_around(originals)
+  bases = inherited(originals)
   Run {
     outside_words: Set.of(words + private_submodules(originals)),
     globals_are_open: whole_modules.has("__main__") or originals.any(original => {
       original.script.sees_any_global or is_held_by(original, whole_modules)
     }),
     variables_are_open: originals.any(original => revealing_line(original, originals) is not none),
-    has_finalizer: originals.any(original => original.script.has_finalizer),
+    has_finalizer: originals.any(original => {
+      original.script.has_finalizer
+        or original.script.finalizing_classes.any(name => bases.has(name))
+    }),
   }
 }
 
@@ -109,6 +113,9 @@ pub spec fn Run.allows_for(self, originals: [Original]) -> Bool {
       })
       and (@globals_are_open or not original.script.sees_any_global)
       and (@has_finalizer or not original.script.has_finalizer)
+      and (every name in original.script.finalizing_classes {
+        @has_finalizer or not inherited(originals).has(name)
+      })
       and every module in handed_around(originals) {
         @globals_are_open
           or not (may_be(module, original.file_name) or original.packages.has(module))
@@ -140,12 +147,38 @@ fn handed_around(originals: [Original]) -> Set<Text> {
       }
   }
 
-  var modules = Set.of(originals.flat_map(original => original.script.whole_modules.keys()))
+  follow_aliases(originals.flat_map(original => original.script.whole_modules.keys()), originals)
+}
+
+// Returns the classes that a script may inherit from, under any name that the run's imports give
+// them.
+fn inherited(originals: [Original]) -> Set<Text> {
+  claim every original in originals {
+    (every base in original.script.possible_bases { result.has(base) })
+      and every alias in original.script.aliases {
+        result.has(alias.module) or not result.has(alias.name)
+      }
+  }
+
+  follow_aliases(originals.flat_map(original => original.script.possible_bases.keys()), originals)
+}
+
+fn follow_aliases(names: [Text], originals: [Original]) -> Set<Text> {
+  claim every name in names { result.has(name) }
+  claim every original in originals {
+    every alias in original.script.aliases {
+      result.has(alias.module) or not result.has(alias.name)
+    }
+  }
+
+  var reached = Set.of(names)
   aliases = originals.flat_map(original => original.script.aliases)
   loop {
-    found = aliases.filter(alias => modules.has(alias.name) and not modules.has(alias.module))
-    if found.is_empty() { return modules }
-    for alias in found { modules.add(alias.module) }
+    invariant every name in names { reached.has(name) }
+
+    found = aliases.filter(alias => reached.has(alias.name) and not reached.has(alias.module))
+    if found.is_empty() { return reached }
+    for alias in found { reached.add(alias.module) }
   }
 }
 

@@ -142,3 +142,26 @@ test "a tool is borrowed through a script that's named after a tool's module" {
   expect run_of([(name, "peek=1"), ("main.py", user)]) == Run {}
   expect run_of([(name, lender)]) == Run {}
 }
+
+test "a finalizer is inherited under any name that the run's imports give its class" {
+  user = each("from kit import Keeper\nclass C(Keeper):pass", "import kit\nmake(kit.Keeper)")
+  expect run_of([
+    ("main.py", user),
+    ("kit.py", "from base import Store as Keeper"),
+    ("base.py", "from shelve import Shelf as Store"),
+  ]) == Run { has_finalizer: true }
+}
+
+test "using a class that has a finalizer isn't inheriting from it" {
+  source = each(
+    "import io\nclass C(Exception):out=io.StringIO()",
+    "import io\nclass C(io.UnsupportedOperation):pass",
+    "from io import*\nclass C(dict):pass",
+    "from io import IOBase\ndef f(x:IOBase)->list[IOBase]:isinstance(x,(IOBase,str))",
+    "from furniture import Shelf\nclass C(Shelf):pass",
+    "import shelve\nclass Shelf:pass\nclass C(Shelf):pass",
+    "class C(dict):\n def m(self):kind=type(self);kind(self.__class__)",
+  )
+
+  expect run_with(source) == Run {}
+}

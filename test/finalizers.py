@@ -46,7 +46,8 @@ LENDERS = {
     "screen": "import sys\nScreen = type(sys.stdout)\n",
 }
 FINALIZERS += [
-    f"{line}\nclass Lamp({base}):\n def __init__(self): pass\n def close(self): ?\nlamp = Lamp()" for line, base in BASES
+    f"{line}\nclass Lamp({base}):\n closed = writeback = False\n def __init__(self): pass\n def close(self): ?\nlamp = Lamp()"
+    for line, base in BASES
 ]
 
 # The words are in the finalizer's own script, or in another that's cleared before it.

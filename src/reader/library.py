@@ -1,0 +1,91 @@
+"""What Python's standard library has in 3.11, 3.12 or 3.13, by the package that holds it at any depth."""
+import ast
+
+# The classes that have a finalizer. test/inherited.py finds any `__del__` that's missing here.
+FINALIZING_CLASSES = {
+    "_android_support": "BinaryLogStream TextLogStream",
+    "_asyncio": "Future Task",
+    "_compression": "BaseStream DecompressReader",
+    "_io": """
+        BufferedRWPair BufferedRandom BufferedReader BufferedWriter BytesIO FileIO StringIO TextIOWrapper
+        _BufferedIOBase _IOBase _RawIOBase _TextIOBase
+    """,
+    "_pyio": """
+        BufferedIOBase BufferedRWPair BufferedRandom BufferedReader BufferedWriter BytesIO FileIO IOBase RawIOBase
+        StringIO TextIOBase TextIOWrapper _BufferedIOMixin
+    """,
+    "_socket": "SocketType socket",
+    "_sqlite3": "Connection",
+    "aifc": "Aifc_write",
+    "asyncio": """
+        BaseEventLoop BaseProactorEventLoop BaseSelectorEventLoop BaseSubprocessTransport EventLoop Future
+        IocpProactor ProactorEventLoop SelectorEventLoop StreamReaderProtocol StreamWriter Task ThreadedChildWatcher
+        _CFuture _CTask _GatheringFuture _ProactorBasePipeTransport _ProactorBaseWritePipeTransport
+        _ProactorDatagramTransport _ProactorDuplexPipeTransport _ProactorReadPipeTransport _ProactorSocketTransport
+        _ProactorWritePipeTransport _PyFuture _PyTask _SSLProtocolTransport _SelectorDatagramTransport
+        _SelectorSocketTransport _SelectorTransport _UnixReadPipeTransport _UnixSelectorEventLoop
+        _UnixSubprocessTransport _UnixWritePipeTransport
+    """,
+    "asyncore": "file_wrapper",
+    "bz2": "BZ2File",
+    "cgi": "BytesIO FieldStorage StringIO TextIOWrapper",
+    "csv": "StringIO",
+    "ctypes": "Popen",
+    "dbm": "_Database",
+    "doctest": "StringIO _SpoofOut",
+    "email": "BytesIO StringIO TextIOWrapper",
+    "encodings": "BytesIO",
+    "fileinput": "FileInput",
+    "ftplib": "_SSLSocket",
+    "gzip": "GzipFile _GzipReader _WriteBufferStream",
+    "http": "HTTPResponse",
+    "importlib": "TextIOWrapper",
+    "io": """
+        BufferedIOBase BufferedRWPair BufferedRandom BufferedReader BufferedWriter BytesIO FileIO IOBase RawIOBase
+        StringIO TextIOBase TextIOWrapper
+    """,
+    "lzma": "LZMAFile",
+    "multiprocessing": """
+        Connection Pool SharedMemory SharedMemoryManager ThreadPool _ConnectionBase _SharedMemoryTracker
+    """,
+    "plistlib": "BytesIO",
+    "pprint": "_StringIO",
+    "shelve": "BsdDbShelf BytesIO DbfilenameShelf Shelf",
+    "shlex": "StringIO",
+    "socket": "SocketIO SocketType socket",
+    "socketserver": "BufferedIOBase _SocketWriter",
+    "sqlite3": "Connection",
+    "ssl": "SSLSocket socket",
+    "subprocess": "Popen",
+    "sunau": "Au_read Au_write",
+    "tarfile": "ExFileObject _Stream",
+    "telnetlib": "Telnet",
+    "tempfile": "SpooledTemporaryFile TemporaryDirectory _TemporaryFileCloser",
+    "threading": "_DeleteDummyThreadOnDel",
+    "tkinter": "BitmapImage BooleanVar DndHandler DoubleVar Font Image IntVar PhotoImage StringVar Variable",
+    "tokenize": "TextIOWrapper",
+    "unittest": "IsolatedAsyncioTestCase",
+    "urllib": "FancyURLopener URLopener",
+    "wave": "Wave_read Wave_write",
+    "wsgiref": "IteratorWrapper",
+    "xdrlib": "BytesIO",
+    "xml": "_ListDataStream",
+    "xmlrpc": "BytesIO GzipDecodedResponse",
+    "zipfile": "CompleteDirs FastLookup PyZipFile ZipExtFile ZipFile _ZipWriteFile",
+}
+
+
+def imported_packages(meanings):
+    """Also returns other words, such as the owner of each imported name."""
+    paths = {meaning for found in meanings.found.values() for meaning in found}
+    for alias in [*meanings.aliases, *meanings.star_imports]:
+        match meanings.scopes.parent_of[alias]:
+            case ast.Import():
+                paths.add(alias.name)
+            case ast.ImportFrom(module=module, level=0):
+                paths.add(module)
+    return {path.partition(".")[0] for path in paths}
+
+
+def offered_by(packages, table):
+    return {name for package in packages for name in table.get(package, "").split()}
