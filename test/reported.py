@@ -67,3 +67,30 @@ class Book(Store):
 NOTE = "visitor count saved"
 book = Book({})
 """)
+
+SIGNS = 'FALLS = "closed for the season"\nRIDGE = "closed for the season"\n'
+
+check("a plug-in that's loaded by its path", "['FALLS', 'RIDGE']\n", signs=SIGNS, main="""\
+import importlib.util
+spec = importlib.util.spec_from_file_location("signs", "signs.py")
+signs = importlib.util.module_from_spec(spec)
+spec.loader.exec_module(signs)
+print([name for name in vars(signs) if not name.startswith("__")])
+""")
+
+check("a hook that's run by its path", "4\n", hooks="def _on_start(pace): return pace * 2\n_on_start(1)\n", main="""\
+import runpy
+for name, hook in runpy.run_path("hooks.py").items():
+    if name.startswith("_on_"): print(hook(pace=2))
+""")
+
+check("a plug-in that's loaded by its name", "['FALLS', 'RIDGE']\n", signs=SIGNS, main="""\
+import pkgutil
+signs = pkgutil.resolve_name("signs")
+print([name for name in vars(signs) if not name.startswith("__")])
+""")
+
+check("a plain import", "closed for the season closed for the season\n", main="""\
+import signs
+print(signs.FALLS, signs.Closed(signs.RIDGE))
+""", signs=f"class Closed(Exception): pass\n{SIGNS}def _on_start(pace): return pace * 2\n_on_start(1)\n")
