@@ -36,7 +36,8 @@ None.
 - If there's no telling whose variables are seen, as with another frame's `f_locals`, `inspect.signature`, `__closure__`, `__static_attributes__`, `peek = locals`, `load = import_module`, `vars(builtins)` or a tool that's imported in a class's body, every script in the run keeps its names and literals. The same goes if a tool may be borrowed, by the rule in README.md.
 - If one of a run's several scripts, or a folder above it, is named after `builtins`, `importlib`, `inspect`, `pdb` or `sys`, every tool that's lent counts as borrowed.
 - A run that succeeds prints a line on standard error for each script that stops all renaming, in the order of the report. It has the path as given and the first line that's a cause: where the expression begins, or for a borrowed tool, the lender's import.
-- If a script could list or set another's globals, no script in the run gains a global, and all private global functions count as public. That's so if it uses `eval`, `exec`, a debugger, a frame, `sys.modules` or `__globals__`, imports a name that it computes, passes `globals` around, or passes one of the run's scripts around whole, as in `dir(gate)`, under any name that the run's imports give it. An `__init__.py` is taken to be any module, and passing a package around passes every script below its folder.
+- If a script could list or set another's globals, no script in the run gains a global, and all private global functions count as public. That's so if it uses `eval`, `exec`, a debugger, a frame, `sys.modules` or `__globals__`, imports a name that it computes, has the standard library load a script, passes `globals` around, or passes one of the run's scripts around whole, as in `dir(gate)`, under any name that the run's imports give it. An `__init__.py` is taken to be any module, and passing a package around passes every script below its folder.
+- The standard library is taken to load a script if one of the run's scripts imports a package that has a loader, and any of them mentions that loader. src/reader/library.py lists them. `pickle.load`, `timeit` and logging's config files don't count, and `import_module("signs")` is a plain import.
 - Only the run's scripts are searched for inspection. Code outside it sees the short names.
 
 **Literals**

@@ -1165,3 +1165,77 @@ test "inheriting from an ordinary class costs no savings" with scenarios {
     expect run_command("post --out small") == CommandResult { stdout }
   })
 }
+
+test "a script that's loaded by its path gains no global" with scenarios {
+  main_py = """
+    import importlib.util
+    spec = importlib.util.spec_from_file_location("signs", "signs.py")
+    signs = importlib.util.module_from_spec(spec)
+    spec.loader.exec_module(signs)
+    print([name for name in vars(signs) if not name.startswith("__")])
+
+    """
+  signs_py = """
+    FALLS = "closed for the season"
+    RIDGE = "closed for the season"
+
+    """
+  stdout = """
+    script    before  comments  spacing  names  literals  after
+    main.py      233         0        7      9         0    217
+    signs.py      64         0        5      0         0     59
+    total        297         0       12      9         0    276
+
+    """
+  with_files([("post/main.py", main_py), ("post/signs.py", signs_py)], () => {
+    expect run_command("post --out small") == CommandResult { stdout }
+  })
+}
+
+test "a script that's run by its path keeps its keywords" with scenarios {
+  main_py = """
+    import runpy
+    for name, hook in runpy.run_path("hooks.py").items():
+        if name.startswith("_on_"): print(hook(pace=2))
+
+    """
+  hooks_py = """
+    def _on_start(pace): return pace * 2
+    _on_start(1)
+
+    """
+  stdout = """
+    script    before  comments  spacing  names  literals  after
+    hooks.py      50         0        4      0         0     46
+    main.py      119         0        6      0         0    113
+    total        169         0       10      0         0    159
+
+    """
+  with_files([("post/main.py", main_py), ("post/hooks.py", hooks_py)], () => {
+    expect run_command("post --out small") == CommandResult { stdout }
+  })
+}
+
+test "a script that's loaded by its name gains no global" with scenarios {
+  main_py = """
+    import pkgutil
+    signs = pkgutil.resolve_name("signs")
+    print([name for name in vars(signs) if not name.startswith("__")])
+
+    """
+  signs_py = """
+    FALLS = "closed for the season"
+    RIDGE = "closed for the season"
+
+    """
+  stdout = """
+    script    before  comments  spacing  names  literals  after
+    main.py      120         0        4      9         0    107
+    signs.py      64         0        5      0         0     59
+    total        184         0        9      9         0    166
+
+    """
+  with_files([("post/main.py", main_py), ("post/signs.py", signs_py)], () => {
+    expect run_command("post --out small") == CommandResult { stdout }
+  })
+}

@@ -12,7 +12,7 @@ from reader.finalizers import Inheritance, finalizing_classes, has_finalizer
 from reader.inlining import Inlining
 from reader.inspection import Inspection
 from reader.lending import mentioned_words, new_names, tool_names
-from reader.library import imported_packages
+from reader.library import LOADERS, hands_on_loaders, imported_packages, offered_by
 from reader.literals import poolable_literals, preamble_size
 from reader.places import cut, span_of
 from reader.scopes import FUNCTIONS, Scopes
@@ -80,7 +80,8 @@ def read(raw, dropped):
         aliases=[Alias(*each) for each in new_names(inspection.meanings)],
         tools=[Tool(name, source.line(node)) for name, node in tool_names(inspection.meanings)],
         mentioned_words=mentioned_words(inspection.meanings),
-        sees_any_global=inspection.sees_any_global,
+        loaders=offered_by(packages, LOADERS),
+        sees_any_global=inspection.sees_any_global or hands_on_loaders(packages, inspection.whole_modules),
         sees_any_variable_at=min(map(source.line, inspection.revealing), default=None),
         has_finalizer=has_finalizer(scopes) or inheritance.has_unknown_base(),
         finalizing_classes=finalizing_classes(packages),

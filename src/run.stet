@@ -89,12 +89,15 @@ pub fn Run.of(originals: [Original]) -> Run {
 
   words = originals.flat_map(original => original.script.outside_words)
   whole_modules = handed_around(originals)
+  loaders = offered_loaders(originals)
   bases = inherited(originals)
   Run {
     outside_words: Set.of(words + private_submodules(originals)),
-    globals_are_open: whole_modules.has("__main__") or originals.any(original => {
-      original.script.sees_any_global or is_held_by(original, whole_modules)
-    }),
+    globals_are_open: whole_modules.has("__main__")
+      or originals.any(original => original.script.mentioned_words.has_any(loaders))
+      or originals.any(original => {
+        original.script.sees_any_global or is_held_by(original, whole_modules)
+      }),
     variables_are_open: originals.any(original => revealing_line(original, originals) is not none),
     has_finalizer: originals.any(original => {
       original.script.has_finalizer
@@ -112,6 +115,9 @@ pub spec fn Run.allows_for(self, originals: [Original]) -> Bool {
         @variables_are_open or not is_borrowed(tool.name, original, originals)
       })
       and (@globals_are_open or not original.script.sees_any_global)
+      and (every loader in original.script.loaders {
+        @globals_are_open or not originals.any(other => other.script.mentioned_words.has(loader))
+      })
       and (@has_finalizer or not original.script.has_finalizer)
       and (every name in original.script.finalizing_classes {
         @has_finalizer or not inherited(originals).has(name)
@@ -121,6 +127,15 @@ pub spec fn Run.allows_for(self, originals: [Original]) -> Bool {
           or not (may_be(module, original.file_name) or original.packages.has(module))
       }
   }
+}
+
+// However a loader is passed on, one script has to import its package, and one has to mention it.
+fn offered_loaders(originals: [Original]) -> Set<Text> {
+  claim every original in originals {
+    every loader in original.script.loaders { result.has(loader) }
+  }
+
+  Set.of(originals.flat_map(original => original.script.loaders.keys()))
 }
 
 // Importing signs._a sets the global _a in signs/__init__.py, even if the firmware imports it.
@@ -208,9 +223,23 @@ fn is_borrowed(tool: Str, lender: Original, originals: [Original]) -> Bool {
     other.name != lender.name and (is_among(lender.file_name, words) or words.has("__main__"))
   })
 
-  is_imported and originals.any(other => {
+  if not is_imported { return is_borrowed_by_loading(tool, lender, originals) }
+  originals.any(other => {
     other.script.mentioned_words.has(tool) or is_held_by(lender, other.script.whole_modules)
   })
+}
+
+// A loader may be given the lender's path, which isn't a mention.
+fn is_borrowed_by_loading(tool: Str, lender: Original, originals: [Original]) -> Bool {
+  is_wanted = originals.any(other => {
+    other.script.mentioned_words.has(tool) and not other.script.tools.any(own => own.name == tool)
+  })
+
+  if not is_wanted { return false }
+  loaders = offered_loaders(originals)
+  originals.any(
+    other => other.name != lender.name and other.script.mentioned_words.has_any(loaders)
+  )
 }
 
 // Whoever has a package has the scripts below it, even if it has no __init__.py.

@@ -165,3 +165,39 @@ test "using a class that has a finalizer isn't inheriting from it" {
 
   expect run_with(source) == Run {}
 }
+
+test "a script that has the standard library load another opens all globals, and no variables" {
+  source = each(
+    "from runpy import*\nrun_path(x)",
+    "import runpy\ngetattr(runpy,x)(y)",
+    "from importlib import util\nf(util)",
+    "import zipimport\nzipimport.zipimporter(x)",
+    "type(__loader__)(x,y).load_module()",
+    "from unittest import mock\nmock.patch(x)",
+  )
+
+  expect run_with(source) == Run { globals_are_open: true }
+  expect run_of([("kit.py", "import runpy as r"), ("main.py", "from kit import r\nr.run_path(x)")])
+    == Run { globals_are_open: true }
+}
+
+test "what only looks like a loader opens nothing" {
+  source = each(
+    "import gate\ngate.run_path(gate.load_module(x))",
+    "import importlib.util\nimportlib.util.find_spec(importlib.util.resolve_name(x,y))",
+    "import pkgutil\npkgutil.get_data(x,y)",
+  )
+
+  expect run_with(source) == Run {}
+}
+
+test "a tool is borrowed from a script that's loaded, but only if it's mentioned" {
+  expect is_lent(lender, "import runpy\nrunpy.run_path('tools.py')['peek']()")
+  expect is_lent(lender, "import pkgutil\npkgutil.resolve_name('tools:peek')()")
+  expect not is_lent(lender, "import runpy\nrunpy.run_path('tools.py')['pace']")
+  expect not is_lent(
+    "import sys as s\ns.exit()",
+    "import runpy,sys as s\nrunpy.run_path(s.argv[1])",
+  )
+  expect not is_lent("{lender}\nimport runpy\nrunpy.run_path(x)", "queue.peek()")
+}

@@ -5,7 +5,7 @@ import re
 from reader.inspection import TOOLS, is_tool
 from reader.meanings import TOOL_MODULES, last_word
 
-DOTTED_NAME = re.compile(r"[\w.]*\.\w+")  # such as signs.board or .board
+DOTTED_NAME = re.compile(r"[\w.]*[.:](\w+)")  # such as signs.board, .board or signs:board
 
 
 def tool_names(meanings):
@@ -42,8 +42,8 @@ def mentioned_words(meanings):
                 paths.add(word)
             case ast.Constant(value=str(word)) if word.isidentifier() and word != "__main__":
                 paths.add(word)
-            case ast.Constant(value=str(path)) if DOTTED_NAME.fullmatch(path):
-                paths.add(last_word(path))
+            case ast.Constant(value=str(path)) if dotted := DOTTED_NAME.fullmatch(path):
+                paths.add(dotted[1])
 
     # What comes straight from a tool's module isn't borrowed.
     split = (path.split(".") for path in paths)

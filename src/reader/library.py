@@ -1,6 +1,8 @@
 """What Python's standard library has in 3.11, 3.12 or 3.13, by the package that holds it at any depth."""
 import ast
 
+from reader.meanings import last_word
+
 # The classes that have a finalizer. test/inherited.py finds any `__del__` that's missing here.
 FINALIZING_CLASSES = {
     "_android_support": "BinaryLogStream TextLogStream",
@@ -74,6 +76,30 @@ FINALIZING_CLASSES = {
     "zipfile": "CompleteDirs FastLookup PyZipFile ZipExtFile ZipFile _ZipWriteFile",
 }
 
+# The functions, classes and methods that load a script, other than as a plain import would.
+LOADERS = {
+    "bdb": "Bdb",
+    "cProfile": "runctx",
+    "code": "InteractiveConsole InteractiveInterpreter interact",
+    "imp": "load_compiled load_module load_package load_source",
+    "importlib": """
+        EntryPoint LazyLoader SourceFileLoader entry_points exec_module load_module module_from_spec
+        spec_from_file_location
+    """,
+    "logging": "BaseConfigurator",
+    "pickle": "find_class",
+    "pkgutil": "exec_module load_module resolve_name walk_packages",
+    "profile": "runctx",
+    "pydoc": "importfile locate resolve safeimport",
+    "runpy": "run_module run_path",
+    "trace": "Trace",
+    "unittest": "discover loadTestsFromName loadTestsFromNames patch",
+    "zipimport": "zipimporter",
+}
+
+# These lead to importlib's loaders with no import of it.
+IMPORT_MACHINERY = {"__loader__", "__spec__", "meta_path", "path_hooks", "path_importer_cache"}
+
 
 def imported_packages(meanings):
     """Also returns other words, such as the owner of each imported name."""
@@ -84,8 +110,17 @@ def imported_packages(meanings):
                 paths.add(alias.name)
             case ast.ImportFrom(module=module, level=0):
                 paths.add(module)
+    attributes = {node.attr for node in meanings.scopes.scope_of if isinstance(node, ast.Attribute)}
+    if IMPORT_MACHINERY & {*attributes, *map(last_word, {*paths, *meanings.aliases.values()})}:
+        paths.add("importlib")
     return {path.partition(".")[0] for path in paths}
 
 
 def offered_by(packages, table):
     return {name for package in packages for name in table.get(package, "").split()}
+
+
+def hands_on_loaders(packages, whole_modules):
+    """Whoever is handed a module that has loaders can take one by a name that it computes."""
+    submodules = {"machinery", "util"} if "importlib" in packages else set()
+    return bool(whole_modules & ((packages & {"imp", "pkgutil", "pydoc", "runpy", "zipimport"}) | submodules))
