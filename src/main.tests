@@ -851,6 +851,26 @@ test "no umask, earlier run, crash or failing disk changes a folder, or lets any
   })
 }
 
+test "a private input folder gets private copies" with scenarios {
+  with_files(small_post, () => {
+    (post, made) = each((0o700, 0o700), (0o750, 0o750), (0o777, 0o755))
+    set_mode("post", post)
+    expect run_command("post --out small --tables names").exit_code == 0
+    expect mode_of("small") == made
+      and mode_of("names") == made
+      and mode_of("small/main.py") == 0o644
+  })
+}
+
+test "a link's copy is as private as the folder that holds its file" with scenarios {
+  with_files([("post/main.py", gate), ("post/.keys/key.txt", "7")], () => {
+    (keys, key) = each((0o700, 0o600), (0o750, 0o640), (0o744, 0o600), (0o711, 0o644))
+    set_mode("post/.keys", keys)
+    make_link("post/key.txt", ".keys/key.txt")
+    expect run_command("post --out small").exit_code == 0 and mode_of("small/key.txt") == key
+  })
+}
+
 test "two runs at once both save the whole folder" with scenarios {
   with_files(small_post, () => {
     scenarios.check_concurrent("post -o small", "post -o small --tables names")
