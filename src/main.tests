@@ -871,6 +871,60 @@ test "a link's copy is as private as the folder that holds its file" with scenar
   })
 }
 
+// Returns the permissions of a file that its group and others can use, given the folders on its
+// way.
+fn access_to(path: Str) -> Int {
+  var mode = mode_of(system.any_path(path)) else panic("{path} is missing")
+  var rest = path
+  while rest.cut_last('/') is (folder, some(_)) {
+    folder_mode = mode_of(system.any_path(folder)) else panic("{folder} is missing")
+    for class in [0o070, 0o007] {
+      if (folder_mode & class & 0o111) == 0 { mode &= ~class }
+    }
+
+    rest = folder
+  }
+
+  mode & 0o077
+}
+
+test "a run into new folders opens no file to anyone whom the input folders shut out" (
+  modes: [Bits; 6],
+  umask: Bits,
+) with scenarios {
+  set_time_limit(120s)
+
+  // Each file, and the name of its copy.
+  copies = [
+    ("more/more.py", "more.py"),
+    ("post/a/plain.py", "a/plain.py"),
+    ("post/a/deep/key", "key"),
+    ("post/.b/deep/code", "a/code"),
+    ("post/.b/alone.py", "alone.py"),
+    ("post/.b/alone.py", "linked.py"),
+    ("post/.b/deep/inner.py", "inner.py"),
+  ]
+
+  with_files([], () => {
+    for (path, _) in copies { write_file(path, gate) }
+    make_link("post/key", "a/deep/key")
+    make_link("post/a/code", "../.b/deep/code")
+    make_link("linked.py", "post/.b/alone.py")
+    folders: List<Path> = ["more", "post", "post/a", "post/a/deep", "post/.b", "post/.b/deep"]
+    for at, folder in folders { set_mode(folder, ~modes[at] & 0o077 | 0o700) }
+    main_host().edit_disk(disk => { disk.default_umask = umask & 0o077 })
+
+    given = "post/.b/alone.py linked.py post/.b/deep post more"
+    expect run_command("{given} -o small --tables names").exit_code == 0
+    for (path, name) in copies {
+      expect (access_to("small/{name}") & ~access_to(path)) == 0
+      if name.ends_with(".py") {
+        expect (access_to("names/{name}.names.csv") & ~access_to(path)) == 0
+      }
+    }
+  })
+}
+
 test "two runs at once both save the whole folder" with scenarios {
   with_files(small_post, () => {
     scenarios.check_concurrent("post -o small", "post -o small --tables names")
