@@ -1,7 +1,8 @@
 # Notes
 
 ## Open questions about the spec
-None.
+- Does the rule for a link's permissions cover a link that's given by itself on the command line? It's taken to, as the more private reading. The folders on that link's way may lie outside the paths given, so reading their permissions is taken to be part of learning where it leads, in rule 12.
+- If `--tables` exists and is also the copy of an original folder, as with `--out small --tables small/signs`, should it keep its permissions? It still gets that folder's, by the rule under **Folders**.
 
 ## Rules that must always hold
 1. A shrunk script does what the original did, and so does a shrunk folder, on each of Python 3.11, 3.12 and 3.13.
@@ -12,10 +13,11 @@ None.
 6. A literal is named only where that saves bytes.
 7. My originals are never changed, and neither are their permissions. Nothing inside an input folder is ever changed, added or removed, whether the run succeeds, fails or is cut short.
 8. No file that's written ever gives its group or others a permission that the original didn't, even for a moment.
-9. Nobody whom an original folder shut out may get into its copy while that holds this run's files.
+9. Nobody whom an original folder shut out may get into its copy while that holds this run's files. The exception is an `--out` or a `--tables` that exists already, whose permissions I chose.
 10. After a run that succeeds, every file that's taken is at its own path below `--out`, and the report's last row gives exactly their total bytes.
 11. A run that's refused, with exit 1 or 2, leaves nothing written, not even a folder.
 12. The program looks outside the paths that I give it only to learn where a path leads.
+13. A run into new folders never opens a file to a group or to others whom my input folders shut out from it.
 
 ## Other rules
 **Names**
@@ -68,10 +70,11 @@ None.
 - A table that an earlier run put somewhere else, such as beside its script before `--tables` was used, is left alone like any other file.
 
 **Folders**
-- A folder's group isn't copied, just as a file's isn't. Only the nine permissions count, in rules 8 and 9 too.
+- A folder's group isn't copied, just as a file's isn't. Only the nine permissions count, in rules 8, 9 and 13 too.
 - A link in an input folder goes by its own name, for its output's path and for whether it ends in `.py`. It may be spelled in any way, and only the file at the end of a chain of links counts. Unless one of them is a script, that may be in a folder that's left out. A link to a folder is refused, even if its name begins with a dot.
 - Two input folders can't both have a folder with one path, such as `lib`.
 - Below `--tables`, only the folders that lead to a table are made.
-- `--tables` may be `--out`, or either may lie inside the other. If one of them is also the copy of an original folder, it gets that folder's permissions.
+- `--tables` may be `--out`, or either may lie inside the other. If one of them is also the copy of an original folder, it gets that folder's permissions, but gains none for group or others that an input folder lacks.
+- Folders that are made on the way to `--out` or `--tables` go by the umask.
 - Nothing is written through a link below `--out` or `--tables`. A link that's in the way gives exit 2 if it leads into an input folder, to another output, or to an input within the same top folder. Any other gives 3, except that one in a table's place is replaced if it stays within that top folder.
 - An earlier output that's a hard link to an input counts as that input, and gives exit 2.

@@ -1,4 +1,5 @@
 # Reviews
+Bugs 1 and 2 of each review below have since been fixed, and so has the public copy of a private folder. The owner asked for no change on the other points.
 
 ## 2027-01-08, of commit 5a3694d
 **Tried, with no fault found**

@@ -16,6 +16,11 @@ pub spec fn Tree.has(self, path: Path) -> Bool {
     or any folder in @folders { identical(path, @path(folder.name)) }
 }
 
+// Says whether a path is the top folder, or one on the way to it.
+pub spec fn Tree.leads_to_top(self, path: Path) -> Bool {
+  any step in places.steps_along(@top.text()) { identical(path, step.path) }
+}
+
 pub type Clash =
   | same_name(Text)
   | is_an_input(name: Text, option: Text)

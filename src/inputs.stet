@@ -4,11 +4,13 @@ import file_details
 import glue
 import io
 import system
+import ./access
 import ./places { Identity }
 import ./python { InvalidScript }
 import ./run { Original, reading_line }
 
 // In this module, `name` is a path below --out, and `shown` is how a message names the original.
+// A file's `mode` is less the permissions that access.stet rules out.
 pub data File { shown: Text, identity: Identity, content: Content }
 
 pub type Content =
@@ -30,8 +32,9 @@ pub fn read_all(given: [cli.File], drops_docstrings: Bool) -> Inputs {
   claim if not drops_docstrings { Original.drop_docstrings never called }
 
   var inputs = Inputs { drops_docstrings }
+  folders = Set.of(given.filter_map(input => identity_if_folder(input)))
   for input in given {
-    inputs.add(input) catch e { inputs.problems.push(problem(input.text(), e)) }
+    inputs.add(input, folders) catch e { inputs.problems.push(problem(input.text(), e)) }
   }
 
   if drops_docstrings and inputs.problems.is_empty() { inputs.drop_docstrings() }
@@ -52,12 +55,54 @@ fn Inputs.drop_docstrings(edit self) {
   }
 }
 
-fn Inputs.add(edit self, input: cli.File) {
-  if io.stat(input.path())?.kind == :folder { return @add_folder(input) }
-  @add_file(last_name(input.text()), input.text(), io.open(input.path()), _ => true)
+// Any failure is reported when the input is added.
+fn identity_if_folder(input: cli.File) -> Identity? {
+  stat = try (io.stat(input.path()) catch _ { none })
+  if stat.kind == :folder { (stat.device, stat.inode) } else { none }
 }
 
-fn Inputs.add_folder(edit self, top: cli.File) {
+// The most that a new --out or --tables may have.
+pub fn Inputs.top_mode(self) -> Int {
+  claim 0o700 <= result <= 0o777
+  claim every top in @tops { (result & 0o077 & ~top.mode) == 0 }
+
+  var mode = 0o777
+  for at, top in @tops {
+    invariant 0o700 <= mode <= 0o777
+    invariant every done in @tops[..at] { (mode & 0o077 & ~done.mode) == 0 }
+
+    mode &= top.mode | 0o700
+  }
+
+  mode
+}
+
+fn Inputs.add(edit self, input: cli.File, input_folders: Set<Identity>) {
+  given = input.text()
+  if io.stat(input.path())?.kind == :folder {
+    return @add_folder(input, access.below_inputs(given, input_folders))
+  }
+
+  file = io.open(input.path())
+
+  // The file has been opened, so only the way to something such as /dev/stdin can be denied.
+  mask = {
+    is_link = io.stat_no_follow(input.path())?.kind == :link
+    link_mask = if is_link {
+      access.through_link(given, folder_of(given))
+    } else {
+      access.unlimited
+    }
+
+    link_mask & access.below_inputs(given, input_folders)
+  } catch io.Error { reason: :denied, .. } {
+    access.unlimited
+  }
+
+  @add_file(last_name(given), given, file, mask, _ => true)
+}
+
+fn Inputs.add_folder(edit self, top: cli.File, mask: Int) {
   scripts_before = @scripts.size
   problems_before = @problems.size
   @tops.push(read_folder("", top.text(), top.path()))
@@ -69,7 +114,7 @@ fn Inputs.add_folder(edit self, top: cli.File) {
 
   for entry in entries.sorted_by(entry => system.raw_name_bytes(entry.name)) {
     shown = shown_below(top, entry.name)
-    @add_entry(top, entry, shown) catch e { @problems.push(problem(shown, e)) }
+    @add_entry(top, entry, shown, mask) catch e { @problems.push(problem(shown, e)) }
   }
 
   if @scripts.size == scripts_before and @problems.size == problems_before {
@@ -77,7 +122,7 @@ fn Inputs.add_folder(edit self, top: cli.File) {
   }
 }
 
-fn Inputs.add_entry(edit self, top: cli.File, entry: io.WalkEntry, shown: Str) {
+fn Inputs.add_entry(edit self, top: cli.File, entry: io.WalkEntry, shown: Str, top_mask: Int) {
   (real_name, path): (Text, Path) = match entry.stat.kind {
     :folder if is_left_out(entry.name) => return
     :folder => return @folders.push(read_folder(entry.name, shown, entry.path))
@@ -87,17 +132,20 @@ fn Inputs.add_entry(edit self, top: cli.File, entry: io.WalkEntry, shown: Str) {
     else => return @problems.push("{shown}: it's neither a file nor a folder")
   }
 
-  // Python looks for a script's modules beside the real file, and the copy wouldn't be there.
+  var mask = top_mask
   if folder_of(real_name) != folder_of(entry.name) {
+    // Python looks for a script's modules beside the real file, and the copy wouldn't be there.
     bytes = file_details.open_regular_file(path).read_all()
     if is_script(entry.name, bytes) or is_script(real_name, bytes) {
       reason = "it's a link to a file in another folder, and one of the two is a script"
       return @problems.push("{shown}: {reason}")
     }
+
+    mask &= access.through_link(shown, folder_of(shown))
   }
 
   file = file_details.open_regular_file(path)
-  @add_file(entry.name, shown, file, bytes => is_script(entry.name, bytes))
+  @add_file(entry.name, shown, file, mask, bytes => is_script(entry.name, bytes))
 }
 
 // Returns the file's name below the folder, and its path.
@@ -113,18 +161,20 @@ fn Inputs.add_file(
   name: Str,
   shown: Str,
   file: io.File,
+  mask: Int,
   is_to_shrink: fn([u8]) -> Bool,
 ) {
   details = file_details.metadata_of(file)
   bytes = file.read_all()
   identity = (details.device, details.inode)
+  mode = details.mode & mask
   if not is_to_shrink(bytes) {
-    return @files.push(File { shown, identity, content: :other(name, details.mode, bytes) })
+    return @files.push(File { shown, identity, content: :other(name, mode, bytes) })
   }
 
   at = @scripts.size
   failure = reading_problem(shown, () => {
-    @scripts.push(Original.read(name, details.mode, bytes, @drops_docstrings))
+    @scripts.push(Original.read(name, mode, bytes, @drops_docstrings))
   })
 
   if failure is some(message) { return @problems.push(message) }

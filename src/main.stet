@@ -6,6 +6,7 @@ import io
 import system
 import ./clashes { Clash, Tree, refuse_clashes }
 import ./inputs { Folder, Inputs }
+import ./places { Place }
 import ./report { Output }
 import ./run { Original, Run, reading_line, revealing_line }
 import ./shrink { FailedCheck }
@@ -38,8 +39,13 @@ claim before file_details.chmod(path, _) {
   any refuse_clashes(out, tables, _) returned _ { out.has(path) or tables.has(path) }
 }
 
-claim before file_details.make_folder(path, _, _) {
-  any refuse_clashes(out, tables, _) returned _ { out.has(path) or tables.has(path) }
+// A folder below the top ones also begins as its owner's alone.
+claim before file_details.make_folder(path, mode, _) {
+  any refuse_clashes(out, tables, _) returned _ {
+    ((out.has(path) or tables.has(path)) and mode == 0o700)
+      or out.leads_to_top(path)
+      or tables.leads_to_top(path)
+  }
 }
 
 claim before io.make_folders(path, _) {
@@ -53,9 +59,7 @@ claim before shrink.shrink(_, run) {
   any inputs.read_all(_, _) returned found { run.allows_for(found.scripts) }
 }
 
-// Each file and each folder below the top ones begins as its owner's alone, and only `save` lets
-// anyone else in.
-claim before file_details.make_folder(_, mode, _) { mode == 0o700 }
+// Each file begins as its owner's alone, and only `save` lets anyone else in.
 claim never uses file_details.chmod except [save]
 
 claim never uses files except [
@@ -158,12 +162,19 @@ fn save(outputs: [Output], found: Inputs, options: Options) {
   }
 
   refuse_clashes(out, tables, found)
-  io.make_folders(out.top.path())
-  io.make_folders(tables.top.path())
+  tops = [Place.of(out.top.text()), Place.of(tables.top.text())]
+  make_top(out, tops, found)
+  make_top(tables, tops, found)
 
   // Every folder has its permissions before it holds a file.
-  for folder in out.folders { save_folder(out.path(folder.name), folder) }
-  for folder in tables.folders { save_folder(tables.path(folder.name), folder) }
+  for folder in out.folders {
+    save_folder(out.path(folder.name), folder, tables.top, found)
+  }
+
+  for folder in tables.folders {
+    save_folder(tables.path(folder.name), folder, out.top, found)
+  }
+
   for output in outputs {
     // A run that's cut short may leave a script without a table, but not with another version's.
     table_path = tables.path(table_name(output))
@@ -189,13 +200,37 @@ fn folders_above(files: [Text], folders: [Folder]) -> List<Folder> {
   folders.filter(folder => names.has(folder.name))
 }
 
-fn save_folder(path: Path, original: Folder) {
+// Either top folder may be on the way to the other. Each has its mode from the start, since a later
+// run would keep whatever a crash had left.
+fn make_top(tree: Tree, tops: [Place], found: Inputs) {
+  for step in places.steps_along(tree.top.text()) {
+    if io.exists(step.path) { continue }
+    mode = if tops.has(Place.of(step.spelling)) { found.top_mode() } else { 0o777 }
+    file_details.make_folder(step.path, mode) catch io.Error { reason: :exists, .. } {}
+  }
+
+  // This syncs one that was there, and fails if it isn't a folder.
+  io.make_folders(tree.top.path())
+}
+
+fn save_folder(path: Path, original: Folder, other_top: cli.File, found: Inputs) {
+  claim before file_details.chmod(changed, given) {
+    identical(changed, path) and (given & 0o077 & ~original.mode) == 0
+  }
+
   file_details.make_folder(path, 0o700) catch io.Error { reason: :exists, .. } {
     if io.stat_no_follow(path)?.kind != :folder { fail io.error(path, :not_folder) }
     io.sync_parent(path)  // The run that made it may have been cut short.
   }
 
-  set_permissions(path, (original.mode & 0o777) | 0o700)
+  var mode = original.mode & 0o777
+
+  // A copy that's also a top folder gains no permission that an input folder lacks.
+  if io.is_same_file(path, other_top.path()) {
+    mode &= found.top_mode() | Place.of(other_top.text()).mode()
+  }
+
+  set_permissions(path, mode | 0o700)
 }
 
 // An ordinary save would begin with the umask's permissions, or with an earlier output's.

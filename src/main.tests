@@ -862,6 +862,60 @@ test "a private input folder gets private copies" with scenarios {
   })
 }
 
+test "each new top folder goes by all the input folders, however it's spelled, and no other does"
+    with scenarios {
+  with_files(small_post, () => {
+    (one, other) = each(
+      ("new/a", "new/b/"),
+      ("new/a/.", "new/a"),
+      ("new/a/b/c", "/here/new/a"),
+      ("new/a", "new/a/signs"),
+    )
+
+    (out, tables) = each((one, other), (other, one))
+    set_mode("post", 0o571)
+    set_mode("poster", 0o734)
+    for _ in 0..2 {
+      expect run_command("post poster -o {out} --tables {tables}").exit_code == 0
+      for top in [out, tables] { expect mode_of(system.any_path(top)) == 0o710 }
+      expect mode_of("new") == 0o755
+    }
+  })
+}
+
+test "a top folder keeps its permissions if it exists, and goes by the umask if there's no input folder"
+    with scenarios {
+  with_files(small_post, () => {
+    set_mode("post", 0o700)
+    make_folder("small")
+    set_mode("small", 0o775)
+    expect run_command("post -o small --tables names").exit_code == 0
+    expect mode_of("small") == 0o775 and mode_of("names") == 0o700
+    expect run_command("post/main.py -o alone").exit_code == 0 and mode_of("alone") == 0o755
+  })
+}
+
+test "no crash or failing disk leaves a new top folder more open than its input" with scenarios {
+  with_files([("post/main.py", gate)], () => {
+    set_mode("post", 0o750)
+    command = "post -o small --tables names"
+    simulate(() => { _ = run_command(command) })
+    expect run_command(command).exit_code == 0
+    expect mode_of("small") == 0o750 and mode_of("names") == 0o750
+  })
+}
+
+test "only the folders that hold a link's file and not the link limit its copy" with scenarios {
+  with_files([("post/main.py", gate), ("post/a/b/c/key", "7")], () => {
+    set_mode("post/a", 0o700)
+    set_mode("post/a/b", 0o705)
+    make_link("post/a/key", "b/c/key")
+    make_link("post/a/b/key", "../key")
+    expect run_command("post --out small").exit_code == 0
+    expect mode_of("small/a/key") == 0o604 and mode_of("small/a/b/key") == 0o644
+  })
+}
+
 test "a link's copy is as private as the folder that holds its file" with scenarios {
   with_files([("post/main.py", gate), ("post/.keys/key.txt", "7")], () => {
     (keys, key) = each((0o700, 0o600), (0o750, 0o640), (0o744, 0o600), (0o711, 0o644))

@@ -46,6 +46,20 @@ fn names_in(path: Str) -> List<Text> {
   path.split('/').filter(name => name != "" and name != ".").map(name => "{name}")
 }
 
+pub data Step { spelling: Text, path: Path }
+
+// Returns a, a/b and a/b/c for a/b/c. Those before a `..` are left out, as they needn't be above
+// it.
+pub fn steps_along(path: Str) -> List<Step> {
+  root = if path.starts_with("/") { "/" } else { "" }
+  names = names_in(path)
+  first = names.find_last_where(name => name == "..") else 0
+  List.filled_by(names.size - first, at => {
+    spelling = "{root}{names[..first + at + 1].join("/")}"
+    Step { spelling, path: system.any_path(spelling) }
+  })
+}
+
 pub fn Place.is_within(self, folder: Place) -> Bool {
   @names.first_items(folder.names.size) == folder.names
 }
@@ -53,6 +67,12 @@ pub fn Place.is_within(self, folder: Place) -> Bool {
 // Returns each place from the root to this one, with both ends.
 pub fn Place.way_down(self) -> List<Place> {
   List.filled_by(@names.size + 1, depth => Place { names: @names[..depth] })
+}
+
+pub fn Place.folders_above(self) -> List<Place> { @way_down()[..@names.size] }
+
+pub fn Place.mode(self) -> Int {
+  file_details.metadata(@path(), follow: false)?.mode else fail io.error(@path(), :missing)
 }
 
 pub fn Place.identity(self) -> Identity? { @stat().map(stat => (stat.device, stat.inode)) }

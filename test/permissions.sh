@@ -32,3 +32,21 @@ has 4755 start.py
 has 400 secret.py
 has 666 notes
 [ "$(cat notes)" = old ]
+
+# A private folder's copy is private, though the folders made on the way to it aren't.
+umask 022
+mkdir -p post/.keys
+echo 'x = 1' > post/main.py
+echo 7 > post/.keys/key.txt
+ln -s ./.keys/./key.txt post/key.txt
+chmod 750 post
+chmod 700 post/.keys
+"$PROGRAM" post --out new/posts/names/small --tables new/posts/names > /dev/null
+has 755 new/posts
+has 750 new/posts/names
+has 750 new/posts/names/small
+has 600 new/posts/names/small/key.txt
+
+# No folder guards a pipe.
+echo 'y = 2' | "$PROGRAM" /dev/stdin post --out piped > /dev/null
+[ "$(cat piped/stdin)" = y=2 ]
