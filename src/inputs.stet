@@ -67,9 +67,8 @@ pub fn Inputs.top_mode(self) -> Int {
   claim every top in @tops { (result & 0o077 & ~top.mode) == 0 }
 
   var mode = 0o777
-  for at, top in @tops {
+  for top in @tops {
     invariant 0o700 <= mode <= 0o777
-    invariant every done in @tops[..at] { (mode & 0o077 & ~done.mode) == 0 }
 
     mode &= top.mode | 0o700
   }

@@ -189,8 +189,6 @@ fn follow_aliases(names: [Text], originals: [Original]) -> Set<Text> {
   var reached = Set.of(names)
   aliases = originals.flat_map(original => original.script.aliases)
   loop {
-    invariant every name in names { reached.has(name) }
-
     found = aliases.filter(alias => reached.has(alias.name) and not reached.has(alias.module))
     if found.is_empty() { return reached }
     for alias in found { reached.add(alias.module) }

@@ -107,5 +107,6 @@ proof fn namesake_is_apart(
   require scopes.covers(script.scopes, names.variables[id].reach, home, mentioned_in)
   claim is_apart(script, pool, home, mentioned_in)
 
+  // Names promises this, since a pool is never kept.
   prove are_apart(names.variables[pool_id].reach, names.variables[id].reach)
 }
