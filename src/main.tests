@@ -5,16 +5,13 @@ import system
 import server/scenarios {
   CommandResult, main_host, read_file, read_file_bytes, run_command, write_file,
 }
-
-const gate = "x = 1  # one\n"
-
-fn with_scripts(scene: fn()) {
-  files: [(Str, [u8])] = [("gate.py", gate), ("posts/lake.py", "if x:\n    y()\n")]
-  scenarios.run(main, autostart: false, files: files, scene)
+import ./scenes/helpers {
+  blames, expect_report, gate, make_folder, make_link, mode_of, refusal, rows, rows_for, set_mode,
+  small_post, tree, two_scripts, with_files,
 }
 
 test "scripts are saved in the folder, and the savings are printed" with scenarios {
-  with_scripts(() => {
+  with_files(two_scripts, () => {
     stdout = """
       script   before  comments  spacing  names  literals  after
       gate.py      13         5        5      0         0      3
@@ -28,7 +25,7 @@ test "scripts are saved in the folder, and the savings are printed" with scenari
 }
 
 test "each script gets a table of its original names" with scenarios {
-  with_scripts(() => {
+  with_files(two_scripts, () => {
     write_file(
       "post.py",
       """
@@ -52,7 +49,7 @@ test "each script gets a table of its original names" with scenarios {
 }
 
 test "a private function that another script uses keeps its parameters" with scenarios {
-  with_scripts(() => {
+  with_files([], () => {
     write_file("lib.py", "def _walk(km): pass\n_walk(1)\n")
     expect run_command("lib.py -o small").exit_code == 0
     expect read_file("small/lib.py") == "def _walk(a):pass\n_walk(1)"
@@ -67,7 +64,7 @@ test "a private function that another script uses keeps its parameters" with sce
 }
 
 test "a pool isn't given a name that another script could set" with scenarios {
-  with_scripts(() => {
+  with_files([], () => {
     write_file("lib.py", "def f(): return 'juniper trail'\ndef g(): return 'juniper trail'\n")
     write_file("user.py", "import lib\nlib._a = 1")
     expect run_command("lib.py user.py -o small").exit_code == 0
@@ -76,7 +73,7 @@ test "a pool isn't given a name that another script could set" with scenarios {
 }
 
 test "a function is left alone if another script reads its variables for it" with scenarios {
-  with_scripts(() => {
+  with_files([], () => {
     write_file("lib.py", "import sys\ndef say(text): print(text % sys._getframe(1).f_locals)")
     write_file("user.py", "from lib import say\ndef f(): km = 3; say('%(km)s')")
     expect run_command("lib.py user.py -o small").exit_code == 0
@@ -86,7 +83,7 @@ test "a function is left alone if another script reads its variables for it" wit
 
 test "a script gains no global, and keeps its keywords, if another can reach any of its globals"
     with scenarios {
-  with_scripts(() => {
+  with_files([], () => {
     lib = "def _walk(km):return'juniper trail'\n_walk('juniper trail')"
     write_file("lib.py", "{lib}  # one")
     write_file(
@@ -98,16 +95,8 @@ test "a script gains no global, and keeps its keywords, if another can reach any
   })
 }
 
-// Returns the report's rows without its heading, for a run of the scripts in this order.
-fn rows_for(scripts: [(Str, Str)]) -> List<Text> {
-  for (path, source) in scripts { write_file(path, source) }
-  outcome = run_command("{scripts.map(script => script.0).join(" ")} --out small")
-  expect outcome.exit_code == 0
-  outcome.stdout.lines().map(row => row.words().list().join(" ")).split_off(1)
-}
-
 test "a function is left alone if it borrows locals from another script" with scenarios {
-  with_scripts(() => {
+  with_files([], () => {
     post = """
       from tools import peek
       def sign():
@@ -122,7 +111,7 @@ test "a function is left alone if it borrows locals from another script" with sc
 }
 
 test "a signature is kept if the tool that shows it comes through a star" with scenarios {
-  with_scripts(() => {
+  with_files([], () => {
     post = "from tools import *\ndef route(*stops):\n    return stops\nprint(signature(route))\n"
     expect rows_for([("tools.py", "from inspect import signature\n"), ("post.py", post)])
       == ["tools.py 30 0 1 0 0 29", "post.py 80 0 7 0 0 73", "total 110 0 8 0 0 102"]
@@ -130,7 +119,7 @@ test "a signature is kept if the tool that shows it comes through a star" with s
 }
 
 test "a function is left alone if its eval comes through two scripts" with scenarios {
-  with_scripts(() => {
+  with_files([], () => {
     post = """
       import tools
       def minutes():
@@ -139,13 +128,13 @@ test "a function is left alone if its eval comes through two scripts" with scena
       print(minutes())
 
       """
-    rows = rows_for([
+    found = rows_for([
       ("post.py", post),
       ("tools.py", "from base import compute as work_out\n"),
       ("base.py", "from builtins import eval as compute\n"),
     ])
 
-    expect rows == [
+    expect found == [
       "post.py 105 0 12 0 0 93",
       "tools.py 37 0 1 0 0 36",
       "base.py 37 0 1 0 0 36",
@@ -155,7 +144,7 @@ test "a function is left alone if its eval comes through two scripts" with scena
 }
 
 test "a script gains no global if it borrows globals from another" with scenarios {
-  with_scripts(() => {
+  with_files([], () => {
     post = "from tools import listing;print('juniper trail','juniper trail',*listing())"
     _ = rows_for([("tools.py", "from builtins import globals as listing"), ("post.py", post)])
     expect read_file("small/post.py") == post
@@ -164,7 +153,7 @@ test "a script gains no global if it borrows globals from another" with scenario
 
 test "a script gains no global if another lists it under a name that a third gave it"
     with scenarios {
-  with_scripts(() => {
+  with_files([], () => {
     lib = "x='juniper trail','juniper trail'"
     post = "import tools;print(dir(tools.shared))"
     _ = rows_for([("lib.py", lib), ("tools.py", "import lib as shared"), ("post.py", post)])
@@ -173,7 +162,7 @@ test "a script gains no global if another lists it under a name that a third gav
 }
 
 test "borrowing an ordinary function costs no savings" with scenarios {
-  with_scripts(() => {
+  with_files([], () => {
     post = """
       from tools import up
       def minutes():
@@ -187,14 +176,10 @@ test "borrowing an ordinary function costs no savings" with scenarios {
   })
 }
 
-fn blames(place: Str) -> Text {
-  "shrink: {place}: can see any function's variables, so no names are shortened in this run\n"
-}
-
 const logger = "import sys\ndef say(text):\n    print(text.format(**sys._getframe(1).f_locals))\n"
 
 test "the script that stops all renaming is named, and the report is as usual" with scenarios {
-  with_scripts(() => {
+  with_files([], () => {
     write_file("post.py", "def minutes():\n    distance = 3\n    return distance * 14\n")
     write_file("lib/log.py", logger)
     stdout = """
@@ -211,7 +196,7 @@ test "the script that stops all renaming is named, and the report is as usual" w
 
 test "each such script is named once, with its path as given, in the command line's order"
     with scenarios {
-  with_scripts(() => {
+  with_files(two_scripts, () => {
     write_file("lib/log.py", "{logger}peek = locals")
     write_file(
       "tools.py",
@@ -224,7 +209,7 @@ test "each such script is named once, with its path as given, in the command lin
 }
 
 test "a function that inspects only its own variables isn't blamed" with scenarios {
-  with_scripts(() => {
+  with_files([], () => {
     call = each("locals()", "eval(x)", "peek()", "sys._getframe().f_locals")
     write_file("post.py", "import sys\nfrom builtins import vars as peek\ndef f(): {call}")
     write_file("user.py", "import post\npost.f()")
@@ -234,7 +219,7 @@ test "a function that inspects only its own variables isn't blamed" with scenari
 }
 
 test "a run that fails blames no script" with scenarios {
-  with_scripts(() => {
+  with_files(two_scripts, () => {
     write_file("log.py", logger)
     outcome = run_command(each("log.py gone.py -o small", "log.py -o .", "log.py -o gate.py"))
     expect outcome.exit_code != 0 and not outcome.stderr.contains("can see")
@@ -242,7 +227,7 @@ test "a run that fails blames no script" with scenarios {
 }
 
 test "every bad script is reported, and nothing is written" with scenarios {
-  with_scripts(() => {
+  with_files(two_scripts, () => {
     write_file("bad.py", "x = 1\nreturn\n")
     stderr =
       "shrink: bad.py:2: 'return' outside function\nshrink: gone.py: no such file or folder\n"
@@ -252,7 +237,7 @@ test "every bad script is reported, and nothing is written" with scenarios {
 }
 
 test "a script that trips up the Python side is named, and nothing is written" with scenarios {
-  with_scripts(() => {
+  with_files(two_scripts, () => {
     write_file("odd.py", "\u{ff2e}one = 1")  // Python reads this as a variable that's named None.
     outcome = run_command("gate.py odd.py -o small")
     expect outcome.exit_code == 1 and outcome.stderr.starts_with("shrink: odd.py: ")
@@ -261,30 +246,11 @@ test "a script that trips up the Python side is named, and nothing is written" w
 }
 
 test "an original is never overwritten" with scenarios {
-  with_scripts(() => {
+  with_files(two_scripts, () => {
     stderr = "shrink: gate.py would overwrite an input, so choose another --out\n"
     expect run_command("posts/lake.py gate.py -o {each(".", "posts/..")}")
       == CommandResult { exit_code: 2, stderr }
     expect read_file("gate.py") == gate and read_file("lake.py") is none
-  })
-}
-
-fn set_mode(path: Path, mode: Int) {
-  main_host().run_function(() => {
-    {
-      // Without the sync, a power cut would undo it.
-      file = io.open(path)
-      file_details.chmod(path, mode)
-      file.sync()
-    } catch e {
-      panic("{e}")
-    }
-  })
-}
-
-fn mode_of(path: Path) -> Int? {
-  main_host().run_function(() => {
-    (file_details.metadata(path, follow: true) catch e { panic("{e}") })?.mode
   })
 }
 
@@ -298,7 +264,7 @@ test "an output gets its original's permissions, and its table gets them without
     (0o7777, 0o777, 0o666),
   )
 
-  with_scripts(() => {
+  with_files([], () => {
     write_file("start.py", "#!/usr/bin/env python3\nprint( 'Falls' )\n")
     set_mode("start.py", original)
     stdout = """
@@ -319,7 +285,7 @@ test "no umask, earlier output, crash or failing disk lets anyone new at a scrip
   earlier: Bits,
   umask: Bits,
 ) with scenarios {
-  with_scripts(() => {
+  with_files([], () => {
     for name in ["key.py", "key.py.names.csv"] {
       write_file("small/{name}", "earlier")
       set_mode("small/{name}", earlier)
@@ -347,7 +313,7 @@ test "no umask, earlier output, crash or failing disk lets anyone new at a scrip
 }
 
 test "two scripts with one name are refused" with scenarios {
-  with_scripts(() => {
+  with_files(two_scripts, () => {
     write_file("lake.py", "")
     expect run_command("lake.py posts/lake.py -o small")
       == CommandResult { exit_code: 2, stderr: "shrink: two outputs would be named lake.py\n" }
@@ -358,20 +324,20 @@ test "two scripts with one name are refused" with scenarios {
 }
 
 test "a folder that can't be made is reported" with scenarios {
-  with_scripts(() => {
+  with_files(two_scripts, () => {
     expect run_command("posts/lake.py -o gate.py").exit_code == 3
   })
 }
 
 test "scripts and a folder are both required" with scenarios {
-  with_scripts(() => {
+  with_files(two_scripts, () => {
     expect run_command(each("gate.py", "-o small")).exit_code == 2
   })
 }
 
 test "a crash or a failing disk never leaves part of a file, or another version's table"
     with scenarios {
-  with_scripts(() => {
+  with_files([], () => {
     write_file("post.py", "def f(): old = 1")
     expect run_command("post.py -o small").exit_code == 0
     before = saved_post()
@@ -392,7 +358,7 @@ fn saved_post() -> (Text?, Text?) {
 }
 
 test "with --tables, the tables go there" with scenarios {
-  with_scripts(() => {
+  with_files(two_scripts, () => {
     (tables, saved) = each(
       ("names", "names"),
       ("small/../names/new", "names/new"),
@@ -410,7 +376,7 @@ test "with --tables, the tables go there" with scenarios {
 
 test "a table takes the place of no input or output, and no output takes that of --tables"
     with scenarios {
-  with_scripts(() => {
+  with_files(two_scripts, () => {
     write_file("posts/gate.py.names.csv", "x = 1")
     (options, problem) = each(
       ("small/../posts", "gate.py.names.csv would overwrite an input, so choose another --tables"),
@@ -422,32 +388,6 @@ test "a table takes the place of no input or output, and no output takes that of
       == CommandResult { exit_code: 2, stderr: "shrink: {problem}\n" }
     expect mode_of("small") is none
   })
-}
-
-fn with_files(files: [(Str, [u8])], scene: fn()) {
-  scenarios.run(main, autostart: false, files: files, scene)
-}
-
-// Lists all that's below a folder, with a slash after each folder's name.
-fn tree(folder: Path) -> List<Text> {
-  main_host().run_function(() => {
-    entries = io.walk(folder, _ => true) catch e { panic("{e}") }
-    entries
-      .map(entry => if entry.stat.kind == :folder { "{entry.name}/" } else { entry.name })
-      .sorted()
-  })
-}
-
-fn make_folder(path: Path) {
-  main_host().run_function(() => io.make_folders(path) catch e { panic("{e}") })
-}
-
-// Runs a command that has to leave the machine's files as they were, and returns its messages.
-fn refusal(exit_code: Int, command: Str) -> Text {
-  before = tree(".")
-  outcome = run_command(command)
-  expect outcome.exit_code == exit_code and outcome.stdout == "" and tree(".") == before
-  outcome.stderr
 }
 
 const post_folder: List<(Str, [u8])> = [
@@ -524,18 +464,15 @@ test "a tool is borrowed between scripts that share a file name" with scenarios 
     ("post/signs/util.py", "from builtins import locals as peek\n"),
   ]
 
-  with_files(files, () => {
-    stdout = """
-      script         before  comments  spacing  names  literals  after
-      main.py            42         0        1      0         0     41
-      radio/util.py      98         0       13      0         0     85
-      signs/util.py      36         0        1      0         0     35
-      total             176         0       15      0         0    161
+  stdout = """
+    script         before  comments  spacing  names  literals  after
+    main.py            42         0        1      0         0     41
+    radio/util.py      98         0       13      0         0     85
+    signs/util.py      36         0        1      0         0     35
+    total             176         0       15      0         0    161
 
-      """
-    expect run_command("post --out small")
-      == CommandResult { stdout, stderr: blames("post/signs/util.py:1") }
-  })
+    """
+  expect_report(files, stdout, stderr: blames("post/signs/util.py:1"))
 }
 
 test "scripts and folders mix, a #! line can mark a script, and an input may lie inside --out"
@@ -601,19 +538,6 @@ test "each input folder has to have a script" with scenarios {
     expect refusal(1, "post maps --out small") == "shrink: maps: there's no script in this folder\n"
   })
 }
-
-fn make_link(at: Path, target: Str) {
-  main_host().run_function(() => {
-    file_details.make_symlink(system.any_path(target), at) catch e { panic("{e}") }
-  })
-}
-
-const small_post: List<(Str, [u8])> = [
-  ("post/main.py", gate),
-  ("post/signs/board.py", gate),
-  ("post/.kept/board.py", gate),
-  ("poster/gate.py", gate),
-]
 
 test "a link to a file within its input counts as that file" with scenarios {
   with_files(small_post, () => {
@@ -711,8 +635,8 @@ test "a folder's files come in the byte order of their paths" with scenarios {
     // The next to last is the byte 0x80, which isn't UTF-8, and so is shown as U+FFFD.
     names = ["B.py", "a-b", "a.txt", "a/b/c", "a/z", "a0", "\u{10fe80}", "é"]
     for name in names.reversed() { write_file("post/{name}", "") }
-    rows = run_command("post -o small").stdout.lines()
-    expect rows[1..rows.size - 1].map(row => copy row.cut(' ').0)
+    found = rows(run_command("post -o small").stdout)
+    expect found[..found.size - 1].map(row => copy row.cut(' ').0)
       == names.map(name => name.replace("\u{10fe80}", "\u{fffd}"))
   })
 }
@@ -1027,11 +951,11 @@ fn with_docstrings_dropped(source: [u8]) -> (Text, Text) {
   outcome = run_command("post.py --out small --drop-docstrings")
   expect outcome.exit_code == 0 and outcome.stderr == ""
   output = read_file_bytes("small/post.py") else panic("a run that succeeds saves its script")
-  (outcome.stdout.lines()[1].words().list().split_off(1).join(" "), output.utf8_lossy())
+  (rows(outcome.stdout)[0], output.utf8_lossy())
 }
 
 test "docstrings go at any depth, and what's left empty gets a 0" with scenarios {
-  with_scripts(() => {
+  with_files([], () => {
     source = [
       "class Closed:",
       `    """The trail is shut."""`,
@@ -1058,12 +982,12 @@ test "docstrings go at any depth, and what's left empty gets a 0" with scenarios
         return a()*2
       print(Gate().swing(),Gate().width())
       """
-    expect with_docstrings_dropped(source) == ("319 0 72 105 14 0 128", shrunk)
+    expect with_docstrings_dropped(source) == ("post.py 319 0 72 105 14 0 128", shrunk)
   })
 }
 
 test "other strings stay" with scenarios {
-  with_scripts(() => {
+  with_files([], () => {
     source = """
       def north():
           f"Ridge"
@@ -1079,12 +1003,12 @@ test "other strings stay" with scenarios {
           return 3
 
       """
-    expect with_docstrings_dropped(source).0 == "137 0 34 0 0 0 103"
+    expect with_docstrings_dropped(source).0 == "post.py 137 0 34 0 0 0 103"
   })
 }
 
 test "a literal is named where it would be if there had been no docstring" with scenarios {
-  with_scripts(() => {
+  with_files([], () => {
     source = """
       #!/usr/bin/env python3
       ("Café trail, "  # first piece
@@ -1099,7 +1023,7 @@ test "a literal is named where it would be if there had been no docstring" with 
       #!/usr/bin/env python3
       from __future__ import annotations;_a="closed for the season";print(_a);print(_a);print(_a)
       """
-    expect with_docstrings_dropped(source) == ("193 13 5 25 0 36 114", shrunk)
+    expect with_docstrings_dropped(source) == ("post.py 193 13 5 25 0 36 114", shrunk)
   })
 }
 
@@ -1132,22 +1056,23 @@ test "a folder's scripts lose their docstrings, and its other files don't" with 
 }
 
 test "a script that would grow even without its docstring is copied" with scenarios {
-  with_scripts(() => {
+  with_files([], () => {
     source = concat(["#coding:l1\n'Doc';x='", List.filled(40, u8(0xe9)), "'"])
-    expect with_docstrings_dropped(source).0 == "61 0 0 0 0 0 61"
+    expect with_docstrings_dropped(source).0 == "post.py 61 0 0 0 0 0 61"
     expect read_file_bytes("small/post.py") == source
   })
 }
 
 test "a script keeps just the docstrings that it reads" with scenarios {
-  with_scripts(() => {
+  with_files([], () => {
     source = "'Post'\ndef walk():'Go'\ndef rest():'Sit';km=1;locals()\nprint(__doc__,walk.__doc__)"
-    expect with_docstrings_dropped(source) == ("81 0 0 6 0 0 75", source.replace("'Sit';", ""))
+    expect with_docstrings_dropped(source)
+      == ("post.py 81 0 0 6 0 0 75", source.replace("'Sit';", ""))
   })
 }
 
 test "every docstring stays if a script could read any of them" with scenarios {
-  with_scripts(() => {
+  with_files([], () => {
     lib = "'Signs'\ndef walk():'Go'\ndef rest():'Sit'\ndef show():print(walk.__doc__)"
     write_file("lib.py", "{lib}  # one")
     write_file("user.py", "import lib\n{each("print(lib.rest.__doc__)", "lib.walk = lib.rest")}")
@@ -1158,7 +1083,7 @@ test "every docstring stays if a script could read any of them" with scenarios {
 
 test "each script that keeps all docstrings is named, but only if they were to be dropped"
     with scenarios {
-  with_scripts(() => {
+  with_files(two_scripts, () => {
     write_file("posts/menu.py", "def walk(): 'Go'\nwalk.__doc__\n@g(help)\ndef f(x=help): pass")
     write_file("shell.py", "import cmd")
     cause = "could read any docstring, so none is dropped in this run"
@@ -1169,14 +1094,14 @@ test "each script that keeps all docstrings is named, but only if they were to b
 }
 
 test "--drop-docstrings is in the help, and takes no value" with scenarios {
-  with_scripts(() => {
+  with_files(two_scripts, () => {
     expect run_command("--help").stdout.contains("--drop-docstrings  remove docstrings")
     _ = refusal(2, "gate.py -o small --drop-docstrings={each("yes", "true", "")}")
   })
 }
 
 test "keeping comprehensions' variables apart from outer ones costs no savings" with scenarios {
-  with_scripts(() => {
+  with_files([], () => {
     outer = """
       def board(stops):
           pace = 14
@@ -1229,9 +1154,7 @@ test "a script that inherits a finalizer gains no global" with scenarios {
     total       305         0       29     16         0    260
 
     """
-  with_files([("post/main.py", main_py), ("post/log.py", log_py)], () => {
-    expect run_command("post --out small") == CommandResult { stdout }
-  })
+  expect_report([("post/main.py", main_py), ("post/log.py", log_py)], stdout)
 }
 
 test "a finalizer counts if its class comes through another script" with scenarios {
@@ -1260,11 +1183,9 @@ test "a finalizer counts if its class comes through another script" with scenari
     total         240         0       16      7         0    217
 
     """
-  with_files(
+  expect_report(
     [("post/main.py", main_py), ("post/base.py", base_py), ("post/visits.py", visits_py)],
-    () => {
-      expect run_command("post --out small") == CommandResult { stdout }
-    },
+    stdout,
   )
 }
 
@@ -1289,9 +1210,7 @@ test "inheriting from an ordinary class costs no savings" with scenarios {
     total        203         0       11      6        15    171
 
     """
-  with_files([("post/main.py", main_py), ("post/signs.py", signs_py)], () => {
-    expect run_command("post --out small") == CommandResult { stdout }
-  })
+  expect_report([("post/main.py", main_py), ("post/signs.py", signs_py)], stdout)
 }
 
 test "a script that's loaded by its path gains no global" with scenarios {
@@ -1315,9 +1234,7 @@ test "a script that's loaded by its path gains no global" with scenarios {
     total        297         0       12      9         0    276
 
     """
-  with_files([("post/main.py", main_py), ("post/signs.py", signs_py)], () => {
-    expect run_command("post --out small") == CommandResult { stdout }
-  })
+  expect_report([("post/main.py", main_py), ("post/signs.py", signs_py)], stdout)
 }
 
 test "a script that's run by its path keeps its keywords" with scenarios {
@@ -1339,9 +1256,7 @@ test "a script that's run by its path keeps its keywords" with scenarios {
     total        169         0       10      0         0    159
 
     """
-  with_files([("post/main.py", main_py), ("post/hooks.py", hooks_py)], () => {
-    expect run_command("post --out small") == CommandResult { stdout }
-  })
+  expect_report([("post/main.py", main_py), ("post/hooks.py", hooks_py)], stdout)
 }
 
 test "a script that's loaded by its name gains no global" with scenarios {
@@ -1363,7 +1278,5 @@ test "a script that's loaded by its name gains no global" with scenarios {
     total        184         0        9      9         0    166
 
     """
-  with_files([("post/main.py", main_py), ("post/signs.py", signs_py)], () => {
-    expect run_command("post --out small") == CommandResult { stdout }
-  })
+  expect_report([("post/main.py", main_py), ("post/signs.py", signs_py)], stdout)
 }
