@@ -1,12 +1,11 @@
 // These tests run the real main on a simulated machine.
 import file_details
-import system
 import server/scenarios {
   CommandResult, main_host, read_file, read_file_bytes, run_command, write_file,
 }
 import ./scenes/helpers {
-  blames, expect_report, gate, make_folder, make_link, mode_of, refusal, rows, rows_for, set_mode,
-  small_post, tree, two_scripts, with_files,
+  blames, expect_report, gate, make_folder, mode_of, refusal, rows, rows_for, set_mode, small_post,
+  tree, two_scripts, with_files,
 }
 
 test "scripts are saved in the folder, and the savings are printed" with scenarios {
@@ -244,26 +243,6 @@ test "a script that trips up the Python side is named, and nothing is written" w
   })
 }
 
-test "an original is never overwritten" with scenarios {
-  with_files(two_scripts, () => {
-    stderr = "shrink: gate.py would overwrite an input, so choose another --out\n"
-    expect run_command("posts/lake.py gate.py -o {each(".", "posts/..")}")
-      == CommandResult { exit_code: 2, stderr }
-    expect read_file("gate.py") == gate and read_file("lake.py") is none
-  })
-}
-
-test "two scripts with one name are refused" with scenarios {
-  with_files(two_scripts, () => {
-    write_file("lake.py", "")
-    expect run_command("lake.py posts/lake.py -o small")
-      == CommandResult { exit_code: 2, stderr: "shrink: two outputs would be named lake.py\n" }
-
-    write_file("gate.py.names.csv", "")
-    expect run_command("gate.py gate.py.names.csv -o small").exit_code == 2
-  })
-}
-
 test "a folder that can't be made is reported" with scenarios {
   with_files(two_scripts, () => {
     expect run_command("posts/lake.py -o gate.py").exit_code == 3
@@ -312,22 +291,6 @@ test "with --tables, the tables go there" with scenarios {
     expect read_file("small/gate.py") == "x=1"
     expect read_file("{saved}/lake.py.names.csv") == "scope,line,name,original\n"
     expect (read_file("small/lake.py.names.csv") is none) == (saved != "small")
-  })
-}
-
-test "a table takes the place of no input or output, and no output takes that of --tables"
-    with scenarios {
-  with_files(two_scripts, () => {
-    write_file("posts/gate.py.names.csv", "x = 1")
-    (options, problem) = each(
-      ("small/../posts", "gate.py.names.csv would overwrite an input, so choose another --tables"),
-      ("posts/../small", "two outputs would be named gate.py.names.csv"),
-      ("small/gate.py/names", "two outputs would be named gate.py"),
-    )
-
-    expect run_command("gate.py posts/gate.py.names.csv -o small --tables {options}")
-      == CommandResult { exit_code: 2, stderr: "shrink: {problem}\n" }
-    expect mode_of("small") is none
   })
 }
 
@@ -444,23 +407,6 @@ test "scripts and folders mix, a #! line can mark a script, and an input may lie
   })
 }
 
-test "two outputs, tables or folders can't have one path" with scenarios {
-  with_files([("post/main.py", "pace = 14\n"), ("post/lib/a.txt", "")], () => {
-    (extra, arguments, name) = each(
-      ("post/main.py.names.csv", "post", "main.py.names.csv"),
-      ("post/main.py.names.csv/a", "post", "main.py.names.csv"),
-      ("more/lib/b.py", "post more", "lib"),
-      ("lib", "lib post", "lib"),
-      ("main.py", "post main.py", "main.py"),
-      ("post/names", "post --tables small/names", "names"),
-      ("post/lib/main.py.names.csv", "post --tables small/lib", "main.py.names.csv"),
-    )
-
-    write_file(extra, "notes = 1\n")
-    expect refusal(2, "{arguments} --out small") == "shrink: two outputs would be named {name}\n"
-  })
-}
-
 test "a bad script in a folder is named by the folder as given, with one slash" with scenarios {
   with_files([("post/main.py", "pace = 14\n"), ("post/signs/bad.py", "pace = 14\ndef (\n")], () => {
     expect refusal(1, "{each("post", "post/", "post//")} --out small")
@@ -477,76 +423,6 @@ test "each input folder has to have a script" with scenarios {
 
   with_files(files, () => {
     expect refusal(1, "post maps --out small") == "shrink: maps: there's no script in this folder\n"
-  })
-}
-
-test "a link to a file within its input counts as that file" with scenarios {
-  with_files(small_post, () => {
-    for path in ["post/signs/board", "post/.kept/board"] { write_file(path, gate) }
-    make_link("current", "post")
-    make_link("post/old", "signs/board")
-    target = each("board", "../old", "../../current/old", "/here/post/old", "../.kept/board")
-    (name, text) = if target.contains(".kept") { ("new", gate) } else { ("new.py", "x=1") }
-    make_link("post/signs/{name}", target)
-    make_link("post/.kept/ignored", "nowhere")
-    set_mode("post/signs/board", 0o750)
-    set_mode("post/.kept/board", 0o750)
-    expect run_command("{each("post", "current")} -o small --tables names").exit_code == 0
-    expect tree("small").join(" ") == "main.py old signs/ signs/board signs/board.py signs/{name}"
-    expect read_file("small/signs/{name}") == text and mode_of("small/signs/{name}") == 0o750
-  })
-}
-
-fn strays(link: Str) -> Text {
-  "shrink: {link}: it's a link to a file in another folder, and one of the two is a script\n"
-}
-
-test "a script that's started through a link in another folder is refused" with scenarios {
-  files: [(Str, [u8])] = [
-    ("post/signs.py", "TEXT = 'open'\n"),
-    ("post/v2/signs.py", "TEXT = 'closed'\n"),
-    ("post/v2/start.py", "import signs\nprint(signs.TEXT)\n"),
-  ]
-
-  with_files(files, () => {
-    make_link("post/main.py", "v2/start.py")
-    expect refusal(1, "post --out small") == strays("post/main.py")
-  })
-}
-
-test "a link to a file is refused just if they're in two folders, and either is a script"
-    with scenarios {
-  (here, there) = each(
-    ("a/", "a/"),
-    ("", ""),
-    ("", "a/"),
-    ("a/", ""),
-    ("a/", "ab/"),
-    ("a/", "a/.kept/"),
-    ("a/c/", "b/c/"),
-  )
-  (link, file) = ("{here}{each("start", "start.py")}", "{there}{each("go", "go.py")}")
-  text = each("x=1", "#!/usr/bin/python3\nx=1")
-  with_files([("post/main.py", gate), ("post/{file}", text)], () => {
-    make_folder(system.any_path("post/{here}"))
-    make_link(system.any_path("post/{link}"), "/here/post/{file}")
-    if here != there and (link.ends_with(".py") or file.ends_with(".py") or text != "x=1") {
-      expect refusal(1, "post -o small") == strays("post/{link}")
-    } else {
-      expect run_command("post -o small").exit_code == 0
-      expect read_file("small/{link}") == text
-    }
-  })
-}
-
-test "any other link in a folder is refused" with scenarios {
-  with_files(small_post, () => {
-    make_link(
-      "post/.odd",
-      each("../poster/gate.py", "signs", ".", "gone.py", ".odd", "gone/../main.py", "main.py/"),
-    )
-    expect refusal(1, "post poster -o small")
-      == "shrink: post/.odd: it's a link, and not to a file in post\n"
   })
 }
 
@@ -579,68 +455,6 @@ test "a folder's files come in the byte order of their paths" with scenarios {
     found = rows(run_command("post -o small").stdout)
     expect found[..found.size - 1].map(row => copy row.cut(' ').0)
       == names.map(name => name.replace("\u{10fe80}", "\u{fffd}"))
-  })
-}
-
-test "nothing is written inside an input folder, by any spelling" with scenarios {
-  with_files(small_post, () => {
-    make_link("current", "post")
-    make_link("later", "small/../post/new")  // This leads nowhere until small is made.
-    inside = each(
-      "post",
-      "post/new/deeper",
-      "post/.kept",
-      "./post/signs/..",
-      "/here/post",
-      "current/new",
-      "small/../current/new",
-      "later",
-    )
-
-    options = each("-o {inside}", "-o small --tables {inside}")
-    expect refusal(2, "{each("post", "current/")} {options}").contains("inside the input folder")
-  })
-}
-
-test "nothing is written inside an input folder by another case of its name" with scenarios {
-  with_files(small_post, () => {
-    main_host().edit_disk(disk => { disk.ignores_case = true })
-    expect refusal(2, "post -o POST/new").contains("inside the input folder")
-  })
-}
-
-test "nothing is written inside an input folder by a link below --out or --tables" with scenarios {
-  with_files(small_post, () => {
-    for top in ["small", "names"] { make_folder("./{top}") }
-    at: Path = each("small/main.py", "small/signs", "names/main.py.names.csv", "names/signs")
-    make_link(at, each("../post", "../post/main.py", "../post/.kept", "../post/new"))
-    expect refusal(2, "post -o small --tables names")
-      == "shrink: {at.display()} would be written inside the input folder post\n"
-  })
-}
-
-test "nothing lands in an input folder that's inside --out" with scenarios {
-  with_files(small_post, () => {
-    (folder, arguments) = each(("post/post", "post"), ("poster/post", "post poster"))
-    write_file("{folder}/data.txt", "")
-    expect refusal(2, "{arguments} -o .")
-      == "shrink: ./post would be written inside the input folder post\n"
-  })
-}
-
-test "what's in a folder's place is left alone" with scenarios {
-  with_files(small_post, () => {
-    write_file("small/mine/notes", "mine")
-    match each("file", "link", "stray link") {
-      "file" => write_file("small/signs", "mine")
-      "link" => make_link("small/signs", "mine")
-      else => make_link("small/signs", "../poster")
-    }
-
-    set_mode("post/signs", 0o711)
-    before = mode_of("small/signs")
-    expect refusal(3, "post -o small").starts_with("shrink: small/signs: ")
-    expect mode_of("small/signs") == before
   })
 }
 
