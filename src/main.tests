@@ -1,6 +1,6 @@
 // These tests run the real main on a simulated machine. Those in scenes/ take one topic each.
 import server/scenarios { CommandResult, read_file, run_command, write_file }
-import ./scenes/helpers { rows_for, set_mode, two_scripts, with_files }
+import ./scenes/helpers { expect_report, rows_for, set_mode, two_scripts, with_files }
 
 test "scripts are saved in the folder, and the savings are printed" with scenarios {
   with_files(two_scripts, () => {
@@ -38,6 +38,29 @@ test "each script gets a table of its original names" with scenarios {
       ].join("\n")
     expect read_file("small/gate.py.names.csv") == "scope,line,name,original\n"
   })
+}
+
+test "each function and script is shrunk only as far as is safe, and pays" with scenarios {
+  main_py = """
+    def seen():
+        trail = "Falls"
+        return locals()
+    def low():
+        tree = max("oak", "oak")
+        return tree
+    def high():
+        return max("pine", "pine")
+    print(seen(), low(), high())
+
+    """
+  stdout = """
+    script   before  comments  spacing  names  literals  after
+    main.py     180         0       32      6         1    141
+    tiny.py      14         0        0      0         0     14
+    total       194         0       32      6         1    155
+
+    """
+  expect_report([("post/main.py", main_py), ("post/tiny.py", "x=1if 2 else 3")], stdout)
 }
 
 test "with --tables, the tables go there" with scenarios {

@@ -41,6 +41,12 @@ test "two outputs, tables or folders can't have one path" with scenarios {
   })
 }
 
+test "two input folders can't both have a folder with one path" with scenarios {
+  with_files([("post/lib/walk.py", "pace = 14\n"), ("more/lib/rest.py", "minutes = 5\n")], () => {
+    expect refusal(2, "post more --out small") == "shrink: two outputs would be named lib\n"
+  })
+}
+
 test "a table takes the place of no input or output, and no output takes that of --tables"
     with scenarios {
   with_files(two_scripts, () => {
@@ -116,5 +122,12 @@ test "what's in a folder's place is left alone" with scenarios {
     before = mode_of("small/signs")
     expect refusal(3, "post -o small").starts_with("shrink: small/signs: ")
     expect mode_of("small/signs") == before
+  })
+}
+
+test "a file in a folder's place keeps what it holds" with scenarios {
+  with_files([("post/signs/board.py", "pace = 14\n"), ("small/signs", "my own notes\n")], () => {
+    expect refusal(3, "post --out small").starts_with("shrink: small/signs: ")
+    expect read_file("small/signs") == "my own notes\n"
   })
 }

@@ -1,6 +1,6 @@
 // What --drop-docstrings drops, and what it keeps.
 import server/scenarios { CommandResult, read_file, read_file_bytes, run_command, write_file }
-import ./helpers { refusal, rows, two_scripts, with_files }
+import ./helpers { expect_report, refusal, rows, two_scripts, with_files }
 
 test "docstrings are dropped and counted only with --drop-docstrings" with scenarios {
   signs = [
@@ -169,6 +169,44 @@ test "a script keeps just the docstrings that it reads" with scenarios {
     expect with_docstrings_dropped(source)
       == ("post.py 81 0 0 6 0 0 75", source.replace("'Sit';", ""))
   })
+}
+
+const falls = [
+  `"""The Falls post."""`,
+  "def walk():",
+  `    """Walks to the falls."""`,
+  "    return 1",
+  "def rest():",
+  `    """Sits on the bench."""`,
+  "    return 2",
+  "print(walk.__doc__, rest())\n",
+].join("\n")
+
+test "a docstring that's read by its function's name is the only one to stay" with scenarios {
+  stdout = """
+    script   before  comments  spacing  docstrings  names  literals  after
+    main.py     159         0       20          47      0         0     92
+
+    """
+  expect_report([("post/main.py", falls)], stdout, options: "--drop-docstrings")
+}
+
+test "every docstring stays once another script mentions that function" with scenarios {
+  menu = "\"\"\"The menu.\"\"\"\nfrom main import walk\n"
+  stdout = """
+    script   before  comments  spacing  docstrings  names  literals  after
+    main.py     159         0       20           0      0         0    139
+    menu.py      38         0        1           0      0         0     37
+    total       197         0       21           0      0         0    176
+
+    """
+  stderr = "shrink: post/main.py:8: could read any docstring, so none is dropped in this run\n"
+  expect_report(
+    [("post/main.py", falls), ("post/menu.py", menu)],
+    stdout,
+    stderr,
+    "--drop-docstrings",
+  )
 }
 
 test "every docstring stays if a script could read any of them" with scenarios {

@@ -1,7 +1,6 @@
 // When a script keeps its private keywords, or gains no global, for another's sake.
-import io
 import server/scenarios { read_file, run_command, write_file }
-import ./helpers { expect_report, gate, rows_for, with_files }
+import ./helpers { expect_report, rows_for, with_files }
 
 test "a private function that another script uses keeps its parameters" with scenarios {
   with_files([], () => {
@@ -57,6 +56,31 @@ test "a script gains no global if another lists it under a name that a third gav
     _ = rows_for([("lib.py", lib), ("tools.py", "import lib as shared"), ("post.py", post)])
     expect read_file("small/lib.py") == lib
   })
+}
+
+test "a script that's listed whole still has its local variables shortened" with scenarios {
+  lib_py = """
+    def sign():
+        trail = "closed for the season"
+        return trail
+    NOTE = "closed for the season"
+
+    """
+  files: [(Str, [u8])] = [
+    ("post/lib.py", lib_py),
+    ("post/main.py", "import tools\nprint(dir(tools.shared))\n"),
+    ("post/tools.py", "import lib as shared\n"),
+  ]
+
+  stdout = """
+    script    before  comments  spacing  names  literals  after
+    lib.py        96         0       14      8         0     74
+    main.py       38         0        1      0         0     37
+    tools.py      21         0        1      0         0     20
+    total        155         0       16      8         0    131
+
+    """
+  expect_report(files, stdout)
 }
 
 test "a script that's loaded by its path gains no global" with scenarios {

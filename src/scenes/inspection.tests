@@ -84,6 +84,48 @@ test "a tool is borrowed between scripts that share a file name" with scenarios 
   expect_report(files, stdout, stderr: blames("post/signs/util.py:1"))
 }
 
+const lender = "from builtins import locals as peek\n"
+
+test "a tool is borrowed from a script that's run by its path" with scenarios {
+  main_py = """
+    import runpy
+    def sign():
+        trail = "Falls"
+        return runpy.run_path("tools.py")["peek"]()
+    print(sign())
+
+    """
+  stdout = """
+    script    before  comments  spacing  names  literals  after
+    main.py      107         0       12      0         0     95
+    tools.py      36         0        1      0         0     35
+    total        143         0       13      0         0    130
+
+    """
+  stderr = blames("post/tools.py:1")
+  expect_report([("post/main.py", main_py), ("post/tools.py", lender)], stdout, stderr)
+}
+
+test "a tool is borrowed from a script that's named after a tool's module" with scenarios {
+  main_py = """
+    from kit.inspect import peek
+    def sign():
+        trail = "Falls"
+        return peek()
+    print(sign())
+
+    """
+  stdout = """
+    script          before  comments  spacing  names  literals  after
+    kit/inspect.py      36         0        1      0         0     35
+    main.py             93         0       12      0         0     81
+    total              129         0       13      0         0    116
+
+    """
+  stderr = blames("post/kit/inspect.py:1")
+  expect_report([("post/main.py", main_py), ("post/kit/inspect.py", lender)], stdout, stderr)
+}
+
 test "borrowing an ordinary function costs no savings" with scenarios {
   with_files([], () => {
     post = """
