@@ -1,12 +1,15 @@
-fn run_with(source: Str, other_name: Str = "gate.py") -> Run {
-  Run.of([Original.read("lake.py", 0o644, source), Original.read(other_name, 0o644, "")])
+fn run_of(scripts: [(Str, Str)]) -> Run {
+  Run.of(scripts.map(((name, source)) => Original.read(name, 0o644, source)))
 }
 
+const gate: (Str, Str) = ("gate.py", "")
+const lender = "from builtins import locals as peek"
+
 test "a script that's handed around whole has its globals opened" {
-  expect run_with(each("import gate as g;dir(g)", "from posts import gate;gate.__dict__"))
-    == Run { globals_are_open: true }
-  expect run_with("import lake;vars(lake)").globals_are_open
-  expect run_with("import posts;dir(posts)", "__init__.py").globals_are_open
+  source = each("import gate as g;dir(g)", "from posts import gate;gate.__dict__")
+  expect run_of([("lake.py", source), gate]) == Run { globals_are_open: true }
+  expect run_of([("lake.py", "import lake;vars(lake)"), gate]).globals_are_open
+  expect run_of([("lake.py", "import posts;dir(posts)"), ("__init__.py", "")]).globals_are_open
 }
 
 test "a script that only uses names that it spells out opens nothing to the others" {
@@ -19,14 +22,7 @@ test "a script that only uses names that it spells out opens nothing to the othe
     "def f():yield\ntry:f()\nfinally:pass",
   )
 
-  expect run_with(source) == Run {}
-}
-
-fn is_lent(tools: Str, post: Str, name: Str = "tools.py") -> Bool {
-  Run.of([
-    Original.read(name, 0o644, tools),
-    Original.read("post.py", 0o644, post),
-  ]).variables_are_open
+  expect run_of([("lake.py", source), gate]) == Run {}
 }
 
 test "a tool or its module stops all renaming if another script may borrow it" {
@@ -39,15 +35,15 @@ test "a tool or its module stops all renaming if another script may borrow it" {
     "from __main__ import peek",
   )
 
-  expect is_lent(tools, post)
-  expect is_lent(tools, "from . import peek", "__init__.py")
+  expect run_of([("tools.py", tools), ("post.py", post)]).variables_are_open
+  expect run_of([("__init__.py", tools), ("post.py", "from . import peek")]).variables_are_open
 }
 
 test "a tool counts if its lender takes it back from another script" {
-  expect is_lent(
-    "from builtins import locals as peek\nimport post\npost.peek()",
-    "from tools import*",
-  )
+  expect run_of([
+    ("tools.py", "from builtins import locals as peek\nimport post\npost.peek()"),
+    ("post.py", "from tools import*"),
+  ]).variables_are_open
 }
 
 test "a tool that no other script borrows stops nothing" {
@@ -59,10 +55,8 @@ test "a tool that no other script borrows stops nothing" {
     "if __name__=='__main__':x.stack",
   )
 
-  expect not is_lent(tools, post)
-  expect not Run.of([
-    Original.read("__init__.py", 0o644, "{tools};g(x.stack,str)"),
-  ]).variables_are_open
+  expect not run_of([("tools.py", tools), ("post.py", post)]).variables_are_open
+  expect not run_of([("__init__.py", "{tools};g(x.stack,str)")]).variables_are_open
 }
 
 test "a tool that a script keeps in a variable or a class is open to the others" {
@@ -74,15 +68,9 @@ test "a tool that a script keeps in a variable or a class is open to the others"
     "import tools\nx=tools;x.inspect.signature(f)",
   )
 
-  expect run_with(source).variables_are_open
-  expect run_with("listing=globals") == Run { globals_are_open: true }
+  expect run_of([("lake.py", source), gate]).variables_are_open
+  expect run_of([("lake.py", "listing=globals"), gate]) == Run { globals_are_open: true }
 }
-
-fn run_of(scripts: [(Str, Str)]) -> Run {
-  Run.of(scripts.map(((name, source)) => Original.read(name, 0o644, source)))
-}
-
-const lender = "from builtins import locals as peek"
 
 test "a tool is borrowed through dotted and relative imports, even by the lender's namesake" {
   borrower = each(
@@ -119,8 +107,10 @@ test "a script in a package is handed around by its own name, or by any package 
 test "importing a private submodule sets a global in its package" {
   source =
     each("import signs._a", "import signs._a.b as c", "from signs._a import b", "from._a import b")
-  expect run_with(source).outside_words.has("_a")
-  expect run_with(each("import _a.b", "from _a import b")) == Run {}
+  expect run_of([("lake.py", source), gate]).outside_words.has("_a")
+
+  top_level = each("import _a.b", "from _a import b")
+  expect run_of([("lake.py", top_level), gate]) == Run {}
 }
 
 test "a private submodule counts even if no script in the run imports it" {
@@ -163,7 +153,7 @@ test "using a class that has a finalizer isn't inheriting from it" {
     "class C(dict):\n def m(self):kind=type(self);kind(self.__class__)",
   )
 
-  expect run_with(source) == Run {}
+  expect run_of([("lake.py", source), gate]) == Run {}
 }
 
 test "a script that has the standard library load another opens all globals, and no variables" {
@@ -176,7 +166,7 @@ test "a script that has the standard library load another opens all globals, and
     "from unittest import mock\nmock.patch(x)",
   )
 
-  expect run_with(source) == Run { globals_are_open: true }
+  expect run_of([("lake.py", source), gate]) == Run { globals_are_open: true }
   expect run_of([("kit.py", "import runpy as r"), ("main.py", "from kit import r\nr.run_path(x)")])
     == Run { globals_are_open: true }
 }
@@ -188,16 +178,17 @@ test "what only looks like a loader opens nothing" {
     "import pkgutil\npkgutil.get_data(x,y)",
   )
 
-  expect run_with(source) == Run {}
+  expect run_of([("lake.py", source), gate]) == Run {}
 }
 
 test "a tool is borrowed from a script that's loaded, but only if it's mentioned" {
-  expect is_lent(lender, "import runpy\nrunpy.run_path('tools.py')['peek']()")
-  expect is_lent(lender, "import pkgutil\npkgutil.resolve_name('tools:peek')()")
-  expect not is_lent(lender, "import runpy\nrunpy.run_path('tools.py')['pace']")
-  expect not is_lent(
-    "import sys as s\ns.exit()",
-    "import runpy,sys as s\nrunpy.run_path(s.argv[1])",
+  (tools, post, is_borrowed): (Text, Text, Bool) = each(
+    (lender, "import runpy\nrunpy.run_path('tools.py')['peek']()", true),
+    (lender, "import pkgutil\npkgutil.resolve_name('tools:peek')()", true),
+    (lender, "import runpy\nrunpy.run_path('tools.py')['pace']", false),
+    ("import sys as s\ns.exit()", "import runpy,sys as s\nrunpy.run_path(s.argv[1])", false),
+    ("{lender}\nimport runpy\nrunpy.run_path(x)", "queue.peek()", false),
   )
-  expect not is_lent("{lender}\nimport runpy\nrunpy.run_path(x)", "queue.peek()")
+
+  expect run_of([("tools.py", tools), ("post.py", post)]).variables_are_open == is_borrowed
 }
