@@ -11,11 +11,13 @@ import ./run { Original, reading_line }
 
 // In this module, `name` is a path below --out, and `shown` is how a message names the original.
 // A file's `mode` is less the permissions that access.stet rules out.
-pub data File { shown: Text, identity: Identity, content: Content }
+pub data File { name: Text, shown: Text, identity: Identity, mode: Int, content: Content }
 
 pub type Content =
   | script(Size)  // its position in `scripts`
-  | other(name: Text, mode: Int, bytes: List<u8>)
+  | other(List<u8>)
+
+pub fn File.is_script(self) -> Bool { @content is :script(_) }
 
 pub data Folder { name: Text, shown: Text, identity: Identity, mode: Int }
 
@@ -168,16 +170,15 @@ fn Inputs.add_file(
   identity = (details.device, details.inode)
   mode = details.mode & mask
   if not is_to_shrink(bytes) {
-    return @files.push(File { shown, identity, content: :other(name, mode, bytes) })
+    return @files.push(File { name, shown, identity, mode, content: :other(bytes) })
   }
 
   at = @scripts.size
-  failure = reading_problem(shown, () => {
-    @scripts.push(Original.read(name, mode, bytes, @drops_docstrings))
-  })
+  failure =
+    reading_problem(shown, () => { @scripts.push(Original.read(name, bytes, @drops_docstrings)) })
 
   if failure is some(message) { return @problems.push(message) }
-  @files.push(File { shown, identity, content: :script(at) })
+  @files.push(File { name, shown, identity, mode, content: :script(at) })
 }
 
 fn read_folder(name: Str, shown: Str, path: Path) -> Folder {

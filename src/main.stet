@@ -7,9 +7,9 @@ import system
 import ./clashes { Clash, Tree, refuse_clashes }
 import ./inputs { Folder, Inputs }
 import ./places { Place }
-import ./report { Output }
+import ./report
 import ./run { Original, Run, reading_line, revealing_line }
-import ./shrink { FailedCheck }
+import ./shrink { FailedCheck, Shrunk }
 
 // Shrinks Python scripts, or whole folders of them, and prints the bytes that each step saved.
 data Options {
@@ -73,6 +73,9 @@ claim never uses files except [
   io.sync_parent,
 ]
 
+// A file that was read, and what's to be saved for it.
+data Output { file: read inputs.File, shrunk: Shrunk }
+
 // Returns none once it has reported a failure.
 fn shrink_all(found: Inputs) -> List<Output>? {
   run = Run.of(found.scripts)
@@ -93,30 +96,16 @@ fn shrink_all(found: Inputs) -> List<Output>? {
 }
 
 fn output_for(file: inputs.File, scripts: [Original], run: Run) -> Output {
-  claim if succeeds and file.content is :other(name, _, bytes) {
-    result.name == name and result.shrunk.bytes == bytes and not result.is_script
+  from file
+  claim if succeeds { identical(result.file, file) }
+  claim if succeeds and file.content is :other(bytes) { result.shrunk.bytes == bytes }
+
+  shrunk = match file.content {
+    :script(at) => shrink.shrink(scripts[at], run)
+    :other(bytes) => shrink.unchanged(bytes)
   }
 
-  match file.content {
-    :script(at) => Output {
-      name: scripts[at].name,
-      shown: file.shown,
-      is_script: true,
-      original_mode: scripts[at].mode,
-      revealing_line: revealing_line(scripts[at], scripts),
-      reading_line: reading_line(scripts[at], scripts),
-      shrunk: shrink.shrink(scripts[at], run),
-    }
-    :other(name, mode, bytes) => Output {
-      name,
-      shown: file.shown,
-      is_script: false,
-      original_mode: mode,
-      revealing_line: none,
-      reading_line: none,
-      shrunk: shrink.unchanged(bytes),
-    }
-  }
+  Output { file, shrunk }
 }
 
 fn save(outputs: [Output], found: Inputs, options: Options) {
@@ -125,7 +114,7 @@ fn save(outputs: [Output], found: Inputs, options: Options) {
     every output in outputs {
       any io.save_private(path, bytes) returned _ {
         bytes == output.shrunk.bytes
-          and options.out.path().inside(output.name) is some(own)
+          and options.out.path().inside(output.file.name) is some(own)
           and identical(path, own)
       }
     }
@@ -135,8 +124,9 @@ fn save(outputs: [Output], found: Inputs, options: Options) {
   claim before file_details.chmod(path, mode) {
     any refuse_clashes(out, tables, _) returned _ {
       (any output in outputs {
-        (identical(path, out.path(output.name)) or identical(path, tables.path(table_name(output))))
-          and (mode & 0o077 & ~output.original_mode) == 0
+        (identical(path, out.path(output.file.name))
+            or identical(path, tables.path(table_name(output))))
+          and (mode & 0o077 & ~output.file.mode) == 0
       })
         or any folder in found.folders {
           (identical(path, out.path(folder.name)) or identical(path, tables.path(folder.name)))
@@ -149,11 +139,11 @@ fn save(outputs: [Output], found: Inputs, options: Options) {
     option: "--out",
     top: options.out,
     folders: found.folders,
-    files: outputs.map(output => output.name),
+    files: outputs.map(output => output.file.name),
   }
 
   table_names =
-    outputs.filter_map(output => if output.is_script { table_name(output) } else { none })
+    outputs.filter_map(output => if output.file.is_script() { table_name(output) } else { none })
   tables = Tree {
     option: if options.tables is none { "--out" } else { "--tables" },
     top: options.tables else options.out,
@@ -178,10 +168,10 @@ fn save(outputs: [Output], found: Inputs, options: Options) {
   for output in outputs {
     // A run that's cut short may leave a script without a table, but not with another version's.
     table_path = tables.path(table_name(output))
-    if output.is_script { io.remove(table_path) }
-    mode = (output.original_mode & 0o777) | 0o600
-    save_file(out.path(output.name), output.shrunk.bytes, mode)
-    if output.is_script {
+    if output.file.is_script() { io.remove(table_path) }
+    mode = (output.file.mode & 0o777) | 0o600
+    save_file(out.path(output.file.name), output.shrunk.bytes, mode)
+    if output.file.is_script() {
       save_file(table_path, report.original_names(output.shrunk), mode & 0o666)
     }
   }
@@ -244,19 +234,13 @@ fn set_permissions(path: Path, mode: Int) {
   io.open(path).sync()  // Or a power cut could undo the mode.
 }
 
-fn table_name(output: Output) -> Text { "{output.name}.names.csv" }
+fn table_name(output: Output) -> Text { "{output.file.name}.names.csv" }
 
-fn explain_kept_names(outputs: [Output]) {
-  cause = "can see any function's variables, so no names are shortened in this run"
-  for output in outputs {
-    if output.revealing_line is some(line) { complain("{output.shown}:{line}: {cause}") }
-  }
-}
-
-fn explain_kept_docstrings(outputs: [Output]) {
-  cause = "could read any docstring, so none is dropped in this run"
-  for output in outputs {
-    if output.reading_line is some(line) { complain("{output.shown}:{line}: {cause}") }
+// Names each script that has a line to blame for something.
+fn blame(found: Inputs, cause: Str, line_in: fn(Original) -> Size?) {
+  for file in found.files {
+    :script(at) = file.content else continue
+    if line_in(found.scripts[at]) is some(line) { complain("{file.shown}:{line}: {cause}") }
   }
 }
 
@@ -283,11 +267,15 @@ fn main() -> u8 {
     return code
   }
 
-  io.write_stdout(report.savings(outputs, options.drop_docstrings)) catch e {
+  rows = outputs.map(output => report.Row { name: output.file.name, shrunk: output.shrunk })
+  io.write_stdout(report.savings(rows, options.drop_docstrings)) catch e {
     return io.report(3, "shrink: the report was lost: {e}")
   }
 
-  explain_kept_names(outputs)
-  explain_kept_docstrings(outputs)
+  names_kept = "can see any function's variables, so no names are shortened in this run"
+  blame(found, names_kept, script => revealing_line(script, found.scripts))
+
+  docstrings_kept = "could read any docstring, so none is dropped in this run"
+  blame(found, docstrings_kept, script => reading_line(script, found.scripts))
   0
 }

@@ -3,15 +3,8 @@ import csv
 import unicode
 import ./shrink { Shrunk }
 
-pub data Output {
-  name: Text,   // its path below --out
-  shown: Text,  // how a message names its original
-  is_script: Bool,
-  original_mode: Int,
-  revealing_line: Size?,  // where its original stopped all renaming in the run
-  reading_line: Size?,    // where it stopped docstrings from being dropped
-  shrunk: Shrunk,
-}
+// `name` is a file's path below --out.
+pub data Row { name: Str, shrunk: read Shrunk }
 
 table Column {
   before
@@ -36,27 +29,25 @@ fn Column.bytes(self, shrunk: Shrunk) -> Int {
 }
 
 // Has a row for each file, with its size before and after, and the bytes that each step saved.
-pub fn savings(outputs: [Output], drops_docstrings: Bool) -> Text {
+pub fn savings(rows: [Row], drops_docstrings: Bool) -> Text {
   columns = Column.all.filter(column => drops_docstrings or column != :docstrings)
-  var rows: List<List<Text>> = [row("script", columns, column => column.name)]
-  for output in outputs {
-    rows.push(row(output.name, columns, column => "{column.bytes(output.shrunk)}"))
+  var lines: List<List<Text>> = [cells("script", columns, column => column.name)]
+  for row in rows {
+    lines.push(cells(row.name, columns, column => "{column.bytes(row.shrunk)}"))
   }
 
-  if outputs.size > 1 {
-    rows.push(
-      row("total", columns, column => "{outputs.sum(output => column.bytes(output.shrunk))}")
-    )
+  if rows.size > 1 {
+    lines.push(cells("total", columns, column => "{rows.sum(row => column.bytes(row.shrunk))}"))
   }
 
   alignments = [unicode.Align.left] + columns.map(_ => unicode.Align.right)
-  unicode.format_table(rows, alignments)
+  unicode.format_table(lines, alignments)
 }
 
-fn row(label: Str, columns: [Column], cell: fn(Column) -> Text) -> List<Text> {
-  var cells: List<Text> = [label]
-  for column in columns { cells.push(cell(column)) }
-  cells
+fn cells(label: Str, columns: [Column], cell: fn(Column) -> Text) -> List<Text> {
+  var line: List<Text> = [label]
+  for column in columns { line.push(cell(column)) }
+  line
 }
 
 // Lists the original of each short name, as CSV.

@@ -2,10 +2,9 @@
 import ./layout
 import ./python { DocstringUse, Python, Script }
 
-// `name` is its path on the post, such as signs/board.py, and `mode` has its permissions.
+// `name` is its path on the post, such as signs/board.py.
 pub type Original {
   pub readonly name: Text,
-  pub readonly mode: Int,
   pub readonly source: List<u8>,
   pub readonly script: Script,            // without the docstrings that have been dropped
   pub readonly dropped: List<Size> = [],  // the lines where those began
@@ -19,17 +18,9 @@ pub type Original {
 // The reader has the same list, as TOOL_MODULES.
 const tool_modules: List<Text> = ["builtins", "importlib", "inspect", "pdb", "sys"]
 
-pub fn Original.read(
-  name: Str,
-  mode: Int,
-  source: [u8],
-  drops_docstrings: Bool = false,
-) -> Original {
+pub fn Original.read(name: Str, source: [u8], drops_docstrings: Bool = false) -> Original {
   claim if succeeds {
-    result.name == name
-      and result.mode == mode
-      and result.source == source
-      and result.dropped.is_empty()
+    result.name == name and result.source == source and result.dropped.is_empty()
   }
 
   var packages: List<Text> = name.split('/').map(part => "{part}")
@@ -37,7 +28,6 @@ pub fn Original.read(
   is_named_like_tools = name.split('/').any(part => tool_modules.has(part.trim_suffix(".py")))
   Original {
     name,
-    mode,
     source,
     script: Python.read(source, []),
     docstring_use: if drops_docstrings { Python.docstring_use(source) } else { DocstringUse {} },
@@ -49,7 +39,7 @@ pub fn Original.read(
 
 // Drops the docstrings that the script doesn't read itself.
 pub fn Original.drop_docstrings(edit self) {
-  claim @name == old @name and @mode == old @mode and @source == old @source
+  claim @name == old @name and @source == old @source
   claim @dropped == old @dropped or @dropped == old @docstring_use.unread
 
   if @docstring_use.unread.is_empty() { return }

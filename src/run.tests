@@ -1,5 +1,5 @@
 fn run_of(scripts: [(Str, Str)]) -> Run {
-  Run.of(scripts.map(((name, source)) => Original.read(name, 0o644, source)))
+  Run.of(scripts.map(((name, source)) => Original.read(name, source)))
 }
 
 const gate: (Str, Str) = ("gate.py", "")

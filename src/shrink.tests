@@ -1,5 +1,5 @@
 fn shrink_alone(source: [u8]) -> Shrunk {
-  original = Original.read("gate.py", 0o644, source)
+  original = Original.read("gate.py", source)
   shrink(original, Run.of([original]))
 }
 
