@@ -1,13 +1,12 @@
 // Reads the scripts and folders that the command line names.
 import cli
 import file_details
-import glue
 import io
 import system
 import ./access
 import ./places { Identity }
 import ./python { InvalidScript }
-import ./run { Original, reading_line }
+import ./scripts { Draft, Original, line_that_keeps_docstrings }
 
 // In this module, `name` is a path below --out, and `shown` is how a message names the original.
 // A file's `mode` is less the permissions that access.stet rules out.
@@ -22,39 +21,70 @@ pub fn File.is_script(self) -> Bool { @content is :script(_) }
 pub data Folder { name: Text, shown: Text, identity: Identity, mode: Int }
 
 pub data Inputs {
+  files: List<File>,  // in the report's order
+  scripts: List<Draft>,
+  lines_that_keep_docstrings: List<Size?>,  // one for each script
+  tops: List<Folder>,                       // the folders that are inputs themselves
+  folders: List<Folder>,                    // those below them, each after the one that holds it
+}
+
+// Has a message for each thing that can't be taken.
+pub data Problems { messages: List<Text> }
+
+// What's been found so far.
+type Search {
   drops_docstrings: Bool,
-  files: List<File> = [],  // in the report's order
-  scripts: List<Original> = [],
-  tops: List<Folder> = [],     // the folders that are inputs themselves
-  folders: List<Folder> = [],  // those below them, each after the one that holds it
-  problems: List<Text> = [],   // a message for each thing that can't be taken
+  files: List<File> = [],
+  originals: List<Original> = [],
+  tops: List<Folder> = [],
+  folders: List<Folder> = [],
+  problems: List<Text> = [],
 }
 
 pub fn read_all(given: [cli.File], drops_docstrings: Bool) -> Inputs {
-  claim if not drops_docstrings { Original.drop_docstrings never called }
+  claim if not drops_docstrings { Draft.without_docstrings never called }
 
-  var inputs = Inputs { drops_docstrings }
-  folders = Set.of(given.filter_map(input => identity_if_folder(input)))
+  var search = Search { drops_docstrings }
+  input_folders = Set.of(given.filter_map(input => identity_if_folder(input)))
   for input in given {
-    inputs.add(input, folders) catch e { inputs.problems.push(problem(input.text(), e)) }
+    search.add(input, input_folders) catch e { search.problems.push(problem(input.text(), e)) }
   }
 
-  if drops_docstrings and inputs.problems.is_empty() { inputs.drop_docstrings() }
-  inputs
+  Search { files, originals, tops, folders, problems, .. } = take search
+  if not problems.is_empty() { fail Problems { messages: problems } }
+
+  (drafts, lines_that_keep_docstrings) = make_drafts(originals, files, drops_docstrings)
+  Inputs { files, scripts: drafts, lines_that_keep_docstrings, tops, folders }
 }
 
-fn Inputs.drop_docstrings(edit self) {
-  claim if (old @scripts).any(script => script.reads_any_docstring()) {
-    Original.drop_docstrings never called
+// Also returns the line at which each script keeps all of the run's docstrings, if it does.
+fn make_drafts(
+  take originals: List<Original>,
+  files: [File],
+  drops_docstrings: Bool,
+) -> (List<Draft>, List<Size?>) {
+  claim if not drops_docstrings or originals.any(original => original.reads_any_docstring()) {
+    Draft.without_docstrings never called
   }
 
-  if @scripts.any(script => reading_line(script, @scripts) is not none) { return }
-  for file in @files {
-    :script(at) = file.content else continue
-    if reading_problem(file.shown, () => @scripts[at].drop_docstrings()) is some(message) {
-      @problems.push(message)
+  lines = originals.map(original => line_that_keeps_docstrings(original, originals))
+  keeps_all = not drops_docstrings or lines.any(line => line is not none)
+  shown = files.filter_map(file => if file.is_script() { file.shown[..] } else { none })
+  var drafts = List<Draft>(), messages = List<Text>()
+  for at, original in take originals {
+    if keeps_all {
+      drafts.push(Draft.whole(original))
+      continue
     }
+
+    drafts.push(Draft.without_docstrings(original) catch e {
+      messages.push(script_problem(shown[at], e))
+      continue
+    })
   }
+
+  if not messages.is_empty() { fail Problems { messages } }
+  (drafts, lines)
 }
 
 // Any failure is reported when the input is added.
@@ -78,7 +108,7 @@ pub fn Inputs.top_mode(self) -> Int {
   mode
 }
 
-fn Inputs.add(edit self, input: cli.File, input_folders: Set<Identity>) {
+fn Search.add(edit self, input: cli.File, input_folders: Set<Identity>) {
   given = input.text()
   if io.stat(input.path())?.kind == :folder {
     return @add_folder(input, access.below_inputs(given, input_folders))
@@ -103,8 +133,8 @@ fn Inputs.add(edit self, input: cli.File, input_folders: Set<Identity>) {
   @add_file(last_name(given), given, file, mask, _ => true)
 }
 
-fn Inputs.add_folder(edit self, top: cli.File, mask: Int) {
-  scripts_before = @scripts.size
+fn Search.add_folder(edit self, top: cli.File, mask: Int) {
+  scripts_before = @originals.size
   problems_before = @problems.size
   @tops.push(read_folder("", top.text(), top.path()))
   entries = io.walk(
@@ -118,12 +148,12 @@ fn Inputs.add_folder(edit self, top: cli.File, mask: Int) {
     @add_entry(top, entry, shown, mask) catch e { @problems.push(problem(shown, e)) }
   }
 
-  if @scripts.size == scripts_before and @problems.size == problems_before {
+  if @originals.size == scripts_before and @problems.size == problems_before {
     @problems.push("{top.text()}: there's no script in this folder")
   }
 }
 
-fn Inputs.add_entry(edit self, top: cli.File, entry: io.WalkEntry, shown: Str, top_mask: Int) {
+fn Search.add_entry(edit self, top: cli.File, entry: io.WalkEntry, shown: Str, top_mask: Int) {
   (real_name, path): (Text, Path) = match entry.stat.kind {
     :folder if is_left_out(entry.name) => return
     :folder => return @folders.push(read_folder(entry.name, shown, entry.path))
@@ -157,7 +187,7 @@ fn linked_file(link: Str, folder: Path) -> (Text, Path)? {
 }
 
 // One handle gives both, so the permissions are those of the file that was read.
-fn Inputs.add_file(
+fn Search.add_file(
   edit self,
   name: Str,
   shown: Str,
@@ -173,11 +203,11 @@ fn Inputs.add_file(
     return @files.push(File { name, shown, identity, mode, content: :other(bytes) })
   }
 
-  at = @scripts.size
-  failure =
-    reading_problem(shown, () => { @scripts.push(Original.read(name, bytes, @drops_docstrings)) })
+  at = @originals.size
+  @originals.push(Original.read(name, bytes, @drops_docstrings) catch e {
+    return @problems.push(script_problem(shown, e))
+  })
 
-  if failure is some(message) { return @problems.push(message) }
   @files.push(File { name, shown, identity, mode, content: :script(at) })
 }
 
@@ -208,17 +238,11 @@ fn shown_below(top: cli.File, name: Str) -> Text {
   "{folder}/{name}"
 }
 
-// Has Python read a script, and returns the message if it can't.
-fn reading_problem(shown: Str, read_script: fn() fails InvalidScript | glue.LibraryError) -> Text? {
-  read_script() catch e {
-    return match e {
-      InvalidScript { line: some(line), message } => "{shown}:{line}: {message}"
-      InvalidScript { line: none, message } => "{shown}: {message}"
-      glue.LibraryError(error) => "{shown}: Python couldn't read it: {error.message}"
-    }
+fn script_problem(shown: Str, invalid: InvalidScript) -> Text {
+  match invalid.line {
+    some(line) => "{shown}:{line}: {invalid.message}"
+    none => "{shown}: {invalid.message}"
   }
-
-  none
 }
 
 fn problem(shown: Str, error: io.Error) -> Text { io.Error { ..error, path: shown }.unquoted() }

@@ -8,7 +8,8 @@ import ./clashes { Clash, Tree, refuse_clashes }
 import ./inputs { Folder, Inputs }
 import ./places { Place }
 import ./report
-import ./run { Original, Run, reading_line, revealing_line }
+import ./run { Run, revealing_line }
+import ./scripts { Draft }
 import ./shrink { FailedCheck, Shrunk }
 
 // Shrinks Python scripts, or whole folders of them, and prints the bytes that each step saved.
@@ -95,13 +96,13 @@ fn shrink_all(found: Inputs) -> List<Output>? {
   outputs
 }
 
-fn output_for(file: inputs.File, scripts: [Original], run: Run) -> Output {
+fn output_for(file: inputs.File, drafts: [Draft], run: Run) -> Output {
   from file
   claim if succeeds { identical(result.file, file) }
   claim if succeeds and file.content is :other(bytes) { result.shrunk.bytes == bytes }
 
   shrunk = match file.content {
-    :script(at) => shrink.shrink(scripts[at], run)
+    :script(at) => shrink.shrink(drafts[at], run)
     :other(bytes) => shrink.unchanged(bytes)
   }
 
@@ -236,11 +237,11 @@ fn set_permissions(path: Path, mode: Int) {
 
 fn table_name(output: Output) -> Text { "{output.file.name}.names.csv" }
 
-// Names each script that has a line to blame for something.
-fn blame(found: Inputs, cause: Str, line_in: fn(Original) -> Size?) {
+// `lines` has one for each script, which is none if it isn't to blame.
+fn blame(found: Inputs, cause: Str, lines: [Size?]) {
   for file in found.files {
     :script(at) = file.content else continue
-    if line_in(found.scripts[at]) is some(line) { complain("{file.shown}:{line}: {cause}") }
+    if lines[at] is some(line) { complain("{file.shown}:{line}: {cause}") }
   }
 }
 
@@ -248,9 +249,10 @@ fn complain(message: Str) { Log.line("shrink: {system.unquoted_line(message)}") 
 
 fn main() -> u8 {
   options = cli.read<Options>("shrink") catch e { return cli.report(e) }
-  found = inputs.read_all(options.inputs, options.drop_docstrings)
-  for problem in found.problems { complain(problem) }
-  if not found.problems.is_empty() { return 1 }
+  found = inputs.read_all(options.inputs, options.drop_docstrings) catch e {
+    for message in e.messages { complain(message) }
+    return 1
+  }
 
   outputs = shrink_all(found) else return 1
   save(outputs, found, options) catch e {
@@ -273,9 +275,9 @@ fn main() -> u8 {
   }
 
   names_kept = "can see any function's variables, so no names are shortened in this run"
-  blame(found, names_kept, script => revealing_line(script, found.scripts))
+  blame(found, names_kept, found.scripts.map(script => revealing_line(script, found.scripts)))
 
   docstrings_kept = "could read any docstring, so none is dropped in this run"
-  blame(found, docstrings_kept, script => reading_line(script, found.scripts))
+  blame(found, docstrings_kept, found.lines_that_keep_docstrings)
   0
 }

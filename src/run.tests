@@ -1,5 +1,7 @@
+import ./scripts { Original }
+
 fn run_of(scripts: [(Str, Str)]) -> Run {
-  Run.of(scripts.map(((name, source)) => Original.read(name, source)))
+  Run.of(scripts.map(((name, source)) => Draft.whole(Original.read(name, source))))
 }
 
 const gate: (Str, Str) = ("gate.py", "")

@@ -5,8 +5,9 @@ import ./pools { Pool }
 import ./python { Python, Script }
 import ./rename
 import ./rewrite { rewritten }
-import ./run { Original, Run }
+import ./run { Run }
 import ./scopes
+import ./scripts { Draft }
 
 pub data Savings {
   comments: Int = 0,
@@ -38,26 +39,26 @@ pub type Shrunk {
 // This is a bug in the shrinker, and not in the script.
 pub data FailedCheck { difference: Text }
 
-pub fn shrink(original: Original, run: Run) -> Shrunk {
-  claim if succeeds { result.original_size == original.source.size }
+pub fn shrink(draft: Draft, run: Run) -> Shrunk {
+  claim if succeeds { result.original_size == draft.source.size }
 
   // The output is the original, or else the script with the chosen names written into it.
   claim if succeeds {
-    result.bytes == original.source or result.bytes == shrunk_text(original.script, run).bytes
+    result.bytes == draft.source or result.bytes == shrunk_text(draft.script, run).bytes
   }
 
   // Any output but the original itself has passed the check.
   claim if succeeds {
-    result.bytes == original.source
+    result.bytes == draft.source
       or any Python.first_difference(before, after, words, dropped) returned none {
-        before == original.source
+        before == draft.source
           and after.bytes == result.bytes
           and identical(words, run.outside_words)
-          and dropped == original.dropped
+          and dropped == draft.dropped
       }
   }
 
-  Original { source, script, dropped, docstring_bytes, .. } = original
+  Draft { source, script, dropped, docstring_bytes, .. } = draft
   compact = layout.write(script.statements)
 
   chosen_names = rename.choose_names(script, run)

@@ -1,6 +1,8 @@
+import ./scripts { Original }
+
 fn shrink_alone(source: [u8]) -> Shrunk {
-  original = Original.read("gate.py", source)
-  shrink(original, Run.of([original]))
+  draft = Draft.whole(Original.read("gate.py", source))
+  shrink(draft, Run.of([draft]))
 }
 
 test "each step's savings are counted" {
