@@ -6,9 +6,11 @@ import io
 import system
 import ./clashes { Clash, Tree, refuse_clashes }
 import ./inputs { Folder, Inputs }
+import ./lending { line_that_keeps_names }
 import ./places { Place }
 import ./report
-import ./run { Run, revealing_line }
+import ./routes { Routes }
+import ./run { Run }
 import ./scripts { Draft }
 import ./shrink { FailedCheck, Shrunk }
 
@@ -274,8 +276,9 @@ fn main() -> u8 {
     return io.report(3, "shrink: the report was lost: {e}")
   }
 
+  routes = Routes.of(found.scripts)
   names_kept = "can see any function's variables, so no names are shortened in this run"
-  blame(found, names_kept, found.scripts.map(script => revealing_line(script, found.scripts)))
+  blame(found, names_kept, found.scripts.map(script => line_that_keeps_names(script, routes)))
 
   docstrings_kept = "could read any docstring, so none is dropped in this run"
   blame(found, docstrings_kept, found.lines_that_keep_docstrings)

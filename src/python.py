@@ -14,6 +14,7 @@ from reader.inspection import Inspection
 from reader.lending import mentioned_words, new_names, tool_names
 from reader.library import LOADERS, hands_on_loaders, imported_packages, offered_by
 from reader.literals import poolable_literals, preamble_size
+from reader.meanings import TOOL_MODULES
 from reader.places import cut, span_of
 from reader.scopes import FUNCTIONS, Scopes
 from reader.source import Source, decode
@@ -80,6 +81,7 @@ def read(raw, dropped):
         aliases=[Alias(*each) for each in new_names(inspection.meanings)],
         tools=[Tool(name, source.line(node)) for name, node in tool_names(inspection.meanings)],
         mentioned_words=mentioned_words(inspection.meanings),
+        tool_modules=TOOL_MODULES,
         loaders=offered_by(packages, LOADERS),
         sees_any_global=inspection.sees_any_global or hands_on_loaders(packages, inspection.whole_modules),
         sees_any_variable_at=min(map(source.line, inspection.revealing), default=None),

@@ -70,6 +70,7 @@ pub data Script {
   aliases: List<Alias>,
   tools: List<Tool>,
   mentioned_words: Set<Text>,  // such as lib and peek in `from lib import peek` or `lib.peek`
+  tool_modules: Set<Text>,  // such as inspect. What's taken straight from one isn't a mention
   loaders: Set<Text>,  // such as run_path, if it imports anything from runpy
   sees_any_global: Bool,  // any script's, as with eval() or sys.modules
   sees_any_variable_at: Size?,  // the first line that can, in any script, as with f_back.f_locals

@@ -1,8 +1,7 @@
 // The scripts that are shrunk together, and what they could see of each other.
+import ./lending { is_borrowed, line_that_keeps_names }
+import ./routes { Routes }
 import ./scripts { Draft }
-
-// The reader has the same list, as TOOL_MODULES.
-const tool_modules: List<Text> = ["builtins", "importlib", "inspect", "pdb", "sys"]
 
 // Any script may import or call any other, so these hold for all of them.
 pub data Run {
@@ -17,16 +16,16 @@ pub fn Run.of(drafts: [Draft]) -> Run {
 
   words = drafts.flat_map(draft => draft.script.outside_words)
   whole_modules = handed_around(drafts)
-  loaders = offered_loaders(drafts)
+  routes = Routes.of(drafts)
   bases = inherited(drafts)
   Run {
     outside_words: Set.of(words + private_submodules(drafts)),
     globals_are_open: whole_modules.has("__main__")
-      or drafts.any(draft => draft.script.mentioned_words.has_any(loaders))
+      or not routes.loader_users.is_empty()
       or drafts.any(draft => {
         draft.script.sees_any_global or draft.module.is_held_by(whole_modules)
       }),
-    variables_are_open: drafts.any(draft => revealing_line(draft, drafts) is not none),
+    variables_are_open: drafts.any(draft => line_that_keeps_names(draft, routes) is not none),
     has_finalizer: drafts.any(draft => {
       draft.script.has_finalizer or draft.script.finalizing_classes.any(name => bases.has(name))
     }),
@@ -39,7 +38,7 @@ pub spec fn Run.allows_for(self, drafts: [Draft]) -> Bool {
     (every word in draft.script.outside_words { @outside_words.has(word) })
       and (@variables_are_open or draft.script.sees_any_variable_at is none)
       and (every tool in draft.script.tools {
-        @variables_are_open or not is_borrowed(tool.name, draft, drafts)
+        @variables_are_open or not is_borrowed(tool.name, draft, Routes.of(drafts))
       })
       and (@globals_are_open or not draft.script.sees_any_global)
       and (every loader in draft.script.loaders {
@@ -53,15 +52,6 @@ pub spec fn Run.allows_for(self, drafts: [Draft]) -> Bool {
         @globals_are_open or not (draft.module.may_be(module) or draft.module.packages.has(module))
       }
   }
-}
-
-// However a loader is passed on, one script has to import its package, and one has to mention it.
-fn offered_loaders(drafts: [Draft]) -> Set<Text> {
-  claim every draft in drafts {
-    every loader in draft.script.loaders { result.has(loader) }
-  }
-
-  Set.of(drafts.flat_map(draft => draft.script.loaders.keys()))
 }
 
 // Importing signs._a sets the global _a in signs/__init__.py, even if the firmware imports it.
@@ -118,52 +108,4 @@ fn follow_aliases(names: [Text], drafts: [Draft]) -> Set<Text> {
     if found.is_empty() { return reached }
     for alias in found { reached.add(alias.module) }
   }
-}
-
-// Returns the first line at which a script stops all renaming in its run.
-pub fn revealing_line(draft: Draft, drafts: [Draft]) -> Size? {
-  claim if draft.script.sees_any_variable_at is some(line) { result is some(at) and at <= line }
-  claim every tool in draft.script.tools {
-    if is_borrowed(tool.name, draft, drafts) { result is some(at) and at <= tool.line }
-  }
-
-  var first = draft.script.sees_any_variable_at
-  for tool in draft.script.tools {
-    if is_borrowed(tool.name, draft, drafts) { first = min(first else tool.line, tool.line) }
-  }
-
-  first
-}
-
-// However many scripts an import passes through, one of them has to mention the lender, and one
-// has to take the tool by the lender's name for it. So the steps between needn't be followed.
-fn is_borrowed(tool: Str, lender: Draft, drafts: [Draft]) -> Bool {
-  // The reader takes `from .inspect import peek` to be from Python's own module, and no mention.
-  if drafts.size > 1
-      and drafts.any(other => other.module.parts().any(part => tool_modules.has(part))) {
-    return true
-  }
-
-  is_imported = drafts.any(other => {
-    words = other.script.mentioned_words
-    other.module != lender.module and (lender.module.is_among(words) or words.has("__main__"))
-  })
-
-  if not is_imported { return is_borrowed_by_loading(tool, lender, drafts) }
-  drafts.any(other => {
-    other.script.mentioned_words.has(tool) or lender.module.is_held_by(other.script.whole_modules)
-  })
-}
-
-// A loader may be given the lender's path, which isn't a mention.
-fn is_borrowed_by_loading(tool: Str, lender: Draft, drafts: [Draft]) -> Bool {
-  is_wanted = drafts.any(other => {
-    other.script.mentioned_words.has(tool) and not other.script.tools.any(own => own.name == tool)
-  })
-
-  if not is_wanted { return false }
-  loaders = offered_loaders(drafts)
-  drafts.any(
-    other => other.module != lender.module and other.script.mentioned_words.has_any(loaders)
-  )
 }
