@@ -53,8 +53,9 @@ pub data Variable {
 pub data Literal { uses: List<LiteralUse> }
 pub data LiteralUse { place: Place, scope: Size }
 
-// `import lib.gate as g` makes g lead to gate, and `import lib.gate` makes lib lead to it.
-pub data Alias { name: Text, module: Text }
+// `import lib.gate as g` makes g lead to gate, and `import lib.gate` makes lib lead to it. The
+// target may be anything that's imported, as with Shelf in `from shelve import Shelf as Store`.
+pub data Alias { name: Text, target: Text }
 
 // The name under which a script imports a tool for inspection, or a tool's module.
 pub data Tool { name: Text, line: Size }

@@ -1,4 +1,5 @@
 // The scripts that are shrunk together, and what they could see of each other.
+import ./aliases { used_as }
 import ./lending { is_borrowed, line_that_keeps_names }
 import ./routes { Routes }
 import ./scripts { Draft }
@@ -15,9 +16,9 @@ pub fn Run.of(drafts: [Draft]) -> Run {
   claim result.allows_for(drafts)
 
   words = drafts.flat_map(draft => draft.script.outside_words)
-  whole_modules = handed_around(drafts)
+  whole_modules = used_as(:whole, drafts)
   routes = Routes.of(drafts)
-  bases = inherited(drafts)
+  bases = used_as(:base, drafts)
   Run {
     outside_words: Set.of(words + private_submodules(drafts)),
     globals_are_open: whole_modules.has("__main__")
@@ -46,9 +47,9 @@ pub spec fn Run.allows_for(self, drafts: [Draft]) -> Bool {
       })
       and (@has_finalizer or not draft.script.has_finalizer)
       and (every name in draft.script.finalizing_classes {
-        @has_finalizer or not inherited(drafts).has(name)
+        @has_finalizer or not used_as(:base, drafts).has(name)
       })
-      and every module in handed_around(drafts) {
+      and every module in used_as(:whole, drafts) {
         @globals_are_open or not (draft.module.may_be(module) or draft.module.packages.has(module))
       }
   }
@@ -68,44 +69,4 @@ fn private_submodules(drafts: [Draft]) -> List<Text> {
   }
 
   found.filter(module => module.starts_with("_") and not module.ends_with("__"))
-}
-
-// Returns the modules that are used whole, under any name that the run's imports give them.
-fn handed_around(drafts: [Draft]) -> Set<Text> {
-  claim every draft in drafts {
-    (every module in draft.script.whole_modules { result.has(module) })
-      and every alias in draft.script.aliases {
-        result.has(alias.module) or not result.has(alias.name)
-      }
-  }
-
-  follow_aliases(drafts.flat_map(draft => draft.script.whole_modules.keys()), drafts)
-}
-
-// Returns the classes that a script may inherit from, under any name that the run's imports give
-// them.
-fn inherited(drafts: [Draft]) -> Set<Text> {
-  claim every draft in drafts {
-    (every base in draft.script.possible_bases { result.has(base) })
-      and every alias in draft.script.aliases {
-        result.has(alias.module) or not result.has(alias.name)
-      }
-  }
-
-  follow_aliases(drafts.flat_map(draft => draft.script.possible_bases.keys()), drafts)
-}
-
-fn follow_aliases(names: [Text], drafts: [Draft]) -> Set<Text> {
-  claim every name in names { result.has(name) }
-  claim every draft in drafts {
-    every alias in draft.script.aliases { result.has(alias.module) or not result.has(alias.name) }
-  }
-
-  var reached = Set.of(names)
-  aliases = drafts.flat_map(draft => draft.script.aliases)
-  loop {
-    found = aliases.filter(alias => reached.has(alias.name) and not reached.has(alias.module))
-    if found.is_empty() { return reached }
-    for alias in found { reached.add(alias.module) }
-  }
 }
