@@ -5,6 +5,6 @@ limits src/main.stet
   // A link or a spelling may lead back into an input by way of any folder.
   may read anything
   may edit $--out, $--tables
-  only src/places may use system.any_path
+  only src/real_paths may use system.any_path
 
 foreign src/python sandboxed

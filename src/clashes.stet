@@ -2,7 +2,7 @@
 import cli
 import io
 import ./inputs { Folder, Inputs }
-import ./places { Identity, Place }
+import ./real_paths { Identity, RealPath }
 
 // What's to be written below --out or --tables, by the paths there.
 pub data Tree { option: Text, top: cli.File, folders: List<Folder>, files: List<Text> }
@@ -18,7 +18,7 @@ pub spec fn Tree.has(self, path: Path) -> Bool {
 
 // Says whether a path is the top folder, or one on the way to it.
 pub spec fn Tree.leads_to_top(self, path: Path) -> Bool {
-  any step in places.steps_along(@top.text()) { identical(path, step.path) }
+  any step in real_paths.steps_along(@top.text()) { identical(path, step.path) }
 }
 
 pub type Clash =
@@ -30,9 +30,9 @@ pub type Clash =
 type Survey {
   input_files: Set<Identity>,
   input_folders: Map<Identity, Text>,
-  tops: List<Place>,
-  written: Map<Place, Identity?> = Map(),  // each with its original, if it's a folder
-  stray: Path? = none,                     // the first path that a link leads out of its top folder
+  tops: List<RealPath>,
+  written: Map<RealPath, Identity?> = Map(),  // each with its original, if it's a folder
+  stray: Path? = none,  // the first path that a link leads out of its top folder
 }
 
 pub fn refuse_clashes(out: Tree, tables: Tree, found: Inputs) {
@@ -40,7 +40,7 @@ pub fn refuse_clashes(out: Tree, tables: Tree, found: Inputs) {
   var survey = Survey {
     input_files: Set.of(found.files.map(file => file.identity)),
     input_folders: Map.of(found.folders + found.tops, folder => (folder.identity, folder.shown)),
-    tops: trees.map(tree => Place.of(tree.top.text())),
+    tops: trees.map(tree => RealPath.of(tree.top.text())),
   }
 
   for at, tree in trees {
@@ -54,28 +54,28 @@ pub fn refuse_clashes(out: Tree, tables: Tree, found: Inputs) {
   if survey.stray is some(path) { fail io.error(path, :denied) }
 }
 
-fn Survey.add(edit self, tree: Tree, top: Place, name: Str, original_folder: Identity?) {
-  place = top.follow(name)
-  @refuse_inside_input(place, tree.path(name))
+fn Survey.add(edit self, tree: Tree, top: RealPath, name: Str, original_folder: Identity?) {
+  real_path = top.follow(name)
+  @refuse_inside_input(real_path, tree.path(name))
 
   // A folder's copy may hold tables as well as outputs, and may hold the other top folder.
   is_file = original_folder is none
-  is_taken = @written.get(place) is some(earlier) and (is_file or earlier != original_folder)
-  if is_taken or (is_file and @tops.any(each => each.is_within(place))) {
+  is_taken = @written.get(real_path) is some(earlier) and (is_file or earlier != original_folder)
+  if is_taken or (is_file and @tops.any(each => each.is_within(real_path))) {
     fail Clash.same_name(name)
   }
 
-  if not place.is_within(top) {
+  if not real_path.is_within(top) {
     @stray = @stray else tree.path(name)
-  } else if place.identity() is some(identity) and @input_files.has(identity) {
+  } else if real_path.identity() is some(identity) and @input_files.has(identity) {
     fail Clash.is_an_input(name, tree.option)
   }
 
-  @written[place] = original_folder
+  @written[real_path] = original_folder
 }
 
-fn Survey.refuse_inside_input(self, place: Place, path: Path) {
-  for step in place.way_down() {
+fn Survey.refuse_inside_input(self, real_path: RealPath, path: Path) {
+  for step in real_path.way_down() {
     if step.identity() is some(identity) and @input_folders.get(identity) is some(folder) {
       fail Clash.inside_an_input(path.display(), folder)
     }

@@ -4,7 +4,7 @@ import file_details
 import io
 import system
 import ./access
-import ./places { Identity }
+import ./real_paths { Identity }
 import ./python { InvalidScript }
 import ./scripts { Draft, Original, line_that_keeps_docstrings }
 
@@ -181,7 +181,7 @@ fn Search.add_entry(edit self, top: cli.File, entry: io.WalkEntry, shown: Str, t
 
 // Returns the file's name below the folder, and its path.
 fn linked_file(link: Str, folder: Path) -> (Text, Path)? {
-  name = try places.target_within(link, folder)
+  name = try real_paths.target_within(link, folder)
   path = try folder.inside(name)
   if io.stat(path)?.kind == :file { (name, path) } else { none }
 }

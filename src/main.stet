@@ -7,7 +7,7 @@ import system
 import ./clashes { Clash, Tree, refuse_clashes }
 import ./inputs { Folder, Inputs }
 import ./lending { line_that_keeps_names }
-import ./places { Place }
+import ./real_paths { RealPath }
 import ./report
 import ./routes { Routes }
 import ./run { Run }
@@ -155,7 +155,7 @@ fn save(outputs: [Output], found: Inputs, options: Options) {
   }
 
   refuse_clashes(out, tables, found)
-  tops = [Place.of(out.top.text()), Place.of(tables.top.text())]
+  tops = [RealPath.of(out.top.text()), RealPath.of(tables.top.text())]
   make_top(out, tops, found)
   make_top(tables, tops, found)
 
@@ -195,10 +195,10 @@ fn folders_above(files: [Text], folders: [Folder]) -> List<Folder> {
 
 // Either top folder may be on the way to the other. Each has its mode from the start, since a later
 // run would keep whatever a crash had left.
-fn make_top(tree: Tree, tops: [Place], found: Inputs) {
-  for step in places.steps_along(tree.top.text()) {
+fn make_top(tree: Tree, tops: [RealPath], found: Inputs) {
+  for step in real_paths.steps_along(tree.top.text()) {
     if io.exists(step.path) { continue }
-    mode = if tops.has(Place.of(step.spelling)) { found.top_mode() } else { 0o777 }
+    mode = if tops.has(RealPath.of(step.spelling)) { found.top_mode() } else { 0o777 }
     file_details.make_folder(step.path, mode) catch io.Error { reason: :exists, .. } {}
   }
 
@@ -220,7 +220,7 @@ fn save_folder(path: Path, original: Folder, other_top: cli.File, found: Inputs)
 
   // A copy that's also a top folder gains no permission that an input folder lacks.
   if io.is_same_file(path, other_top.path()) {
-    mode &= found.top_mode() | Place.of(other_top.text()).mode()
+    mode &= found.top_mode() | RealPath.of(other_top.text()).mode()
   }
 
   set_permissions(path, mode | 0o700)

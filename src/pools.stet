@@ -78,7 +78,7 @@ pub fn choose_pools(script: Script, take names: Names, run: Run) -> List<Pool> {
     }
   }
 
-  if run.variables_are_open { return [] }
+  if run.all_variables_are_open { return [] }
 
   // Another script could read or set a global of any of these names, as in `gate._a = 1`.
   for word in run.outside_words { names.reserve(module_scope, word) }
@@ -96,7 +96,7 @@ pub fn choose_pools(script: Script, take names: Names, run: Run) -> List<Pool> {
 // Weighs one global name against a local name in each function, which is shorter but is defined
 // more often.
 fn Planner.best_pools(self, uses: [LiteralUse]) -> List<Pool> {
-  proved require not @run.variables_are_open
+  proved require not @run.all_variables_are_open
   proved require every use in uses { not scopes.is_in_inspector(@script.scopes, use.scope) }
   claim every pool in result { is_out_of_sight(@script, @run, pool.home, pool.uses) }
   claim every pool in result {
@@ -115,7 +115,10 @@ fn Planner.best_pools(self, uses: [LiteralUse]) -> List<Pool> {
     if home is some(function) and @paying_pool(function, group) is some(pool) { locals.push(pool) }
   }
 
-  if @script.globals_are_open or @run.globals_are_open or @run.has_finalizer { return locals }
+  if @script.own_globals_are_open or @run.all_globals_are_open or @run.has_finalizer {
+    return locals
+  }
+
   global = @paying_pool(module_scope, uses) else return locals
   if global.saving > locals.sum(pool => pool.saving) { [global] } else { locals }
 }
@@ -224,7 +227,7 @@ spec fn is_inlined_on_way(script: Script, scope: Size, pool: Pool) -> Bool {
 pub spec fn is_out_of_sight(script: Script, run: Run, home: Size, uses: [LiteralUse]) -> Bool {
   (every use in uses { not scopes.is_in_inspector(script.scopes, use.scope) })
     and not scopes.is_in_inspector(script.scopes, home)
-    and not run.variables_are_open
-    and not (home == module_scope and (script.globals_are_open or run.globals_are_open))
+    and not run.all_variables_are_open
+    and not (home == module_scope and (script.own_globals_are_open or run.all_globals_are_open))
     and not (home == module_scope and run.has_finalizer)
 }

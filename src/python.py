@@ -75,7 +75,7 @@ def read(raw, dropped):
             for variable in scopes.mentions
         ],
         literals=[Literal([describe_use(node) for node in nodes]) for nodes in literals],
-        globals_are_open=inspection.globals_are_open,
+        own_globals_are_open=inspection.own_globals_are_open,
         outside_words=outside_words(scopes, inspection),
         whole_modules=inspection.whole_modules,
         aliases=[Alias(*each) for each in new_names(inspection.meanings)],

@@ -65,9 +65,10 @@ pub data Script {
   scopes: Scopes,
   variables: List<Variable>,
   literals: List<Literal>,  // only those that are repeated
-  globals_are_open: Bool,  // something such as globals() or `import *` can list or set any global
+  // something such as globals() or `import *` can list or set any global
+  own_globals_are_open: Bool,
   outside_words: List<Text>,  // such as _load in `lib._load` or `"_load"`, and self in `f(self=x)`
-  whole_modules: Set<Text>,  // such as lib in `dir(lib)`, with other names that may not be modules
+  whole_modules: Set<Text>,   // such as lib in `dir(lib)`, with other names that may not be modules
   aliases: List<Alias>,
   tools: List<Tool>,
   mentioned_words: Set<Text>,  // such as lib and peek in `from lib import peek` or `lib.peek`

@@ -93,8 +93,8 @@ test "the first line that can see any function's variables is found" {
 
 test "code that can list or set any global is found" {
   source = each("globals()", "dir()", "from m import *", "def f(): eval('x')", "f.__globals__")
-  expect Python.read(source, []).globals_are_open
-  expect not Python.read("def f(x): return locals(), dir(x)", []).globals_are_open
+  expect Python.read(source, []).own_globals_are_open
+  expect not Python.read("def f(x): return locals(), dir(x)", []).own_globals_are_open
 }
 
 fn difference(source: Str, shrunk: Str) -> Text? {

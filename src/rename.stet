@@ -64,8 +64,8 @@ spec fn must_keep(script: Script, variable: Variable, run: Run) -> Bool {
     or variable.exposure == :visible
     or (variable.exposure is :unless_passed(word) and run.outside_words.has(word))
     or (variable.exposure is :unless_shared(word) and run.outside_words.has(word))
-    or (variable.exposure is :unless_shared(_) and run.globals_are_open)
-    or run.variables_are_open
+    or (variable.exposure is :unless_shared(_) and run.all_globals_are_open)
+    or run.all_variables_are_open
 }
 
 fn request(script: Script, variable: Variable, run: Run) -> Request {
@@ -74,12 +74,12 @@ fn request(script: Script, variable: Variable, run: Run) -> Request {
 
   // locals() also shows the outer variables that a function uses, or passes on to an inner one.
   is_inspected =
-    run.variables_are_open or passed.any(scope => scopes.is_left_alone(script.scopes, scope))
+    run.all_variables_are_open or passed.any(scope => scopes.is_left_alone(script.scopes, scope))
   is_visible = match variable.exposure {
     :hidden => false
     :visible => true
     :unless_passed(word) => run.outside_words.has(word)
-    :unless_shared(word) => run.globals_are_open or run.outside_words.has(word)
+    :unless_shared(word) => run.all_globals_are_open or run.outside_words.has(word)
   }
 
   is_kept = not is_local or is_inspected or is_visible

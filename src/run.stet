@@ -7,9 +7,9 @@ import ./scripts { Draft }
 // Any script may import or call any other, so these hold for all of them.
 pub data Run {
   outside_words: Set<Text> = Set(),
-  globals_are_open: Bool = false,    // a script can list or set another's globals
-  variables_are_open: Bool = false,  // a script can see the variables of another's functions
-  has_finalizer: Bool = false,       // a script may call another's code after its globals are gone
+  all_globals_are_open: Bool = false,  // a script can list or set another's globals
+  all_variables_are_open: Bool = false,  // a script can see the variables of another's functions
+  has_finalizer: Bool = false,  // a script may call another's code after its globals are gone
 }
 
 pub fn Run.of(drafts: [Draft]) -> Run {
@@ -21,12 +21,12 @@ pub fn Run.of(drafts: [Draft]) -> Run {
   bases = used_as(:base, drafts)
   Run {
     outside_words: Set.of(words + private_submodules(drafts)),
-    globals_are_open: whole_modules.has("__main__")
+    all_globals_are_open: whole_modules.has("__main__")
       or not routes.loader_users.is_empty()
       or drafts.any(draft => {
         draft.script.sees_any_global or draft.module.is_held_by(whole_modules)
       }),
-    variables_are_open: drafts.any(draft => line_that_keeps_names(draft, routes) is not none),
+    all_variables_are_open: drafts.any(draft => line_that_keeps_names(draft, routes) is not none),
     has_finalizer: drafts.any(draft => {
       draft.script.has_finalizer or draft.script.finalizing_classes.any(name => bases.has(name))
     }),
@@ -37,20 +37,21 @@ pub fn Run.of(drafts: [Draft]) -> Run {
 pub spec fn Run.allows_for(self, drafts: [Draft]) -> Bool {
   every draft in drafts {
     (every word in draft.script.outside_words { @outside_words.has(word) })
-      and (@variables_are_open or draft.script.sees_any_variable_at is none)
+      and (@all_variables_are_open or draft.script.sees_any_variable_at is none)
       and (every tool in draft.script.tools {
-        @variables_are_open or not is_borrowed(tool.name, draft, Routes.of(drafts))
+        @all_variables_are_open or not is_borrowed(tool.name, draft, Routes.of(drafts))
       })
-      and (@globals_are_open or not draft.script.sees_any_global)
+      and (@all_globals_are_open or not draft.script.sees_any_global)
       and (every loader in draft.script.loaders {
-        @globals_are_open or not drafts.any(other => other.script.mentioned_words.has(loader))
+        @all_globals_are_open or not drafts.any(other => other.script.mentioned_words.has(loader))
       })
       and (@has_finalizer or not draft.script.has_finalizer)
       and (every name in draft.script.finalizing_classes {
         @has_finalizer or not used_as(:base, drafts).has(name)
       })
       and every module in used_as(:whole, drafts) {
-        @globals_are_open or not (draft.module.may_be(module) or draft.module.packages.has(module))
+        @all_globals_are_open
+          or not (draft.module.may_be(module) or draft.module.packages.has(module))
       }
   }
 }

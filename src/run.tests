@@ -9,9 +9,9 @@ const lender = "from builtins import locals as peek"
 
 test "a script that's handed around whole has its globals opened" {
   source = each("import gate as g;dir(g)", "from posts import gate;gate.__dict__")
-  expect run_of([("lake.py", source), gate]) == Run { globals_are_open: true }
-  expect run_of([("lake.py", "import lake;vars(lake)"), gate]).globals_are_open
-  expect run_of([("lake.py", "import posts;dir(posts)"), ("__init__.py", "")]).globals_are_open
+  expect run_of([("lake.py", source), gate]) == Run { all_globals_are_open: true }
+  expect run_of([("lake.py", "import lake;vars(lake)"), gate]).all_globals_are_open
+  expect run_of([("lake.py", "import posts;dir(posts)"), ("__init__.py", "")]).all_globals_are_open
 }
 
 test "a script that only uses names that it spells out opens nothing to the others" {
@@ -37,15 +37,15 @@ test "a tool or its module stops all renaming if another script may borrow it" {
     "from __main__ import peek",
   )
 
-  expect run_of([("tools.py", tools), ("post.py", post)]).variables_are_open
-  expect run_of([("__init__.py", tools), ("post.py", "from . import peek")]).variables_are_open
+  expect run_of([("tools.py", tools), ("post.py", post)]).all_variables_are_open
+  expect run_of([("__init__.py", tools), ("post.py", "from . import peek")]).all_variables_are_open
 }
 
 test "a tool counts if its lender takes it back from another script" {
   expect run_of([
     ("tools.py", "from builtins import locals as peek\nimport post\npost.peek()"),
     ("post.py", "from tools import*"),
-  ]).variables_are_open
+  ]).all_variables_are_open
 }
 
 test "a tool that no other script borrows stops nothing" {
@@ -57,8 +57,8 @@ test "a tool that no other script borrows stops nothing" {
     "if __name__=='__main__':x.stack",
   )
 
-  expect not run_of([("tools.py", tools), ("post.py", post)]).variables_are_open
-  expect not run_of([("__init__.py", "{tools};g(x.stack,str)")]).variables_are_open
+  expect not run_of([("tools.py", tools), ("post.py", post)]).all_variables_are_open
+  expect not run_of([("__init__.py", "{tools};g(x.stack,str)")]).all_variables_are_open
 }
 
 test "a tool that a script keeps in a variable or a class is open to the others" {
@@ -70,8 +70,8 @@ test "a tool that a script keeps in a variable or a class is open to the others"
     "import tools\nx=tools;x.inspect.signature(f)",
   )
 
-  expect run_of([("lake.py", source), gate]).variables_are_open
-  expect run_of([("lake.py", "listing=globals"), gate]) == Run { globals_are_open: true }
+  expect run_of([("lake.py", source), gate]).all_variables_are_open
+  expect run_of([("lake.py", "listing=globals"), gate]) == Run { all_globals_are_open: true }
 }
 
 test "a tool is borrowed through dotted and relative imports, even by the lender's namesake" {
@@ -85,14 +85,17 @@ test "a tool is borrowed through dotted and relative imports, even by the lender
     "for name in['.util']:load(name,'signs.north').peek()",
   )
 
-  expect run_of([("signs/north/util.py", lender), ("signs/util.py", borrower)]).variables_are_open
+  expect run_of([
+    ("signs/north/util.py", lender),
+    ("signs/util.py", borrower),
+  ]).all_variables_are_open
 }
 
 test "one package may borrow another's tool" {
   expect run_of([
     ("signs/__init__.py", lender),
     ("radio/__init__.py", "from signs import peek"),
-  ]).variables_are_open
+  ]).all_variables_are_open
 }
 
 test "a tool in a package that nobody borrows stops nothing" {
@@ -102,7 +105,7 @@ test "a tool in a package that nobody borrows stops nothing" {
 
 test "a script in a package is handed around by its own name, or by any package above it" {
   user = each("from .north import board;dir(board)", "import signs;f(signs)", "f(signs.north)")
-  expect run_of([("signs/north/board.py", ""), ("main.py", user)]).globals_are_open
+  expect run_of([("signs/north/board.py", ""), ("main.py", user)]).all_globals_are_open
   expect run_of([("radio/link.py", ""), ("main.py", user)]) == Run {}
 }
 
@@ -125,12 +128,12 @@ test "a private submodule counts even if no script in the run imports it" {
 test "a tool is borrowed through a script that's named after a tool's module" {
   name = each("kit/inspect.py", "kit/inspect/__init__.py")
   user = each("from kit.inspect import peek", "from kit import inspect\ninspect.peek()")
-  expect run_of([(name, lender), ("main.py", user)]).variables_are_open
+  expect run_of([(name, lender), ("main.py", user)]).all_variables_are_open
   expect run_of([
     ("base.py", lender),
     (name, "from base import*"),
     ("main.py", user),
-  ]).variables_are_open
+  ]).all_variables_are_open
   expect run_of([(name, "peek=1"), ("main.py", user)]) == Run {}
   expect run_of([(name, lender)]) == Run {}
 }
@@ -168,9 +171,9 @@ test "a script that has the standard library load another opens all globals, and
     "from unittest import mock\nmock.patch(x)",
   )
 
-  expect run_of([("lake.py", source), gate]) == Run { globals_are_open: true }
+  expect run_of([("lake.py", source), gate]) == Run { all_globals_are_open: true }
   expect run_of([("kit.py", "import runpy as r"), ("main.py", "from kit import r\nr.run_path(x)")])
-    == Run { globals_are_open: true }
+    == Run { all_globals_are_open: true }
 }
 
 test "what only looks like a loader opens nothing" {
@@ -192,5 +195,5 @@ test "a tool is borrowed from a script that's loaded, but only if it's mentioned
     ("{lender}\nimport runpy\nrunpy.run_path(x)", "queue.peek()", false),
   )
 
-  expect run_of([("tools.py", tools), ("post.py", post)]).variables_are_open == is_borrowed
+  expect run_of([("tools.py", tools), ("post.py", post)]).all_variables_are_open == is_borrowed
 }

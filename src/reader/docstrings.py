@@ -66,7 +66,7 @@ class Docstrings:
 
     def definitions(self, variable):
         """Returns the script's functions and classes that a variable may hold, or None if there's no telling."""
-        if variable.home.is_class or (variable.home is self.scopes.module and self.inspection.globals_are_open):
+        if variable.home.is_class or (variable.home is self.scopes.module and self.inspection.own_globals_are_open):
             return None
         nodes = [mention.node for mention in self.scopes.mentions[variable]]
         setters = [node for node in nodes if not is_read(node)]

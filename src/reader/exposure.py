@@ -27,7 +27,7 @@ class Exposures:
         self.open_scopes = {
             outer for scope in inspection.inspecting for outer in scope.outward() if outer.parent
         }
-        if inspection.globals_are_open:
+        if inspection.own_globals_are_open:
             self.open_scopes.add(scopes.module)
 
         self.echoed = {

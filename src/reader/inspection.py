@@ -49,7 +49,7 @@ class Inspection:
     def __init__(self, scopes):
         self.scopes, self.meanings = scopes, Meanings(scopes)
         self.inspecting = set()  # the scopes whose variables can be seen by name
-        self.globals_are_open = bool(self.meanings.star_imports)  # unknown code can list or set them
+        self.own_globals_are_open = bool(self.meanings.star_imports)  # unknown code can list or set them
         self.whole_modules = set()
         self.sees_any_global = False  # in other scripts too
         self.revealing = []  # the nodes that can see any function's variables, in other scripts too
@@ -71,7 +71,7 @@ class Inspection:
                 self.note_use(node)
 
         self.sees_any_global |= bool(self.revealing)
-        self.globals_are_open |= self.sees_any_global
+        self.own_globals_are_open |= self.sees_any_global
         if self.revealing:
             self.inspecting.update(scopes.all)
 
@@ -80,7 +80,7 @@ class Inspection:
         whole = self.meanings.used_whole(node)
         imports_anything = meanings & IMPORTERS and not (call and string_argument(call, 0))
         self.whole_modules |= whole
-        self.globals_are_open |= "builtins.globals" in meanings
+        self.own_globals_are_open |= "builtins.globals" in meanings
         self.sees_any_global |= "builtins.globals" in meanings and not call  # Another script may call it.
         self.sees_any_global |= bool(meanings & SEES_ANY_GLOBAL or "__main__" in meanings or imports_anything)
 
@@ -106,7 +106,7 @@ class Inspection:
             self.inspecting.add(scope)
             scope = scope.parent
         self.inspecting.add(scope)
-        self.globals_are_open |= scope is self.scopes.module
+        self.own_globals_are_open |= scope is self.scopes.module
 
 
 def is_tool(meaning):

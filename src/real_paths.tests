@@ -18,16 +18,16 @@ test "every spelling of a path leads to one place, even through what's missing" 
     "post/home/later",
   )
 
-  expect Place.of(path).names == ["here", "post", "signs", "new"]
+  expect RealPath.of(path).names == ["here", "post", "signs", "new"]
 }
 
 test "links that form a loop lead nowhere" {
   link("a", "b")
   link("b", "a")
-  expect Place.of("a/x") fails io.Error { reason: :invalid, .. }
+  expect RealPath.of("a/x") fails io.Error { reason: :invalid, .. }
 }
 
-test "a place is within the folders above it, and not those whose names begin alike" {
-  expect Place.of("post/a").is_within(Place.of(each("post", "post/a", "/")))
-  expect not Place.of("post/a").is_within(Place.of(each("pos", "post/ab", "post/a/b")))
+test "a real path is within the folders above it, and not those whose names begin alike" {
+  expect RealPath.of("post/a").is_within(RealPath.of(each("post", "post/a", "/")))
+  expect not RealPath.of("post/a").is_within(RealPath.of(each("pos", "post/ab", "post/a/b")))
 }

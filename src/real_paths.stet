@@ -6,13 +6,13 @@ import system
 const max_links = 40  // Linux follows no more than this in one path.
 
 // The names from the root down. None of them is a link, `.` or `..`.
-pub type Place { names: List<Text> }
+pub type RealPath { names: List<Text> }
 
 // A device and an inode, which stay the same by whatever name a file or a folder is reached.
 pub type Identity = (Int, Int)
 
-pub fn Place.of(path: Str) -> Place {
-  root = Place { names: [] }
+pub fn RealPath.of(path: Str) -> RealPath {
+  root = RealPath { names: [] }
   if path.starts_with("/") { return root.follow(path) }
 
   here = io.real_path(".")
@@ -21,25 +21,25 @@ pub fn Place.of(path: Str) -> Place {
 }
 
 // Takes each missing name for a folder, as it may be by the time that the path is used.
-pub fn Place.follow(self, path: Str) -> Place {
-  var place = copy self, pending = names_in(path).reversed(), links = 0
+pub fn RealPath.follow(self, path: Str) -> RealPath {
+  var real_path = copy self, pending = names_in(path).reversed(), links = 0
   while pending.pop() is some(name) {
     if name == ".." {
-      _ = place.names.pop()
+      _ = real_path.names.pop()
       continue
     }
 
-    place.names.push(name)
-    if place.stat()?.kind != :link { continue }
+    real_path.names.push(name)
+    if real_path.stat()?.kind != :link { continue }
 
     links += 1
-    if links > max_links { fail io.error(place.path(), :invalid) }
-    target = system.decode_file_name(file_details.link_target(place.path()))
-    place.names.truncate(if target.starts_with("/") { 0 } else { place.names.size - 1 })
+    if links > max_links { fail io.error(real_path.path(), :invalid) }
+    target = system.decode_file_name(file_details.link_target(real_path.path()))
+    real_path.names.truncate(if target.starts_with("/") { 0 } else { real_path.names.size - 1 })
     pending.append(names_in(target).reversed())
   }
 
-  place
+  real_path
 }
 
 fn names_in(path: Str) -> List<Text> {
@@ -60,29 +60,29 @@ pub fn steps_along(path: Str) -> List<Step> {
   })
 }
 
-pub fn Place.is_within(self, folder: Place) -> Bool {
+pub fn RealPath.is_within(self, folder: RealPath) -> Bool {
   @names.first_items(folder.names.size) == folder.names
 }
 
-// Returns each place from the root to this one, with both ends.
-pub fn Place.way_down(self) -> List<Place> {
-  List.filled_by(@names.size + 1, depth => Place { names: @names[..depth] })
+// Returns the path of each step from the root to this one, with both ends.
+pub fn RealPath.way_down(self) -> List<RealPath> {
+  List.filled_by(@names.size + 1, depth => RealPath { names: @names[..depth] })
 }
 
-pub fn Place.folders_above(self) -> List<Place> { @way_down()[..@names.size] }
+pub fn RealPath.folders_above(self) -> List<RealPath> { @way_down()[..@names.size] }
 
-pub fn Place.mode(self) -> Int {
+pub fn RealPath.mode(self) -> Int {
   file_details.metadata(@path(), follow: false)?.mode else fail io.error(@path(), :missing)
 }
 
-pub fn Place.identity(self) -> Identity? { @stat().map(stat => (stat.device, stat.inode)) }
+pub fn RealPath.identity(self) -> Identity? { @stat().map(stat => (stat.device, stat.inode)) }
 
 // A folder that's closed to its owner hides what it holds, but can't be written through either.
-fn Place.stat(self) -> io.Stat? {
+fn RealPath.stat(self) -> io.Stat? {
   io.stat_no_follow(@path()) catch io.Error { reason: :not_folder | :denied, .. } { none }
 }
 
-fn Place.path(self) -> Path { system.any_path("/{@names.join("/")}") }
+fn RealPath.path(self) -> Path { system.any_path("/{@names.join("/")}") }
 
 // Returns the path below the folder of what a link leads to, or none if that's elsewhere or
 // missing.
