@@ -12,7 +12,7 @@ from reader.finalizers import Inheritance, finalizing_classes, has_finalizer
 from reader.inlining import Inlining
 from reader.inspection import Inspection
 from reader.lending import mentioned_words, new_names, tool_names
-from reader.library import LOADERS, hands_on_loaders, imported_packages, offered_by
+from reader.library import LOADERS, hands_on_loaders, offered_by, packages_in_reach
 from reader.literals import poolable_literals, preamble_size
 from reader.meanings import TOOL_MODULES
 from reader.places import cut, span_of
@@ -38,7 +38,7 @@ def read(raw, dropped):
     scopes = Scopes(source.tree, source.parsed_text)
     inspection = Inspection(scopes)
     inheritance = Inheritance(scopes, inspection.meanings)
-    packages = imported_packages(inspection.meanings)
+    packages = packages_in_reach(inspection.meanings)
     inlining = Inlining(scopes)
     exposures = Exposures(source, scopes, inspection, inlining.mixed_up_names())
 

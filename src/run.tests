@@ -181,6 +181,7 @@ test "what only looks like a loader opens nothing" {
     "import gate\ngate.run_path(gate.load_module(x))",
     "import importlib.util\nimportlib.util.find_spec(importlib.util.resolve_name(x,y))",
     "import pkgutil\npkgutil.get_data(x,y)",
+    "import logging,pickle\nf(logging,pickle)",
   )
 
   expect run_of([("lake.py", source), gate]) == Run {}

@@ -76,33 +76,40 @@ FINALIZING_CLASSES = {
     "zipfile": "CompleteDirs FastLookup PyZipFile ZipExtFile ZipFile _ZipWriteFile",
 }
 
-# The functions, classes and methods that load a script, other than as a plain import would.
-LOADERS = {
-    "bdb": "Bdb",
-    "cProfile": "runctx",
-    "code": "InteractiveConsole InteractiveInterpreter interact",
+# A loader is a function, a class or a method that loads a script, other than as a plain import would.
+# These packages are for finding and loading modules, so whoever is handed one is taken to use a loader.
+PACKAGES_FOR_LOADING = {
     "imp": "load_compiled load_module load_package load_source",
     "importlib": """
         EntryPoint LazyLoader SourceFileLoader entry_points exec_module load_module module_from_spec
         spec_from_file_location
     """,
-    "logging": "BaseConfigurator",
-    "pickle": "find_class",
     "pkgutil": "exec_module load_module resolve_name walk_packages",
-    "profile": "runctx",
     "pydoc": "importfile locate resolve safeimport",
     "runpy": "run_module run_path",
-    "trace": "Trace",
-    "unittest": "discover loadTestsFromName loadTestsFromNames patch",
     "zipimport": "zipimporter",
 }
+
+# The rest have other jobs, and are handed around for those, so only a mention of their loaders counts.
+LOADERS = PACKAGES_FOR_LOADING | {
+    "bdb": "Bdb",
+    "cProfile": "runctx",
+    "code": "InteractiveConsole InteractiveInterpreter interact",
+    "logging": "BaseConfigurator",
+    "pickle": "find_class",
+    "profile": "runctx",
+    "trace": "Trace",
+    "unittest": "discover loadTestsFromName loadTestsFromNames patch",
+}
+
+LISTED_PACKAGES = {*FINALIZING_CLASSES, *LOADERS}
 
 # These lead to importlib's loaders with no import of it.
 IMPORT_MACHINERY = {"__loader__", "__spec__", "meta_path", "path_hooks", "path_importer_cache"}
 
 
-def imported_packages(meanings):
-    """Also returns other words, such as the owner of each imported name."""
+def packages_in_reach(meanings):
+    """Returns the listed packages that a script imports, or may get from another, as in `kit.runpy.run_path`."""
     paths = {meaning for found in meanings.found.values() for meaning in found}
     for alias in [*meanings.aliases, *meanings.star_imports]:
         match meanings.scopes.parent_of[alias]:
@@ -113,7 +120,7 @@ def imported_packages(meanings):
     attributes = {node.attr for node in meanings.scopes.scope_of if isinstance(node, ast.Attribute)}
     if IMPORT_MACHINERY & {*attributes, *map(last_word, {*paths, *meanings.aliases.values()})}:
         paths.add("importlib")
-    return {path.partition(".")[0] for path in paths}
+    return {path.partition(".")[0] for path in paths} & LISTED_PACKAGES
 
 
 def offered_by(packages, table):
@@ -122,5 +129,7 @@ def offered_by(packages, table):
 
 def hands_on_loaders(packages, whole_modules):
     """Whoever is handed a module that has loaders can take one by a name that it computes."""
-    submodules = {"machinery", "util"} if "importlib" in packages else set()
-    return bool(whole_modules & ((packages & {"imp", "pkgutil", "pydoc", "runpy", "zipimport"}) | submodules))
+    modules = packages & PACKAGES_FOR_LOADING.keys()
+    if "importlib" in modules:  # Its loaders are in submodules, and it counts as a tool's module itself.
+        modules = (modules - {"importlib"}) | {"machinery", "util"}
+    return bool(whole_modules & modules)
