@@ -4,7 +4,7 @@ import file_details
 import io
 import system
 import ./access
-import ./real_paths { Identity }
+import ./real_paths { Identity, folder_of, last_name }
 import ./python { InvalidScript }
 import ./scripts { Draft, Original, line_that_keeps_docstrings }
 
@@ -15,6 +15,23 @@ pub data File { name: Text, shown: Text, identity: Identity, mode: Int, content:
 pub type Content =
   | script(Size)  // its position in `scripts`
   | other(List<u8>)
+
+// The content has to come from the same handle, so that the mode is that of the file that was read.
+fn File.of(name: Str, shown: Str, handle: io.File, mask: Int, take content: Content) -> File {
+  claim if succeeds { result.name == name and identical(result.content, content) }
+  claim if succeeds {
+    any file_details.metadata_of(_) returned details { result.mode == (details.mode & mask) }
+  }
+
+  details = file_details.metadata_of(handle)
+  File {
+    name,
+    shown,
+    identity: (details.device, details.inode),
+    mode: details.mode & mask,
+    content,
+  }
+}
 
 pub fn File.is_script(self) -> Bool { @content is :script(_) }
 
@@ -111,26 +128,22 @@ pub fn Inputs.top_mode(self) -> Int {
 fn Search.add(edit self, input: cli.File, input_folders: Set<Identity>) {
   given = input.text()
   if io.stat(input.path())?.kind == :folder {
-    return @add_folder(input, access.below_inputs(given, input_folders))
+    return @add_folder(input, access.input_mask(given, input_folders))
   }
 
-  file = io.open(input.path())
+  handle = io.open(input.path())
 
   // The file has been opened, so only the way to something such as /dev/stdin can be denied.
   mask = {
     is_link = io.stat_no_follow(input.path())?.kind == :link
-    link_mask = if is_link {
-      access.through_link(given, folder_of(given))
-    } else {
-      access.unlimited
-    }
-
-    link_mask & access.below_inputs(given, input_folders)
+    access.file_mask(given, is_link, access.input_mask(given, input_folders))
   } catch io.Error { reason: :denied, .. } {
     access.unlimited
   }
 
-  @add_file(last_name(given), given, file, mask, _ => true)
+  name = last_name(given)
+  content = @add_script(name, given, handle.read_all()) else return
+  @files.push(File.of(name, given, handle, mask, content))
 }
 
 fn Search.add_folder(edit self, top: cli.File, mask: Int) {
@@ -163,20 +176,25 @@ fn Search.add_entry(edit self, top: cli.File, entry: io.WalkEntry, shown: Str, t
     else => return @problems.push("{shown}: it's neither a file nor a folder")
   }
 
-  var mask = top_mask
-  if folder_of(real_name) != folder_of(entry.name) {
-    // Python looks for a script's modules beside the real file, and the copy wouldn't be there.
-    bytes = file_details.open_regular_file(path).read_all()
-    if is_script(entry.name, bytes) or is_script(real_name, bytes) {
-      reason = "it's a link to a file in another folder, and one of the two is a script"
-      return @problems.push("{shown}: {reason}")
-    }
+  handle = file_details.open_regular_file(path)
+  bytes = handle.read_all()
+  is_to_shrink = is_script(entry.name, bytes)
 
-    mask &= access.through_link(shown, folder_of(shown))
+  // Python looks for a script's modules beside the real file, and the copy wouldn't be there.
+  leads_elsewhere = folder_of(real_name) != folder_of(entry.name)
+  if leads_elsewhere and (is_to_shrink or is_script(real_name, bytes)) {
+    reason = "it's a link to a file in another folder, and one of the two is a script"
+    return @problems.push("{shown}: {reason}")
   }
 
-  file = file_details.open_regular_file(path)
-  @add_file(entry.name, shown, file, mask, bytes => is_script(entry.name, bytes))
+  mask = access.file_mask(shown, leads_elsewhere, top_mask)
+  content: Content = if is_to_shrink {
+    @add_script(entry.name, shown, bytes) else return
+  } else {
+    :other(bytes)
+  }
+
+  @files.push(File.of(entry.name, shown, handle, mask, content))
 }
 
 // Returns the file's name below the folder, and its path.
@@ -186,29 +204,15 @@ fn linked_file(link: Str, folder: Path) -> (Text, Path)? {
   if io.stat(path)?.kind == :file { (name, path) } else { none }
 }
 
-// One handle gives both, so the permissions are those of the file that was read.
-fn Search.add_file(
-  edit self,
-  name: Str,
-  shown: Str,
-  file: io.File,
-  mask: Int,
-  is_to_shrink: fn([u8]) -> Bool,
-) {
-  details = file_details.metadata_of(file)
-  bytes = file.read_all()
-  identity = (details.device, details.inode)
-  mode = details.mode & mask
-  if not is_to_shrink(bytes) {
-    return @files.push(File { name, shown, identity, mode, content: :other(bytes) })
-  }
-
+// Returns none once it has noted a problem.
+fn Search.add_script(edit self, name: Str, shown: Str, bytes: [u8]) -> Content? {
   at = @originals.size
   @originals.push(Original.read(name, bytes, @drops_docstrings) catch e {
-    return @problems.push(script_problem(shown, e))
+    @problems.push(script_problem(shown, e))
+    return none
   })
 
-  @files.push(File { name, shown, identity, mode, content: :script(at) })
+  :script(at)
 }
 
 fn read_folder(name: Str, shown: Str, path: Path) -> Folder {
@@ -224,13 +228,6 @@ fn is_left_out(folder: Str) -> Bool {
   name = last_name(folder)
   name == "__pycache__" or name.starts_with(".")
 }
-
-fn last_name(path: Str) -> Str {
-  (whole, last) = path.cut_last('/')
-  last else whole
-}
-
-fn folder_of(name: Str) -> Str { name.trim_suffix(last_name(name)) }
 
 fn shown_below(top: cli.File, name: Str) -> Text {
   var folder = top.text()

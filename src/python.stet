@@ -65,10 +65,9 @@ pub data Script {
   scopes: Scopes,
   variables: List<Variable>,
   literals: List<Literal>,  // only those that are repeated
-  // something such as globals() or `import *` can list or set any global
-  own_globals_are_open: Bool,
+  own_globals_are_open: Bool,  // globals(), `import *` or the like can list or set any of them
   outside_words: List<Text>,  // such as _load in `lib._load` or `"_load"`, and self in `f(self=x)`
-  whole_modules: Set<Text>,   // such as lib in `dir(lib)`, with other names that may not be modules
+  whole_modules: Set<Text>,  // such as lib in `dir(lib)`, with other names that may not be modules
   aliases: List<Alias>,
   tools: List<Tool>,
   mentioned_words: Set<Text>,  // such as lib and peek in `from lib import peek` or `lib.peek`

@@ -96,3 +96,10 @@ pub fn target_within(link: Str, folder: Path) -> Text? {
 
   try target.strip_prefix("{io.real_path(folder).trim_suffix("/")}/")
 }
+
+pub fn last_name(path: Str) -> Str {
+  (whole, last) = path.cut_last('/')
+  last else whole
+}
+
+pub fn folder_of(name: Str) -> Str { name.trim_suffix(last_name(name)) }
