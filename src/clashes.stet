@@ -1,25 +1,8 @@
 // Finds, before anything is written, what would take the place of something that the user needs.
-import cli
 import io
-import ./inputs { Folder, Inputs }
+import ./inputs { Inputs }
 import ./real_paths { Identity, RealPath }
-
-// What's to be written below --out or --tables, by the paths there.
-pub data Tree { option: Text, top: cli.File, folders: List<Folder>, files: List<Text> }
-
-pub fn Tree.path(self, name: Str) -> Path {
-  @top.path().inside(name) else panic("each name is made of the names of real files")
-}
-
-pub spec fn Tree.has(self, path: Path) -> Bool {
-  (any name in @files { identical(path, @path(name)) })
-    or any folder in @folders { identical(path, @path(folder.name)) }
-}
-
-// Says whether a path is the top folder, or one on the way to it.
-pub spec fn Tree.leads_to_top(self, path: Path) -> Bool {
-  any step in real_paths.steps_along(@top.text()) { identical(path, step.path) }
-}
+import ./trees { Tree }
 
 pub type Clash =
   | same_name(Text)

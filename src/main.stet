@@ -4,15 +4,15 @@ import file_details
 import glue
 import io
 import system
-import ./clashes { Clash, Tree, refuse_clashes }
-import ./inputs { Folder, Inputs }
+import ./clashes { Clash, refuse_clashes }
+import ./inputs { Inputs }
 import ./lending { line_that_keeps_names }
-import ./real_paths { RealPath }
+import ./outputs { Output }
 import ./report
 import ./routes { Routes }
 import ./run { Run }
-import ./scripts { Draft }
-import ./shrink { FailedCheck, Shrunk }
+import ./saving { save }
+import ./shrink { FailedCheck }
 
 // Shrinks Python scripts, or whole folders of them, and prints the bytes that each step saved.
 data Options {
@@ -76,15 +76,12 @@ claim never uses files except [
   io.sync_parent,
 ]
 
-// A file that was read, and what's to be saved for it.
-data Output { file: read inputs.File, shrunk: Shrunk }
-
 // Returns none once it has reported a failure.
 fn shrink_all(found: Inputs) -> List<Output>? {
   run = Run.of(found.scripts)
   var outputs = List<Output>()
   for file in found.files {
-    outputs.push(output_for(file, found.scripts, run) catch e {
+    outputs.push(Output.of(file, found.scripts, run) catch e {
       problem = match e {
         FailedCheck { difference } => "a bug in the shrinker spoiled the output, as {difference}"
         glue.LibraryError(error) => "Python couldn't check the output: {error.message}"
@@ -97,147 +94,6 @@ fn shrink_all(found: Inputs) -> List<Output>? {
 
   outputs
 }
-
-fn output_for(file: inputs.File, drafts: [Draft], run: Run) -> Output {
-  from file
-  claim if succeeds { identical(result.file, file) }
-  claim if succeeds and file.content is :other(bytes) { result.shrunk.bytes == bytes }
-
-  shrunk = match file.content {
-    :script(at) => shrink.shrink(drafts[at], run)
-    :other(bytes) => shrink.unchanged(bytes)
-  }
-
-  Output { file, shrunk }
-}
-
-fn save(outputs: [Output], found: Inputs, options: Options) {
-  // Each output is saved at its own path, with the bytes that the report counts.
-  claim if succeeds {
-    every output in outputs {
-      any io.save_private(path, bytes) returned _ {
-        bytes == output.shrunk.bytes
-          and options.out.path().inside(output.file.name) is some(own)
-          and identical(path, own)
-      }
-    }
-  }
-
-  // No output, table or folder gets a permission for its group or others that its original lacks.
-  claim before file_details.chmod(path, mode) {
-    any refuse_clashes(out, tables, _) returned _ {
-      (any output in outputs {
-        (identical(path, out.path(output.file.name))
-            or identical(path, tables.path(table_name(output))))
-          and (mode & 0o077 & ~output.file.mode) == 0
-      })
-        or any folder in found.folders {
-          (identical(path, out.path(folder.name)) or identical(path, tables.path(folder.name)))
-            and (mode & 0o077 & ~folder.mode) == 0
-        }
-    }
-  }
-
-  out = Tree {
-    option: "--out",
-    top: options.out,
-    folders: found.folders,
-    files: outputs.map(output => output.file.name),
-  }
-
-  table_names =
-    outputs.filter_map(output => if output.file.is_script() { table_name(output) } else { none })
-  tables = Tree {
-    option: if options.tables is none { "--out" } else { "--tables" },
-    top: options.tables else options.out,
-    folders: folders_above(table_names, found.folders),
-    files: table_names,
-  }
-
-  refuse_clashes(out, tables, found)
-  tops = [RealPath.of(out.top.text()), RealPath.of(tables.top.text())]
-  make_top(out, tops, found)
-  make_top(tables, tops, found)
-
-  // Every folder has its permissions before it holds a file.
-  for folder in out.folders {
-    save_folder(out.path(folder.name), folder, tables.top, found)
-  }
-
-  for folder in tables.folders {
-    save_folder(tables.path(folder.name), folder, out.top, found)
-  }
-
-  for output in outputs {
-    // A run that's cut short may leave a script without a table, but not with another version's.
-    table_path = tables.path(table_name(output))
-    if output.file.is_script() { io.remove(table_path) }
-    mode = (output.file.mode & 0o777) | 0o600
-    save_file(out.path(output.file.name), output.shrunk.bytes, mode)
-    if output.file.is_script() {
-      save_file(table_path, report.original_names(output.shrunk), mode & 0o666)
-    }
-  }
-}
-
-fn folders_above(files: [Text], folders: [Folder]) -> List<Folder> {
-  var names = Set<Text>()
-  for file in files {
-    var name = file[..]
-    while name.cut_last('/') is (parent, some(_)) {
-      names.add(parent)
-      name = parent
-    }
-  }
-
-  folders.filter(folder => names.has(folder.name))
-}
-
-// Either top folder may be on the way to the other. Each has its mode from the start, since a later
-// run would keep whatever a crash had left.
-fn make_top(tree: Tree, tops: [RealPath], found: Inputs) {
-  for step in real_paths.steps_along(tree.top.text()) {
-    if io.exists(step.path) { continue }
-    mode = if tops.has(RealPath.of(step.spelling)) { found.top_mode() } else { 0o777 }
-    file_details.make_folder(step.path, mode) catch io.Error { reason: :exists, .. } {}
-  }
-
-  // This syncs one that was there, and fails if it isn't a folder.
-  io.make_folders(tree.top.path())
-}
-
-fn save_folder(path: Path, original: Folder, other_top: cli.File, found: Inputs) {
-  claim before file_details.chmod(changed, given) {
-    identical(changed, path) and (given & 0o077 & ~original.mode) == 0
-  }
-
-  file_details.make_folder(path, 0o700) catch io.Error { reason: :exists, .. } {
-    if io.stat_no_follow(path)?.kind != :folder { fail io.error(path, :not_folder) }
-    io.sync_parent(path)  // The run that made it may have been cut short.
-  }
-
-  var mode = original.mode & 0o777
-
-  // A copy that's also a top folder gains no permission that an input folder lacks.
-  if io.is_same_file(path, other_top.path()) {
-    mode &= found.top_mode() | RealPath.of(other_top.text()).mode()
-  }
-
-  set_permissions(path, mode | 0o700)
-}
-
-// An ordinary save would begin with the umask's permissions, or with an earlier output's.
-fn save_file(path: Path, bytes: [u8], mode: Int) {
-  io.save_private(path, bytes)
-  set_permissions(path, mode)
-}
-
-fn set_permissions(path: Path, mode: Int) {
-  file_details.chmod(path, mode)
-  io.open(path).sync()  // Or a power cut could undo the mode.
-}
-
-fn table_name(output: Output) -> Text { "{output.file.name}.names.csv" }
 
 // `lines` has one for each script, which is none if it isn't to blame.
 fn blame(found: Inputs, cause: Str, lines: [Size?]) {
@@ -257,7 +113,7 @@ fn main() -> u8 {
   }
 
   outputs = shrink_all(found) else return 1
-  save(outputs, found, options) catch e {
+  save(outputs, found, options.out, options.tables) catch e {
     (code, message): (u8, Text) = match e {
       Clash(:same_name(name)) => (2, "two outputs would be named {name}")
       Clash(:is_an_input(name, option)) =>
