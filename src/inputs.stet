@@ -3,13 +3,13 @@ import cli
 import file_details
 import io
 import system
-import ./access
+import ./permissions
 import ./real_paths { Identity, folder_of, last_name }
 import ./python { InvalidScript }
 import ./scripts { Draft, Original, line_that_keeps_docstrings }
 
 // In this module, `name` is a path below --out, and `shown` is how a message names the original.
-// A file's `mode` is less the permissions that access.stet rules out.
+// A file's `mode` is limited by its mask, which permissions.stet works out.
 pub data File { name: Text, shown: Text, identity: Identity, mode: Int, content: Content }
 
 pub type Content =
@@ -110,25 +110,10 @@ fn identity_if_folder(input: cli.File) -> Identity? {
   if stat.kind == :folder { (stat.device, stat.inode) } else { none }
 }
 
-// The most that a new --out or --tables may have.
-pub fn Inputs.top_mode(self) -> Int {
-  claim 0o700 <= result <= 0o777
-  claim every top in @tops { (result & 0o077 & ~top.mode) == 0 }
-
-  var mode = 0o777
-  for top in @tops {
-    invariant 0o700 <= mode <= 0o777
-
-    mode &= top.mode | 0o700
-  }
-
-  mode
-}
-
 fn Search.add(edit self, input: cli.File, input_folders: Set<Identity>) {
   given = input.text()
   if io.stat(input.path())?.kind == :folder {
-    return @add_folder(input, access.input_mask(given, input_folders))
+    return @add_folder(input, permissions.input_mask(given, input_folders))
   }
 
   handle = io.open(input.path())
@@ -136,9 +121,9 @@ fn Search.add(edit self, input: cli.File, input_folders: Set<Identity>) {
   // The file has been opened, so only the way to something such as /dev/stdin can be denied.
   mask = {
     is_link = io.stat_no_follow(input.path())?.kind == :link
-    access.file_mask(given, is_link, access.input_mask(given, input_folders))
+    permissions.file_mask(given, is_link, permissions.input_mask(given, input_folders))
   } catch io.Error { reason: :denied, .. } {
-    access.unlimited
+    permissions.unlimited
   }
 
   name = last_name(given)
@@ -187,7 +172,7 @@ fn Search.add_entry(edit self, top: cli.File, entry: io.WalkEntry, shown: Str, t
     return @problems.push("{shown}: {reason}")
   }
 
-  mask = access.file_mask(shown, leads_elsewhere, top_mask)
+  mask = permissions.file_mask(shown, leads_elsewhere, top_mask)
   content: Content = if is_to_shrink {
     @add_script(entry.name, shown, bytes) else return
   } else {

@@ -5,6 +5,7 @@ import io
 import ./clashes { refuse_clashes }
 import ./inputs { Folder, Inputs }
 import ./outputs { Output }
+import ./permissions
 import ./real_paths { RealPath }
 import ./report
 import ./trees { Tree }
@@ -63,7 +64,12 @@ fn save_folders(out: Tree, tables: Tree, found: Inputs) {
 fn make_top(tree: Tree, tops: [RealPath], found: Inputs) {
   for step in real_paths.steps_along(tree.top.text()) {
     if io.exists(step.path) { continue }
-    mode = if tops.has(RealPath.of(step.spelling)) { found.top_mode() } else { 0o777 }
+    mode = if tops.has(RealPath.of(step.spelling)) {
+      permissions.for_new_top(found.tops)
+    } else {
+      permissions.for_way_to_top
+    }
+
     file_details.make_folder(step.path, mode) catch io.Error { reason: :exists, .. } {}
   }
 
@@ -76,29 +82,30 @@ fn save_folder(path: Path, original: Folder, other_top: cli.File, found: Inputs)
     identical(changed, path) and (given & 0o077 & ~original.mode) == 0
   }
 
-  file_details.make_folder(path, 0o700) catch io.Error { reason: :exists, .. } {
+  file_details.make_folder(path, permissions.for_new_copy) catch io.Error { reason: :exists, .. } {
     if io.stat_no_follow(path)?.kind != :folder { fail io.error(path, :not_folder) }
     io.sync_parent(path)  // The run that made it may have been cut short.
   }
 
-  var mode = original.mode & 0o777
-
-  // A copy that's also a top folder gains no permission that an input folder lacks.
-  if io.is_same_file(path, other_top.path()) {
-    mode &= found.top_mode() | RealPath.of(other_top.text()).mode()
+  mode = if io.is_same_file(path, other_top.path()) {
+    current = RealPath.of(other_top.text()).mode()
+    permissions.for_folder_that_is_a_top(original.mode, current, found.tops)
+  } else {
+    permissions.for_folder(original.mode)
   }
 
-  set_permissions(path, mode | 0o700)
+  set_permissions(path, mode)
 }
 
 fn save_output(output: Output, out: Tree, tables: Tree) {
+  Output { file, shrunk } = output
+
   // A run that's cut short may leave a script without a table, but not with another version's.
   table_path = tables.path(output.table_name())
-  if output.file.is_script() { io.remove(table_path) }
-  mode = (output.file.mode & 0o777) | 0o600
-  save_file(out.path(output.file.name), output.shrunk.bytes, mode)
-  if output.file.is_script() {
-    save_file(table_path, report.original_names(output.shrunk), mode & 0o666)
+  if file.is_script() { io.remove(table_path) }
+  save_file(out.path(file.name), shrunk.bytes, permissions.for_output(file.mode))
+  if file.is_script() {
+    save_file(table_path, report.original_names(shrunk), permissions.for_table(file.mode))
   }
 }
 
