@@ -1,11 +1,11 @@
 #!/usr/bin/env python3
 """Hands a function down a random chain of scripts, and runs the last one before and after shrinking."""
 import random
-import subprocess
-import sys
 from pathlib import Path
 
-from drawn import seeds, shrink
+from drawn import seeds
+from posts import output_of, write_post
+from program import shrink
 
 # Each use, with the function at its ?, shows any change to the borrower's names or globals.
 TOOLS = [
@@ -78,23 +78,16 @@ def write_chain(draw, lent, ways, places):
     return texts
 
 
-def behavior(folder):
-    return subprocess.run([sys.executable, "-B", folder / "post.py"], capture_output=True, text=True).stdout
-
-
 def compare(folder, draw, texts):
     """Returns the bytes that shorter names saved."""
-    scripts = [folder / path for path in texts]
-    for script, text in zip(scripts, texts.values()):
-        script.parent.mkdir(parents=True, exist_ok=True)
-        script.write_text(text)
-    before = behavior(folder)
+    scripts = write_post(folder, texts)
+    before = output_of(folder, "post.py")
     assert before, f"the original doesn't run: {texts}"
 
     _, _, _, names, _, _ = shrink(draw.sample(scripts, len(scripts)), folder / "small")
     for script in scripts:
         (folder / "small" / script.name).replace(script)
-    assert behavior(folder) == before, f"{folder}: {texts}"
+    assert output_of(folder, "post.py") == before, f"{folder}: {texts}"
     return names
 
 

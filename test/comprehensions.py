@@ -4,10 +4,10 @@
 Some share a name in a way that 3.12 or 3.13 gets wrong. Those too have to do what they did.
 """
 import random
-from pathlib import Path
 
-from drawn import indented, seeds, shrink
-from posts import compare_on_each_python
+from drawn import indented, seeds
+from posts import compare_on_each_python, write_post
+from program import shrink
 
 # Each ? is an expression, each $ sets a name, and each ~ uses one.
 EXPRESSIONS = [
@@ -79,9 +79,7 @@ class Writer:
                 continue
 
 
-scripts = [Path(f"{seed}.py") for seed in seeds(1500)]
-for seed, script in enumerate(scripts):
-    script.write_text(Writer(seed).script())
+scripts = write_post(".", {f"{seed}.py": Writer(seed).script() for seed in seeds(1500)})
 *_, names, literals, _ = shrink(scripts, "small")
 assert names > 0 and literals > 0, "a step did nothing"
 compare_on_each_python(scripts, "small")

@@ -1,9 +1,9 @@
 #!/usr/bin/env python3
 """One script with many names mustn't take much longer than many scripts that share them out."""
 import time
-from pathlib import Path
 
-from drawn import shrink
+from posts import write_post
+from program import shrink
 
 LINES = 20_000
 
@@ -15,9 +15,8 @@ SHAPES = {
 
 
 def seconds(head, line, script_count):
-    scripts = [Path(f"{number}.py") for number in range(script_count)]
-    for script in scripts:
-        script.write_text("\n".join([head, *(line.format(n=n) for n in range(LINES // script_count))]))
+    text = "\n".join([head, *(line.format(n=n) for n in range(LINES // script_count))])
+    scripts = write_post(".", {f"{number}.py": text for number in range(script_count)})
     start = time.monotonic()
     shrink(scripts, "small")
     return time.monotonic() - start

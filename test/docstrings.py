@@ -4,7 +4,9 @@ import random
 import re
 from pathlib import Path
 
-from drawn import Writer, behavior, seeds, shrink, shrink_unrelated
+from drawn import Writer, behavior, seeds, shrink_unrelated
+from posts import write_post
+from program import shrink
 
 # Some have words that would keep a name, or text that's a literal elsewhere.
 DOCSTRINGS = [
@@ -40,11 +42,7 @@ def with_reads(draw, text):
 
 
 def save(folder, texts):
-    Path(folder).mkdir()
-    scripts = [Path(folder, f"{number}.py") for number in range(len(texts))]
-    for script, text in zip(scripts, texts):
-        script.write_text(text, encoding="utf-8")
-    return scripts
+    return write_post(folder, {f"{number}.py": text for number, text in enumerate(texts)})
 
 
 def contents(folder):

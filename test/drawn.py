@@ -4,11 +4,11 @@ The scripts nest every kind of scope, and use few names, among them the shrinker
 pass what they compute to `log`, and closures to `later`, and may use `Preset`. Whoever runs them
 has to provide all three.
 """
-import os
 import random
-import subprocess
 import sys
 import warnings
+
+from program import shrink
 
 NAMES = ["a", "b", "c", "_a", "trail", "miles", "summit", "__pace"]
 LITERALS = ["'juniper'", "'juni' 'per'", "b'juniper'", "100000", "100000.0", "True", "None", "1"]
@@ -123,13 +123,6 @@ def behavior(source):
 def seeds(usual_count):
     """An argument sets how many there are."""
     return range(int(sys.argv[1]) if len(sys.argv) > 1 else usual_count)
-
-
-def shrink(scripts, folder, *options):
-    """Returns the numbers in the report's last row."""
-    command = [os.environ["PROGRAM"], *scripts, "--out", folder, *options]
-    report = subprocess.run(command, check=True, stdout=subprocess.PIPE, text=True).stdout
-    return [int(number) for number in report.splitlines()[-1].split()[1:]]
 
 
 def shrink_unrelated(scripts, folder, *options):

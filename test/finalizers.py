@@ -3,8 +3,8 @@
 from itertools import product
 from pathlib import Path
 
-from drawn import shrink
-from posts import printed_by
+from posts import output_on_each_python, write_post
+from program import shrink
 
 # The hook keeps the other modules alive to the end, so Python clears their globals one by one.
 MAIN = "import sys, lamp, words\nlamp.off_too = words.off\nsys.excepthook = lambda *error: None\n"
@@ -56,13 +56,8 @@ CALLS = ["off()", "off_too()"]
 
 for number, (finalizer, call) in enumerate(product(FINALIZERS, CALLS)):
     folder = Path(f"{number}")
-    folder.mkdir()
-    (folder / "main.py").write_text(MAIN)
-    (folder / "words.py").write_text(WORDS)
-    (folder / "lamp.py").write_text("lamp = None  # so that it's cleared first\n" + WORDS + finalizer.replace("?", call))
-    for name, text in LENDERS.items():
-        if name in finalizer:
-            (folder / f"{name}.py").write_text(text)
-    shrink(list(folder.iterdir()), folder / "small")
-    before, after = printed_by(folder), printed_by(folder / "small")
+    lamp = "lamp = None  # so that it's cleared first\n" + WORDS + finalizer.replace("?", call)
+    lenders = {f"{name}.py": text for name, text in LENDERS.items() if name in finalizer}
+    shrink(write_post(folder, {"main.py": MAIN, "words.py": WORDS, "lamp.py": lamp, **lenders}), folder / "small")
+    before, after = output_on_each_python(folder), output_on_each_python(folder / "small")
     assert {*before, *after} == {"the lamp is off\n"}, f"{finalizer!r} with {call} printed {after}"

@@ -1,12 +1,13 @@
 #!/usr/bin/env python3
-"""Shrinks random posts on a real disk, compares each copy with the ticket's rules, and runs both."""
+"""Shrinks random posts on a real disk, checks each copy's files, permissions and report, and runs both."""
 import os
 import random
-import subprocess
-import sys
 from pathlib import Path
+from subprocess import DEVNULL
 
 from drawn import seeds
+from posts import output_of, write_post
+from program import report_of
 
 # Left to itself, each module would have its parameters renamed, and a global _a for the notice.
 OFFER = """
@@ -38,7 +39,7 @@ USES = [
 ]
 
 
-def write_post(draw, post):
+def draw_post(draw, post):
     packages = [package for package in PACKAGES if draw.random() < 0.7] or ["signs"]
     paths = [f"{package}/{name}" for package in packages for name in draw.sample(MODULES, 2)]
     paths = [path for path in paths if path not in packages]
@@ -66,12 +67,10 @@ def write_post(draw, post):
         *(f"print({module}.rest())" for module in modules),
         f"print(app.{user.replace('/', '.')}.visit(), open('app/map.link', 'rb').read())",
     ])
-    files = {path: text.encode() for path, text in texts.items()}
+    files = dict(texts)
     for path in ["app/map.bin", "app.txt", ".id", os.fsdecode(b"\xff"), ".git/bad.py", "app/__pycache__/bad.py"]:
         files[path] = b"(" + draw.randbytes(draw.randrange(40))
-    for path, contents in files.items():
-        (post / path).parent.mkdir(parents=True, exist_ok=True)
-        (post / path).write_bytes(contents)
+    write_post(post, files)
     (post / "logs/old").mkdir(parents=True)
     for path in sorted(post.rglob("*")):
         path.chmod(draw.randrange(0o1000) | (0o700 if path.is_dir() else 0o400))
@@ -86,16 +85,12 @@ def contents(top):
     }
 
 
-def behavior(folder):
-    return subprocess.run([sys.executable, "-B", "start"], cwd=folder, check=True, stdout=subprocess.PIPE).stdout
-
-
 def compare(draw, folder):
     """Returns the bytes that names and literals saved."""
-    write_post(draw, folder / "post")
+    draw_post(draw, folder / "post")
     before = contents(folder / "post")
-    command = [os.environ["PROGRAM"], "post", "--out", "small", "--tables", "names"]
-    run = subprocess.run(command, cwd=folder, umask=draw.choice([0, 0o077]), check=True, capture_output=True)
+    umask = draw.choice([0, 0o077])
+    *rows, total = report_of("post", "--out", "small", "--tables", "names", cwd=folder, umask=umask, stderr=DEVNULL)
     assert contents(folder / "post") == before
 
     taken = {path: each for path, each in before.items() if ".git" not in path and "__pycache__" not in path}
@@ -110,11 +105,10 @@ def compare(draw, folder):
             assert small[path][1] == data, path
     assert {path: mode for path, (mode, _) in contents(folder / "names").items()} == tables
 
-    _, *rows, total = [row.split() for row in run.stdout.decode().splitlines()]
     files = sorted((os.fsencode(path), len(data)) for path, (_, data) in small.items() if data is not None)
     assert [(row[0], int(row[-1])) for row in rows] == [(path.decode(errors="replace"), n) for path, n in files]
     assert int(total[-1]) == sum(size for _, size in files)
-    assert behavior(folder / "small") == behavior(folder / "post"), folder
+    assert output_of(folder / "small", "start") == output_of(folder / "post", "start"), folder
     return int(total[-3]), int(total[-2])
 
 

@@ -5,7 +5,9 @@ import importlib
 import sys
 from pathlib import Path
 
-from drawn import Preset, Writer, indented, seeds, shrink
+from drawn import Preset, Writer, indented, seeds
+from posts import write_post
+from program import shrink
 
 MODULES = ["gate", "lake", "ridge"]
 
@@ -109,10 +111,7 @@ def behavior(folder):
 def compare(title, texts):
     """Each set gets a run of its own, or one's use of `self` would protect all the others."""
     before, after = Path(title), Path(title, "small")
-    before.mkdir()
-    scripts = [before / f"{name}.py" for name in MODULES]
-    for script, text in zip(scripts, texts):
-        script.write_text(text)
+    scripts = write_post(before, {f"{name}.py": text for name, text in zip(MODULES, texts)})
     shrink(scripts, after)
 
     outputs = "\n\n".join((after / script.name).read_text() for script in scripts)

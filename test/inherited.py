@@ -4,8 +4,8 @@ import subprocess
 from concurrent.futures import ThreadPoolExecutor
 from pathlib import Path
 
-from drawn import shrink
 from posts import pythons, write_post
+from program import shrink
 
 SEARCH = """
 import importlib, pkgutil, sys
@@ -29,8 +29,8 @@ for path in paths:  # This goes on to the paths that it adds.
 
 
 def gains_a_global(line):
-    write_post(Path(line), {"main.py": f"{line}\nclass Lamp(Base): pass\nwords = 'the lamp is off', 'the lamp is off'"})
-    return shrink([Path(line, "main.py")], Path(line, "small"))[-2] > 0
+    main = f"{line}\nclass Lamp(Base): pass\nwords = 'the lamp is off', 'the lamp is off'"
+    return shrink(write_post(line, {"main.py": main}), Path(line, "small"))[-2] > 0
 
 
 found = [subprocess.check_output([python, "-IB", "-Wignore", "-c", SEARCH], text=True) for python in pythons()]

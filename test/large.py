@@ -1,9 +1,11 @@
 #!/usr/bin/env python3
 """Gives the built program scripts that are far larger than a guide post's, in several shapes."""
 import os
-import subprocess
 import time
 from pathlib import Path
+
+from posts import output_of, write_post
+from program import shrink
 
 
 def lines(template, count):
@@ -19,36 +21,29 @@ SCRIPTS = {
 }
 
 
-def output_of(path):
-    return subprocess.run(["python3", path], check=True, capture_output=True).stdout
-
-
-for name, text in SCRIPTS.items():
-    script = Path(f"{name}.py")
-    script.write_text(text)
+def shrink_timed(path, *options):
     start = time.monotonic()
-    subprocess.run([os.environ["PROGRAM"], script, "--out", "small"], check=True)
-    print(f"{name} took {time.monotonic() - start:.1f} s")
+    shrink([path], "small", *options)
+    print(f"{path} took {time.monotonic() - start:.1f} s")
+
+
+for script in write_post(".", {f"{name}.py": text for name, text in SCRIPTS.items()}):
+    shrink_timed(script)
     assert ("small" / script).stat().st_size < script.stat().st_size
-    assert output_of("small" / script) == output_of(script)
+    assert output_of("small", script) == output_of(".", script)
 
 # Half of these docstrings are read, and so have to stay.
-script = Path("documented.py")
-script.write_text(lines("def f{n}():\n  'Kept {n}'\nclass C{n}:\n  'Dropped {n}'\nprint(f{n}.__doc__)", 3000))
-start = time.monotonic()
-subprocess.run([os.environ["PROGRAM"], script, "--out", "small", "--drop-docstrings"], check=True)
-print(f"the docstrings took {time.monotonic() - start:.1f} s")
+documented = lines("def f{n}():\n  'Kept {n}'\nclass C{n}:\n  'Dropped {n}'\nprint(f{n}.__doc__)", 3000)
+[script] = write_post(".", {"documented.py": documented})
+shrink_timed(script, "--drop-docstrings")
 assert "Dropped" not in ("small" / script).read_text()
-assert output_of("small" / script) == output_of(script)
+assert output_of("small", script) == output_of(".", script)
 
 # A post with many packages, a deep one and a large map.
-post = Path("post")
-for folder in [f"trail{n}" for n in range(150)] + ["deep/" * 100]:
-    (post / folder).mkdir(parents=True)
-    (post / folder / "__init__.py").write_text("def minutes():\n    distance = 3\n    return distance\n")
-(post / "map.bin").write_bytes(os.urandom(50_000_000))
-start = time.monotonic()
-subprocess.run([os.environ["PROGRAM"], post, "--out", "small"], check=True, stdout=subprocess.DEVNULL)
-print(f"the post took {time.monotonic() - start:.1f} s")
-assert Path("small/map.bin").read_bytes() == (post / "map.bin").read_bytes()
+packages = [f"trail{n}/" for n in range(150)] + ["deep/" * 100]
+files = {f"{package}__init__.py": "def minutes():\n    distance = 3\n    return distance\n" for package in packages}
+files["map.bin"] = os.urandom(50_000_000)
+write_post("post", files)
+shrink_timed("post")
+assert Path("small/map.bin").read_bytes() == files["map.bin"]
 assert len(list(Path("small").rglob("__init__.py"))) == 151

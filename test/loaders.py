@@ -1,12 +1,10 @@
 #!/usr/bin/env python3
 """Loads a plug-in in many of the standard library's ways, gets the loader by each route, and looks inside."""
-import subprocess
-import sys
 from itertools import product
 from pathlib import Path
 
-from drawn import shrink
-from posts import write_post
+from posts import output_of, write_post
+from program import shrink
 
 # Left to itself, it would have its parameter renamed, and a global for the notice.
 SIGNS = """
@@ -44,11 +42,6 @@ ROUTES = [
 ]
 
 LOOK = "print([(name, callable(each) and each(pace=2)) for name, each in found.items() if '__' not in name])"
-
-
-def output_of(folder):
-    return subprocess.check_output([sys.executable, "-B", "-Wignore", "main.py"], cwd=folder)
-
 
 for number, ((module, name, code), route) in enumerate(product(LOADERS, ROUTES)):
     kit, line, loader = (part.format(module=module, name=name) for part in route)

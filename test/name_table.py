@@ -6,6 +6,7 @@ from collections import Counter
 from pathlib import Path
 
 from drawn import Writer, seeds, shrink_unrelated
+from posts import write_post
 
 EXPRESSION_SCOPES = {
     ast.Lambda: "<lambda>",
@@ -145,9 +146,7 @@ def check(script):
 
 
 def main():
-    scripts = [Path(f"{seed}.py") for seed in seeds(150)]
-    for seed, script in enumerate(scripts):
-        script.write_text(Writer(seed).script())
+    scripts = write_post(".", {f"{seed}.py": Writer(seed).script() for seed in seeds(150)})
     shrink_unrelated(scripts, "small")
     assert sum(map(check, scripts)) > len(scripts), "hardly anything was renamed"
 

@@ -2,9 +2,9 @@
 """Puts every kind of expression inside every other. Each has to be shrunk, and give the same value."""
 import re
 from itertools import product
-from pathlib import Path
 
-from drawn import shrink
+from posts import write_post
+from program import shrink
 
 # Each ? is a smaller expression.
 FORMS = [
@@ -75,10 +75,8 @@ def values(script):
 
 
 def main():
-    scripts = [Path(f"{number}.py") for number in range(len(FORMS))]
-    for script, outer in zip(scripts, FORMS):
-        script.write_text("".join(filter(compiles, functions(outer))), encoding="utf-8")
-
+    texts = ["".join(filter(compiles, functions(outer))) for outer in FORMS]
+    scripts = write_post(".", {f"{number}.py": text for number, text in enumerate(texts)})
     totals = shrink(scripts, "small")
     assert all(total > 0 for total in totals[2:]), f"a step did nothing: {totals}"
     for script in scripts:

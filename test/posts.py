@@ -27,22 +27,28 @@ def find_python(version):
 
 
 def write_post(folder, files):
-    for name, text in files.items():
-        (folder / name).parent.mkdir(parents=True, exist_ok=True)
-        (folder / name).write_text(text)
+    """Takes each file's text or bytes by its name below the folder, and returns their paths."""
+    paths = [Path(folder, name) for name in files]
+    for path, contents in zip(paths, files.values()):
+        path.parent.mkdir(parents=True, exist_ok=True)
+        path.write_bytes(contents.encode() if isinstance(contents, str) else contents)
+    return paths
 
 
-def printed_by(folder):
-    """Returns what its main.py prints on each Python."""
-    return [subprocess.check_output([python, "-B", "main.py"], cwd=folder, text=True) for python in pythons()]
+def output_of(folder, script="main.py", *arguments, python=sys.executable):
+    """Runs a script in a folder. It has to succeed."""
+    return subprocess.check_output([python, "-B", "-Wignore", script, *arguments], cwd=folder).decode()
+
+
+def output_on_each_python(folder):
+    return [output_of(folder, python=python) for python in pythons()]
 
 
 def compare_on_each_python(scripts, folder):
     """Runs scripts like those in drawn.py, and their shrunk copies in the folder."""
     for python in pythons():
-        command = [python, "-B", __file__]
-        before = subprocess.check_output([*command, *scripts]).splitlines()
-        after = subprocess.check_output([*command, *(folder / script for script in scripts)]).splitlines()
+        before = output_of(".", __file__, *scripts, python=python).splitlines()
+        after = output_of(folder, __file__, *scripts, python=python).splitlines()
         wrong = [script for script, old, new in zip(scripts, before, after, strict=True) if old != new]
         if wrong:
             script = min(wrong, key=os.path.getsize)

@@ -2,8 +2,8 @@
 """Runs posts that once went wrong on each Python, before and after they're shrunk."""
 from pathlib import Path
 
-from drawn import shrink
-from posts import printed_by, write_post
+from posts import output_on_each_python, write_post
+from program import shrink
 
 
 def check(title, expected, **scripts):
@@ -11,7 +11,7 @@ def check(title, expected, **scripts):
     write_post(post, {f"{name}.py": text for name, text in scripts.items()})
     shrink([post], small)
     for folder in [post, small]:
-        printed = printed_by(folder)
+        printed = output_on_each_python(folder)
         assert set(printed) == {expected}, f"{folder} printed {printed}"
 
 
