@@ -3,9 +3,7 @@
 
 Some share a name in a way that 3.12 or 3.13 gets wrong. Those too have to do what they did.
 """
-import random
-
-from drawn import indented, seeds
+from drawn import BaseWriter, indented, seeds
 from posts import compare_on_each_python, write_post
 from program import shrink
 
@@ -33,14 +31,15 @@ METHOD = "class Sign(str):\n  def show($, /): return [(super().upper(), ?) for $
 SHARED_NAMES = ["a", "b", "_a", "stop"]
 
 
-class Writer:
+class Writer(BaseWriter):
+    MOST_STATEMENTS = 3
+
     def __init__(self, seed):
-        self.random = random.Random(seed)
+        super().__init__(seed)
         self.sharing = self.random.choice([0, 0.2, 0.7])
 
-    def fill(self, template, depth):
-        parts = {"?": lambda: self.expression(depth), "$": self.new_name, "~": lambda: self.random.choice(self.names)}
-        return "".join(parts[char]() if char in parts else char for char in template)
+    def parts(self, depth):
+        return super().parts(depth) | {"~": lambda: self.random.choice(self.names)}
 
     def new_name(self):
         is_shared = self.random.random() < self.sharing
@@ -55,9 +54,6 @@ class Writer:
         del self.names[known:]
         return text
 
-    def block(self, depth):
-        return [line for _ in range(self.random.randint(1, 3)) for line in self.statement(depth)]
-
     def statement(self, depth):
         if depth > 0 and self.random.random() < 0.5:
             (head, first, after), known = self.random.choice(BLOCKS), len(self.names)
@@ -68,15 +64,9 @@ class Writer:
             lines = self.fill(self.random.choice([*STATEMENTS, METHOD]), self.random.randint(0, 3)).split("\n")
         return ["try:", *indented(lines), "except Exception as error: log(type(error))"]
 
-    def script(self):
-        while True:
-            self.names = ["a"]
-            text = "\n".join([self.random.choice(["a = 1", "def start(): global a; a = 1\nstart()"]), *self.block(3)])
-            try:
-                compile(text, "script", "exec")
-                return text
-            except SyntaxError:  # `nonlocal` and := can't go everywhere.
-                continue
+    def attempt(self):
+        self.names = ["a"]
+        return "\n".join([self.random.choice(["a = 1", "def start(): global a; a = 1\nstart()"]), *self.block(3)])
 
 
 scripts = write_post(".", {f"{seed}.py": Writer(seed).script() for seed in seeds(1500)})

@@ -23,15 +23,39 @@ class Preset(type):
         return {each: f"preset {each}" for each in ["a", "c", "e", "_b", "trail"]}
 
 
-class Writer:
+class BaseWriter:
+    """A subclass gives `expression`, `new_name`, `statement` and `attempt`."""
+
+    MOST_STATEMENTS = 4  # in one block
+
     def __init__(self, seed):
         self.random = random.Random(seed)
-        self.functions = 0
+
+    def parts(self, depth):
+        return {"?": lambda: self.expression(depth), "$": self.new_name}
 
     def fill(self, template, depth):
-        """Replaces each $ with a name, and each ? with an expression."""
-        parts = {"$": lambda: self.random.choice(NAMES), "?": lambda: self.expression(depth)}
+        """Replaces each character that's among the parts, such as ? with an expression and $ with a name."""
+        parts = self.parts(depth)
         return "".join(parts[char]() if char in parts else char for char in template)
+
+    def block(self, depth):
+        return [line for _ in range(self.random.randint(1, self.MOST_STATEMENTS)) for line in self.statement(depth)]
+
+    def script(self):
+        """Tries until an attempt gives one that compiles, since `nonlocal` and := can't go everywhere."""
+        while True:
+            if (text := self.attempt()) and compiles(text):
+                return text
+
+
+class Writer(BaseWriter):
+    def __init__(self, seed):
+        super().__init__(seed)
+        self.functions = 0
+
+    def new_name(self):
+        return self.random.choice(NAMES)
 
     def expression(self, depth):
         if depth == 0 or self.random.random() < 0.5:
@@ -52,9 +76,6 @@ class Writer:
             "(? if ? else ?)",
         ]
         return self.fill(self.random.choice(templates), depth - 1)
-
-    def block(self, depth):
-        return [line for _ in range(self.random.randint(1, 4)) for line in self.statement(depth)]
 
     def statement(self, depth):
         if depth > 0 and self.random.random() < 0.45:
@@ -90,17 +111,18 @@ class Writer:
         head = self.random.choice(["class Post:", "class Post:", "class Post(metaclass=Preset):"])
         return [head, *indented([*self.block(depth), *method]), "log(Post().show(miles=1))"]
 
-    def script(self):
-        """Tries until it has one that compiles, since `nonlocal` and := can't go everywhere."""
-        while True:
-            lines = [f"{name} = {name!r}" for name in self.random.sample(NAMES, 6)] + self.block(3)
-            text = "\n".join(lines) + "\n"
-            try:
-                compile(text, "script", "exec")
-            except SyntaxError:
-                continue
-            if "def " in text:
-                return text
+    def attempt(self):
+        lines = [f"{name} = {name!r}" for name in self.random.sample(NAMES, 6)] + self.block(3)
+        text = "\n".join(lines) + "\n"
+        return text if "def " in text else None
+
+
+def compiles(text):
+    try:
+        compile(text, "script", "exec")
+    except SyntaxError:
+        return False
+    return True
 
 
 def indented(lines):

@@ -3,6 +3,7 @@
 import re
 from itertools import product
 
+from drawn import compiles
 from posts import write_post
 from program import shrink
 
@@ -42,15 +43,6 @@ LEAVES = [
 ]
 
 
-def compiles(text):
-    """An f-string can't hold its own quotes, and := can't go everywhere."""
-    try:
-        compile(text, "script", "exec")
-    except SyntaxError:
-        return False
-    return True
-
-
 def functions(outer):
     for number, (inner, leaf) in enumerate(product(FORMS, LEAVES)):
         expression = outer.replace("?", inner).replace("?", leaf)
@@ -75,6 +67,7 @@ def values(script):
 
 
 def main():
+    # An f-string can't hold its own quotes, and := can't go everywhere.
     texts = ["".join(filter(compiles, functions(outer))) for outer in FORMS]
     scripts = write_post(".", {f"{number}.py": text for number, text in enumerate(texts)})
     totals = shrink(scripts, "small")
