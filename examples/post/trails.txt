@@ -1,0 +1,2 @@
+Falls 2.5
+Ridge 6
