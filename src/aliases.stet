@@ -16,7 +16,8 @@ fn Use.names_in(self, script: Script) -> read Set<Text> {
 // Returns the names that the scripts use in this way, and all that those lead to.
 pub fn used_as(use: Use, drafts: [Draft]) -> Set<Text> {
   claim every draft in drafts {
-    (every name in use.names_in(draft.script) { result.has(name) })
+    (use != :whole or every module in draft.script.whole_modules { result.has(module) })
+      and (use != :base or every base in draft.script.possible_bases { result.has(base) })
       and every alias in draft.script.aliases {
         result.has(alias.target) or not result.has(alias.name)
       }
