@@ -105,6 +105,7 @@ fn Planner.best_pools(self, uses: [LiteralUse]) -> List<Pool> {
 
   var locals = List<Pool>()
   for home, group in uses.group_by(use => scopes.outermost_function(@script.scopes, use.scope)) {
+    // Each pool takes only uses of this literal.
     invariant every pool in locals {
       every use in pool.uses { uses.has(use) }
     }

@@ -29,6 +29,7 @@ pub fn replaced(original: [Statement], replacements: [Replacement]) -> List<Stat
 
   var statements: List<Statement> = copy original, written = Set<Place>()
   for at, each in replacements {
+    // No token is added or removed, so every place stays where it was.
     invariant have_same_shape(statements, original)
     invariant text_size(statements) == text_size(original) - saved_by(original, replacements[..at])
     invariant every done in replacements[..at] {
