@@ -8,7 +8,7 @@
 5. The output is never longer in bytes than the input, and the savings in the report add up to the difference.
 6. A literal is named only where that saves bytes.
 7. My originals are never changed, and neither are their permissions. Nothing inside an input folder is ever changed, added or removed, whether the run succeeds, fails or is cut short.
-8. A copy is never more open than its original, even for a moment. No file that's written gives its group or others a permission that the original didn't. Nobody whom an original folder shut out may get into its copy while that holds this run's files, or reach the copy of a file that it kept from them. The exception is what an `--out` or a `--tables` that exists already lets in, since I chose its permissions. Only the nine permissions count, and not who is in a group.
+8. A copy is never more open than its original, even for a moment. No file that's written gives its group or others a permission that the original didn't. Nobody whom an original folder shut out may get into its copy while that holds this run's files, or reach the copy of a file that it kept from them. For folders alone there's one exception, which is an `--out` or a `--tables` that exists already, whose permissions I chose. Only the nine permissions count, and not who is in a group.
 9. After a run that succeeds, every file that's taken is at its own path below `--out`, and the report's last row gives exactly their total bytes.
 10. A run that's refused, with exit 1 or 2, leaves nothing written, not even a folder.
 11. The program looks outside the paths that I give it only to learn where a path leads, and for a link, the permissions of the folders on its way.
